@@ -1,0 +1,87 @@
+// Walkways, and the closed routes that are made of them.
+import ./grid { End, Heading, Point, can_join, share_a_line_of_sight }
+
+// A flight climbs one unit of the grid.
+pub const steps_per_flight = 3
+
+pub table Slope | rise: Int {
+  up            | 1
+  level         | 0
+  down          | -1
+}
+
+// A square of walkway, two units wide. `at` is its middle, at the height where it's entered.
+pub data Tile { at: Point, enters: Heading, leaves: Heading, slope: Slope }
+
+pub fn Tile.entry(self) -> End { End { at: @at.moved(@enters, -1), heading: @enters } }
+
+pub fn Tile.exit(self) -> End {
+  End { at: @at.moved(@leaves, 1).raised(@slope.rise), heading: @leaves }
+}
+
+// Two ends that are apart in space and meet in the drawing.
+pub type FalseJoint { pub readonly exit: End, pub readonly entry: End }
+  claim share_a_line_of_sight(@exit.at, @entry.at) and @exit.heading == @entry.heading
+  claim @exit.at != @entry.at
+
+// How much higher the end that's left is than the end that's reached, in steps.
+pub fn FalseJoint.drop(self) -> Int { (@exit.at.z - @entry.at.z) * steps_per_flight }
+
+// A route that's closed on paper. Each tile really touches the next, and the last is joined to
+// the first, though it may be nowhere near it.
+pub type Circuit { pub readonly tiles: List<Tile> }
+  claim @tiles.size > 0
+  claim every i in 1..@tiles.size { @tiles[i - 1].exit() == @tiles[i].entry() }
+  claim can_join(@tiles[@tiles.size - 1].exit(), @tiles[0].entry())
+
+// Returns none unless the tiles join up all the way round.
+pub fn Circuit.close(tiles: [Tile]) -> Circuit? {
+  spec is_unbroken = every i in 1..tiles.size { tiles[i - 1].exit() == tiles[i].entry() }
+  claim (result is not none)
+    == (tiles.size > 0 and is_unbroken and can_join(tiles[tiles.size - 1].exit(), tiles[0].entry()))
+  claim if result is some(circuit) { circuit.tiles == tiles }
+
+  if not can_join((try tiles.last()).exit(), tiles[0].entry()) { return none }
+  for i in 1..tiles.size {
+    if tiles[i - 1].exit() != tiles[i].entry() { return none }
+  }
+
+  Circuit { tiles }
+}
+
+pub fn Circuit.steps_up(self) -> Int { @tiles.count(tile => tile.slope == :up) * steps_per_flight }
+
+pub fn Circuit.steps_down(self) -> Int {
+  @tiles.count(tile => tile.slope == :down) * steps_per_flight
+}
+
+pub fn Circuit.false_joint(self) -> FalseJoint? {
+  // A route could be built just when it goes down as far as it goes up. If it doesn't, the
+  // false joint makes up exactly the difference.
+  claim (result is none) == (@steps_up() == @steps_down())
+  claim if result is some(joint) { joint.drop() == @steps_up() - @steps_down() }
+  claim if result is some(joint) {
+    joint.exit == @tiles[@tiles.size - 1].exit() and joint.entry == @tiles[0].entry()
+  }
+
+  proof flights_add_up(@tiles)
+  (exit, entry) = (@tiles[@tiles.size - 1].exit(), @tiles[0].entry())
+  if exit.at == entry.at { none } else { FalseJoint { exit, entry } }
+}
+
+// This is the only test by which the page calls a staircase endless.
+pub fn Circuit.is_endless(self) -> Bool {
+  claim result == (@steps_up() > @steps_down())
+
+  @false_joint() is some(joint) and joint.drop() > 0
+}
+
+// An unbroken walkway ends as far above its start as it has more flights up than down.
+proof fn flights_add_up(tiles: [Tile]) {
+  require tiles.size > 0
+  require every i in 1..tiles.size { tiles[i - 1].exit() == tiles[i].entry() }
+  claim tiles[tiles.size - 1].exit().at.z - tiles[0].at.z
+    == tiles.count(tile => tile.slope == :up) - tiles.count(tile => tile.slope == :down)
+
+  if tiles.size > 1 { flights_add_up(tiles[..tiles.size - 1]) }
+}
