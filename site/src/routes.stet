@@ -1,0 +1,122 @@
+// Proposes the route of one storey. Nothing here is trusted: Circuit.close has the last word.
+//
+// A route is a ring of bays. Each bay is a landing and then a span of two tiles, so landings fall
+// on a lattice, and those of different storeys can stand on each other.
+import random { Rng }
+import ./circuit { Slope, Tile }
+import ./grid { Heading, Point }
+
+pub const tiles_per_bay = 3
+pub const bay_length = 2 * tiles_per_bay
+
+pub type Breadth = small | middling | grand
+
+// A span climbs by one flight for each of its tiles at most.
+type Rise = Int where -2 <= it <= 2
+
+pub data Bay { heading: Heading, slopes: (Slope, Slope) }
+
+// Each letter is a bay, named for its heading. A false plan ends one bay east and one bay south
+// of its start, so it closes on paper if it has also climbed the length of a bay.
+table plans(is_false: Bool, breadth: Breadth) -> Str {
+  true  | :small    => "eesswn"
+  true  | :middling => "eesswn eeesswwn eessswnn eeseswwn esesswnn"
+  true  | :grand    => "eeesswwn eessswnn eeessswwnn eeesswswnn eesesswwnn"
+  false | :small    => "eeswwn esswnn"
+  false | :middling => "eeswwn esswnn eesswwnn eeswswnn eseswwnn"
+  false | :grand    => "eesswwnn eeesswwwnn eessswwnnn eeeswswwnn"
+}
+
+// A mirrored plan runs the other way round.
+table heading_for(letter: Char, is_mirrored: Bool) -> Heading {
+  'e' | false => :east
+  'e' | true  => :south
+  's' | false => :south
+  's' | true  => :east
+  'w' | false => :west
+  'w' | true  => :north
+  _   | false => :north
+  _   | true  => :west
+}
+
+pub fn propose(edit rng: Rng, is_false: Bool, breadth: Breadth) -> List<Bay> {
+  headings = pick_headings(edit rng, plans(is_false, breadth))
+  rises = if is_false {
+    climbing_rises(edit rng, headings)
+  } else {
+    even_rises(edit rng, headings.size)
+  }
+
+  var bays = List<Bay>()
+  for i, heading in headings {
+    bays.push(Bay { heading, slopes: slopes_for(edit rng, rises[i]) })
+  }
+
+  bays
+}
+
+// The last bay always leads away from the viewer. Its cut end then faces away, and it covers the
+// landing that it meets just as a real neighbor would.
+fn pick_headings(edit rng: Rng, choices: Str) -> List<Heading> {
+  plan = rng.choice(choices.split(' ').list()) else panic("every row has a plan")
+  is_mirrored = rng.chance(0.5)
+  var ring = List<Heading>()
+  for letter in plan.chars { ring.push(heading_for(letter, is_mirrored)) }
+  loop {
+    last = rng.below(ring.size)
+    if ring[last].leads_away_from_viewer() {
+      return List.filled_by(ring.size, i => ring[(last + 1 + i) % ring.size])
+    }
+  }
+}
+
+// Every side of the ring gets a flight, so the climb never seems to pause. A long ring may also
+// have one flight down, which the others make up for.
+fn climbing_rises(edit rng: Rng, headings: [Heading]) -> List<Int> {
+  count = headings.size
+  var rises =
+    List.filled_by(count, i => if headings[i] == headings[(i + 1) % count] { 0 } else { 1 })
+  dip = rng.below(count)
+  if count >= 8 and rises[dip] == 0 and rng.chance(0.6) { rises[dip] = -1 }
+  while rises.sum() < bay_length {
+    edit rise = rises[rng.below(count)]
+    if 0 <= rise < 2 { rise += 1 }
+  }
+
+  rises
+}
+
+fn even_rises(edit rng: Rng, count: Size) -> List<Int> {
+  var rises: List<Int> = if rng.chance(0.5) { [2, 1, -1, -2] } else { [2, -1, -1] }
+  while rises.size < count { rises.push(0) }
+  rng.shuffle(edit rises)
+  rises
+}
+
+fn slopes_for(edit rng: Rng, rise: Rise) -> (Slope, Slope) {
+  slope: Slope = if rise > 0 { :up } else { :down }
+  match rise.abs() {
+    0 => (:level, :level)
+    1 => if rng.chance(0.5) { (slope, :level) } else { (:level, slope) }
+    else => (slope, slope)
+  }
+}
+
+// Lays the bays end to end, with the first landing at `start`.
+pub fn lay(bays: [Bay], start: Point) -> List<Tile> {
+  var tiles = List<Tile>(), at = start
+  var enters = (bays.last() else return tiles).heading
+  for bay in bays {
+    for slope in [Slope.level, bay.slopes.0, bay.slopes.1] {
+      tiles.push(Tile { at, enters, leaves: bay.heading, slope })
+      at = at.moved(bay.heading, 2).raised(slope.rise)
+      enters = bay.heading
+    }
+  }
+
+  tiles
+}
+
+pub fn is_landing(tile_index: Int) -> Bool { tile_index % tiles_per_bay == 0 }
+
+pub fn landings(tiles: [Tile]) -> List<Tile> { tiles.chunks(tiles_per_bay).map(bay => bay[0]) }

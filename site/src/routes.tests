@@ -1,0 +1,26 @@
+import random
+import ./circuit { Circuit }
+
+const origin = Point { x: 0, y: 0, z: 0 }
+
+fn circuit_for(seed: u32, is_false: Bool, breadth: Breadth) -> Circuit {
+  var rng = random.new(seed)
+  Circuit.close(lay(propose(edit rng, is_false, breadth), origin)) else panic("it should close")
+}
+
+test "a false route climbs 18 steps more than it goes down" (seed: u32, breadth: Breadth) {
+  circuit = circuit_for(seed, true, breadth)
+  expect circuit.steps_up() - circuit.steps_down() == 18
+  expect circuit.false_joint()?.exit.heading.leads_away_from_viewer() == true
+}
+
+test "an honest route has stairs, and really closes" (seed: u32, breadth: Breadth) {
+  circuit = circuit_for(seed, false, breadth)
+  expect circuit.steps_up() > 0 and circuit.false_joint() is none
+}
+
+test "landings are level, and fall on the lattice" (seed: u32, is_false: Bool, breadth: Breadth) {
+  for landing in landings(circuit_for(seed, is_false, breadth).tiles) {
+    expect landing.slope == :level and landing.at.x % 6 == 0 and landing.at.y % 6 == 0
+  }
+}
