@@ -1,0 +1,44 @@
+fn plain(seed: Str, height: Int, paradoxes: Int) -> Design { Design { seed, height, paradoxes } }
+
+test "a tower has the storeys and the paradoxes that were asked for" (design: Design) {
+  storeys = grow_storeys(design)
+  expect storeys.size == design.height
+  expect storeys.count(storey => storey.circuit.is_endless()) == design.paradoxes
+  expect false_joints(storeys).size == design.paradoxes
+}
+
+test "no masonry passes through other masonry, or the ground" (design: Design) {
+  storeys = grow_storeys(design)
+  walkways = storeys.flat_map(storey => storey.circuit.tiles.map(block_of))
+  for i, block in walkways {
+    expect block.bottom >= 0 and not walkways[..i].any(other => other.overlaps(block))
+  }
+
+  for support in storeys.flat_map(storey => storey.supports) {
+    // A pier shares the headroom of the landing that it stands on, and nothing else.
+    met = walkways.filter(block => block.overlaps(support.block())).map(block => block.top - 2)
+    if support.foot is :landing(z) { expect met == [z] } else { expect met.is_empty() }
+  }
+}
+
+test "even the most crowded towers keep their joints in view, and stay compact" {
+  for seed in 0..60 {
+    storeys = grow_storeys(plain("{seed}", 6, 6))
+    expect shows_every_joint(storeys)
+    expect storeys[5].circuit.tiles.all(tile => tile.at.z < 80)
+  }
+}
+
+test "a pier in front of a joint is noticed" {
+  var storeys = grow_storeys(plain("heron", 2, 2))
+  at = storeys[0].circuit.tiles[0].at
+  landing = Point { x: at.x + 30, y: at.y + 30, z: at.z + 40 }
+  storeys[1].supports.push(Support { landing, foot: :ground })
+  expect not shows_every_joint(storeys)
+}
+
+test "a seed always grows the same walls, whatever the ornaments" {
+  walls = grow_storeys(plain("heron", 3, 2))
+  expect walls == grow_storeys(Design { ..plain(" heron ", 3, 2), ornaments: [], abundance: 1 })
+  expect walls != grow_storeys(plain("egret", 3, 2))
+}

@@ -1,0 +1,64 @@
+// The masonry of a tower: its storeys, and what holds them up.
+import ./circuit { Circuit, FalseJoint, Tile }
+import ./grid { Point }
+import ./routes { tiles_per_bay }
+import ./sight { Block }
+
+// An arch springs from this far below its landing.
+pub const arch_depth = 3
+pub const corbel_depth = 2
+pub const headroom = 2
+
+// A pier stands on the ground, or on a landing at that height. A corbel just hangs.
+pub type Foot = ground | landing(Int) | corbel
+
+pub data Support { landing: Point, foot: Foot }
+pub data Storey { circuit: Circuit, supports: List<Support> }
+
+pub fn Support.block(self) -> Block {
+  top = @landing.z - arch_depth
+  bottom = match @foot {
+    :ground => 0
+    :landing(height) => height
+    :corbel => top - corbel_depth
+  }
+
+  Block { x: @landing.x, y: @landing.y, bottom, top }
+}
+
+// The room that a tile takes up, with its arch, its railings and whoever is on it.
+pub fn block_of(tile: Tile) -> Block {
+  Block.around(tile.at, min(tile.slope.rise, 0) - arch_depth, max(tile.slope.rise, 0) + headroom)
+}
+
+pub fn Storey.blocks(self) -> List<Block> {
+  @circuit.tiles.map(block_of) + @supports.map(support => support.block())
+}
+
+// The two spans and the landing that meet at a joint are a part of it, so they don't count.
+fn Storey.hides_own(self, joint: FalseJoint) -> Bool {
+  tiles = @circuit.tiles
+  for i in tiles_per_bay..tiles.size - (tiles_per_bay - 1) {
+    if block_of(tiles[i]).hides(joint) { return true }
+  }
+
+  @supports.any(support => support.block().hides(joint))
+}
+
+pub fn false_joints(storeys: [Storey]) -> List<FalseJoint> {
+  storeys.filter_map(storey => storey.circuit.false_joint())
+}
+
+// Whether all of the masonry leaves every false joint in plain view.
+pub fn shows_every_joint(storeys: [Storey]) -> Bool {
+  blocks = storeys.map(storey => storey.blocks())
+  for i, storey in storeys {
+    joint = storey.circuit.false_joint() else continue
+    if storey.hides_own(joint) { return false }
+    for j, others in blocks {
+      if j != i and others.any(block => block.hides(joint)) { return false }
+    }
+  }
+
+  true
+}
