@@ -4,14 +4,15 @@ import random { Rng }
 import ./circuit { Circuit, FalseJoint, Tile }
 import ./design { Design }
 import ./grid { Point }
-import ./routes { Breadth, landings }
+import ./routes { Bay, Breadth, bay_length, landings }
 import ./sight { Block }
-import ./structure { Foot, Storey, Support, block_of, false_joints, shows_every_joint }
+import ./structure { Foot, Storey, Support, arch_depth, false_joints }
 
 const ground_floor_height = 8
-const storey_height = 10
-const candidates_wanted = 14
-const tries_at_each_height = 60
+const storey_height = 12
+const candidates_wanted = 16
+const tries_per_round = 60
+const least_piers = 2
 
 // A gateway and an arch have to fit between a landing and the one that stands on it.
 const least_clearance = 8
@@ -19,7 +20,7 @@ const least_clearance = 8
 pub fn grow_storeys(design: Design) -> List<Storey> {
   var rng = design.rng(:walls), storeys = List<Storey>()
   for floor, is_false in which_are_false(edit rng, design) {
-    storey = grow_storey(edit rng, storeys, is_false, breadth_at(floor, design.height))
+    storey = grow_storey(edit rng, Site.above(storeys), is_false, breadth_at(floor, design.height))
     storeys.push(storey)
   }
 
@@ -39,112 +40,117 @@ fn breadth_at(floor: Int, height: Int) -> Breadth {
   if floor * 3 < height { :grand } else if floor + 1 < height { :middling } else { :small }
 }
 
-// A storey that's high enough hides nothing, so one that won't fit is lifted until it does.
-fn grow_storey(edit rng: Rng, below: [Storey], is_false: Bool, breadth: Breadth) -> Storey {
-  var height = match below.last() {
+// What a new storey has to respect. `decks` has the height of the highest walkway in each column.
+data Site { storeys: [Storey], decks: Map<(Int, Int), Int>, joints: List<FalseJoint>, height: Int }
+
+fn Site.above(storeys: [Storey]) -> Site {
+  tiles = storeys.flat_map(storey => storey.circuit.tiles)
+  var decks = Map<(Int, Int), Int>()
+  for tile in tiles { decks[(tile.at.x, tile.at.y)] = tile.at.z }
+  height = match storeys.last() {
     some(storey) => middle_of(storey.circuit.tiles).z + storey_height
     none => ground_floor_height
   }
 
+  Site { storeys, decks, joints: false_joints(storeys), height }
+}
+
+fn Site.deck_under(self, at: Point) -> Int? { @decks.get((at.x, at.y)) }
+
+// A storey that's far enough from the rest hides nothing, so one that won't fit is given more and
+// more slack until it does.
+fn grow_storey(edit rng: Rng, site: Site, is_false: Bool, breadth: Breadth) -> Storey {
+  var slack = 0
   loop {
     var candidates = List<Storey>()
-    for _ in 0..tries_at_each_height {
-      tiles = propose_tiles(edit rng, below, is_false, breadth, height)
-      candidates.push(fit(tiles, below) else continue)
+    for _ in 0..tries_per_round {
+      bays = routes.propose(edit rng, is_false, breadth)
+      candidates.push(
+        fit(place(edit rng, bays, site.height + slack, 1 + slack), site) else continue
+      )
       if candidates.size == candidates_wanted { break }
     }
 
-    if candidates.min_by(storey => ugliness(storey, below)) is some(best) { return best }
-    height += 1
+    if candidates.min_by(storey => ugliness(storey, site)) is some(best) { return best }
+    slack += 1
   }
 }
 
-// Lays a route so that one of its landings is over one of the storey below.
-fn propose_tiles(
-  edit rng: Rng,
-  below: [Storey],
-  is_false: Bool,
-  breadth: Breadth,
-  height: Int,
-) -> List<Tile> {
-  bays = routes.propose(edit rng, is_false, breadth)
-  trial = routes.lay(bays, Point { x: 0, y: 0, z: 0 })
-  own = any_landing(edit rng, trial)
-  anchor = if below.last() is some(storey) {
-    any_landing(edit rng, storey.circuit.tiles)
-  } else {
-    own
-  }
-
-  routes.lay(bays, Point {
-    x: anchor.x - own.x,
-    y: anchor.y - own.y,
-    z: height - middle_of(trial).z,
-  })
-}
-
-fn any_landing(edit rng: Rng, tiles: [Tile]) -> Point {
-  (rng.choice(landings(tiles)) else panic("every route has landings")).at
+// Lays the bays at about this height, with their landings on the lattice and their middle near
+// the tower's axis.
+fn place(edit rng: Rng, bays: [Bay], height: Int, drift: Int) -> List<Tile> {
+  middle = middle_of(routes.lay(bays, Point { x: 0, y: 0, z: 0 }))
+  x = (rng.between(-drift, bay_length + drift) - middle.x).floor_div(bay_length) * bay_length
+  y = (rng.between(-drift, bay_length + drift) - middle.y).floor_div(bay_length) * bay_length
+  routes.lay(bays, Point { x, y, z: height - middle.z })
 }
 
 // Makes a storey of the tiles, unless it would break a rule.
-fn fit(tiles: [Tile], below: [Storey]) -> Storey? {
-  circuit = try Circuit.close(tiles)
-  under = below.flat_map(storey => storey.circuit.tiles)
-  if not is_clear_of(tiles, under) { return none }
+fn fit(tiles: [Tile], site: Site) -> Storey? {
+  if not has_room(tiles, site) { return none }
+  supports = landings(tiles).map(landing => support_for(landing, site))
+  if supports.count(support => support.foot != :corbel) < least_piers { return none }
 
-  joints = false_joints(below)
-  supports = landings(tiles).map(landing => support_for(landing.at, under, joints))
-  if supports.count(support => support.foot != :corbel) < 3 { return none }
-
-  var storeys: List<Storey> = below
-  storeys.push(Storey { circuit, supports })
-  if shows_every_joint(storeys) { storeys.pop() } else { none }
+  storey = Storey { circuit: try Circuit.close(tiles), supports }
+  if storey.keeps_joints_in_view(site.storeys) { storey } else { none }
 }
 
-fn is_clear_of(tiles: [Tile], under: [Tile]) -> Bool {
+fn has_room(tiles: [Tile], site: Site) -> Bool {
   for i, tile in tiles {
-    if tile.at.z <= structure.arch_depth { return false }
-    if tiles[..i].any(other => is_same_column(tile.at, other.at)) { return false }
-    if height_under(tile.at, under) is some(z) and tile.at.z - z < least_clearance { return false }
+    if tile.at.z <= arch_depth { return false }
+    if tiles[..i].any(other => other.at.x == tile.at.x and other.at.y == tile.at.y) { return false }
+    if site.deck_under(tile.at) is some(z) and tile.at.z - z < least_clearance { return false }
   }
 
   true
 }
 
-fn is_same_column(a: Point, b: Point) -> Bool { a.x == b.x and a.y == b.y }
+// A landing gets a pier, unless that would hide a joint or clutter the picture. Above the ground
+// floor, only corners get one, and a long one has to keep out of the way of the storey below.
+fn support_for(landing: Tile, site: Site) -> Support {
+  foot: Foot = if site.deck_under(landing.at) is some(z) { :landing(z) } else { :ground }
+  pier = Support { landing: landing.at, foot }
+  below = site.storeys.last() else return pier
 
-// The tiles are in order of their storeys, so the last in a column is the highest.
-fn height_under(at: Point, under: [Tile]) -> Int? {
-  under.last_where(tile => is_same_column(tile.at, at))?.at.z
+  block = pier.block()
+  is_unwanted = landing.enters == landing.leaves
+    or site.joints.any(joint => block.hides(joint))
+    or (not stands_on(pier, below) and decks_covered([block], below.circuit.tiles) > 1)
+  if is_unwanted { Support { ..pier, foot: :corbel } } else { pier }
 }
 
-// A landing gets a pier, unless that would hide a joint or be a long bar across the picture.
-fn support_for(landing: Point, under: [Tile], joints: [FalseJoint]) -> Support {
-  foot: Foot = if height_under(landing, under) is some(z) { :landing(z) } else { :ground }
-  pier = Support { landing, foot }
-  block = pier.block()
-  is_long = block.top - block.bottom > storey_height + 2
-  if joints.any(joint => block.hides(joint)) or (is_long and decks_covered([block], under) > 2) {
-    return Support { landing, foot: :corbel }
-  }
-
-  pier
+fn stands_on(support: Support, below: Storey) -> Bool {
+  :landing(z) = support.foot else return false
+  below.circuit.tiles.any(tile => tile.at == Point { ..support.landing, z })
 }
 
 fn decks_covered(blocks: [Block], tiles: [Tile]) -> Int {
   tiles.count(tile => blocks.any(block => block.covers(Block.around(tile.at, 0, 1))))
 }
 
-// A good storey stands on piers, hides little of the one below, and keeps the tower upright.
-fn ugliness(storey: Storey, below: [Storey]) -> Int {
-  first = below.first() else return 0
-  base = middle_of(first.circuit.tiles)
-  middle = middle_of(storey.circuit.tiles)
-  lean = (middle.x - base.x).abs() + (middle.y - base.y).abs()
-  hanging = storey.supports.count(support => support.foot == :corbel)
-  hidden = decks_covered(storey.blocks(), below[below.size - 1].circuit.tiles)
-  lean + 3 * hanging + hidden
+// A good storey is easy to follow round, stands on the one below, hides little of it, and keeps
+// the tower upright.
+fn ugliness(storey: Storey, site: Site) -> Int {
+  tiles = storey.circuit.tiles
+  middle = middle_of(tiles)
+  own = 3 * tangle(tiles) + (middle.x - middle.y).abs()
+  below = site.storeys.last() else return own
+  own
+    + decks_covered(storey.blocks(), below.circuit.tiles)
+    - 3 * storey.supports.count(support => stands_on(support, below))
+}
+
+// How many times one part of a route passes over another in the drawing.
+fn tangle(tiles: [Tile]) -> Int {
+  decks = tiles.map(tile => Block.around(tile.at, 0, 1))
+  var count = 0
+  for i, near in decks {
+    for apart in 4..tiles.size - 3 {
+      if near.covers(decks[(i + apart) % tiles.size]) { count += 1 }
+    }
+  }
+
+  count
 }
 
 fn middle_of(tiles: [Tile]) -> Point {

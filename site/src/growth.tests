@@ -1,3 +1,5 @@
+import ./structure { block_of }
+
 fn plain(seed: Str, height: Int, paradoxes: Int) -> Design { Design { seed, height, paradoxes } }
 
 test "a tower has the storeys and the paradoxes that were asked for" (design: Design) {
@@ -24,7 +26,12 @@ test "no masonry passes through other masonry, or the ground" (design: Design) {
 test "even the most crowded towers keep their joints in view, and stay compact" {
   for seed in 0..60 {
     storeys = grow_storeys(plain("{seed}", 6, 6))
-    expect shows_every_joint(storeys)
+    for i, storey in storeys {
+      joint = storey.circuit.false_joint() else panic("every storey should be false")
+      others = (storeys[..i] + storeys[i + 1..]).flat_map(other => other.blocks())
+      expect not others.any(block => block.hides(joint))
+    }
+
     expect storeys[5].circuit.tiles.all(tile => tile.at.z < 80)
   }
 }
@@ -34,7 +41,8 @@ test "a pier in front of a joint is noticed" {
   at = storeys[0].circuit.tiles[0].at
   landing = Point { x: at.x + 30, y: at.y + 30, z: at.z + 40 }
   storeys[1].supports.push(Support { landing, foot: :ground })
-  expect not shows_every_joint(storeys)
+  expect not storeys[1].keeps_joints_in_view(storeys[..1])
+  expect not storeys[0].keeps_joints_in_view(storeys[1..])
 }
 
 test "a seed always grows the same walls, whatever the ornaments" {

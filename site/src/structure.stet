@@ -49,16 +49,13 @@ pub fn false_joints(storeys: [Storey]) -> List<FalseJoint> {
   storeys.filter_map(storey => storey.circuit.false_joint())
 }
 
-// Whether all of the masonry leaves every false joint in plain view.
-pub fn shows_every_joint(storeys: [Storey]) -> Bool {
-  blocks = storeys.map(storey => storey.blocks())
-  for i, storey in storeys {
-    joint = storey.circuit.false_joint() else continue
-    if storey.hides_own(joint) { return false }
-    for j, others in blocks {
-      if j != i and others.any(block => block.hides(joint)) { return false }
-    }
-  }
+fn Storey.hides_any(self, joints: [FalseJoint]) -> Bool {
+  @blocks().any(block => joints.any(joint => block.hides(joint)))
+}
 
-  true
+// Whether this storey can join the others with no masonry in front of a joint, its own or theirs.
+pub fn Storey.keeps_joints_in_view(self, others: [Storey]) -> Bool {
+  if @hides_any(false_joints(others)) { return false }
+  joint = @circuit.false_joint() else return true
+  not @hides_own(joint) and not others.any(other => other.hides_any([joint]))
 }

@@ -1,0 +1,91 @@
+import random
+import ./camera { Spot }
+import ./design { Design }
+import ./growth { grow_storeys }
+import ./shapes { Face }
+import ./sight { Block }
+import ./structure { block_of }
+
+fn keeps_inside(solid: Solid, block: Block) -> Bool {
+  slack = 0.000001
+  solid.column.x == block.x
+    and solid.column.y == block.y
+    and solid.shapes
+      .flat_map(shape => shape.points())
+      .all(
+        point => (point.x - F64(block.x)).abs() <= 1.0 + slack
+          and (point.y - F64(block.y)).abs() <= 1.0 + slack
+          and F64(block.bottom) - slack <= point.z <= F64(block.top) + slack
+      )
+}
+
+test "the masonry keeps inside the blocks that the rules reason about" (design: Design) {
+  for storey in grow_storeys(design) {
+    tiles = storey.circuit.tiles
+    for i, solid in walkways.model(tiles) { expect keeps_inside(solid, block_of(tiles[i])) }
+    for support in storey.supports {
+      expect piers.model(support).all(solid => keeps_inside(solid, support.block()))
+    }
+  }
+}
+
+// A face as it lies on the plate, for the slow model below.
+data Sheet { face: Face, outline: List<Spot> }
+
+fn sheets_in_painting_order(scene: Scene, camera: Camera) -> List<Sheet> {
+  var faces = List<Face>()
+  for i in painting_order(scene.solids, camera) {
+    for shape in scene.solids[i].shapes {
+      if shape is :stone(face) { faces.push(face) }
+      if shape is :drawn(several, pen) and pen.is_filled { faces.extend(several) }
+    }
+  }
+
+  faces
+    .filter(face => camera.faces(face.normal))
+    .map(face => Sheet { face, outline: face.corners.map(corner => camera.project(corner)) })
+}
+
+fn encloses(outline: [Spot], spot: Spot) -> Bool {
+  var is_inside = false
+  for i, a in outline {
+    b = outline[(i + 1) % outline.size]
+    if (a.y > spot.y) != (b.y > spot.y)
+        and spot.x < a.x + (spot.y - a.y) * (b.x - a.x) / (b.y - a.y) {
+      is_inside = not is_inside
+    }
+  }
+
+  is_inside
+}
+
+fn dot(a: Vec, b: Vec) -> F64 { a.x * b.x + a.y * b.y + a.z * b.z }
+
+// How far toward the eye a ray from `start` goes before it meets the face's plane.
+fn distance_to(face: Face, start: Vec, camera: Camera) -> F64 {
+  eye = Vec(camera.eye_x * camera.tilt_cosine, camera.eye_y * camera.tilt_cosine, camera.tilt_sine)
+  (dot(face.normal, face.corners[0]) - dot(face.normal, start)) / dot(face.normal, eye)
+}
+
+test "at each place, the face that's painted last is the one nearest the eye" {
+  var rng = random.new(7)
+  for turn in [0.0, 20.0, 45.0, 100.0, 170.0, -70.0, -135.0] {
+    scene = Scene.of(grow_storeys(Design { seed: "{turn}", height: 3, paradoxes: 2 }))
+    camera = Camera(turn)
+    sheets = sheets_in_painting_order(scene, camera)
+    var overlaps = 0
+    for _ in 0..1500 {
+      near = (rng.choice(scene.solids) else panic("a tower has solids")).middle
+      start = near.plus(Vec(rng.normal(), rng.normal(), rng.normal()).times(0.5))
+      spot = camera.project(start)
+      distances = sheets
+        .filter(sheet => encloses(sheet.outline, spot))
+        .map(sheet => distance_to(sheet.face, start, camera))
+      if distances.size > 1 { overlaps += 1 }
+      painted = distances.last() else continue
+      expect distances.all(distance => distance <= painted + 0.000001)
+    }
+
+    expect overlaps > 500
+  }
+}
