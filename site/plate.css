@@ -1,19 +1,29 @@
 /* How the engraving is inked. */
 .engraving {
   --paper: #f3ead3;
+  --highlight: #fffbf0;
+  --light-wash: #e9d8b4;
+  --deep-wash: #bfa37a;
   --ink: #2a2018;
+  --faint-ink: #7d6e5b;
   stroke-linecap: round;
   stroke-linejoin: round;
 }
 
 .engraving .paper { fill: var(--paper) }
+.engraving .light-wash { fill: var(--light-wash) }
+.engraving .deep-wash { fill: var(--deep-wash) }
 .engraving .ruling { fill: var(--ink) }
 
-.engraving :is(.lit, .half_lit, .shaded, .dark, .line) { stroke: var(--ink); stroke-width: 0.9 }
-.engraving .lit { fill: var(--paper) }
+.engraving :is(.lit, .half_lit, .shaded, .dark, .paving, .line) { stroke: var(--ink); stroke-width: 0.8 }
+.engraving .lit { fill: var(--highlight) }
+.engraving .paving { fill: var(--paper) }
 .engraving .half_lit { fill: url(#half-lit) }
 .engraving .shaded { fill: url(#shaded) }
 .engraving .dark { fill: url(#dark) }
 .engraving .ink { fill: var(--ink) }
 .engraving .line { fill: none }
-.engraving .hairline { fill: none; stroke: var(--ink); stroke-width: 0.5 }
+.engraving .hairline { fill: none; stroke: var(--ink); stroke-width: 0.45 }
+.engraving .heavy_line { fill: none; stroke: var(--ink); stroke-width: 1.6 }
+.engraving .faint_line { fill: none; stroke: var(--faint-ink); stroke-width: 0.55 }
+.engraving .mist { fill: var(--paper); stroke: var(--faint-ink); stroke-width: 0.8 }

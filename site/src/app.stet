@@ -3,8 +3,9 @@ import ./growth { grow_storeys }
 import ./plate { Plate }
 import ./scene { Scene }
 
-live scene = Scene.of(grow_storeys(Design { seed: "heron", height: 3, paradoxes: 3 }))
+live design = Design { seed: "heron", height: 3, paradoxes: 3 }
+live scene = Scene.of(grow_storeys(@design))
 
 view Page() {
-  <main><Plate scene={@scene}/></main>
+  <main><Plate design={@design} scene={@scene}/></main>
 }

@@ -1,24 +1,46 @@
 // The engraving itself. Its inks are in plate.css.
-import ./camera { Camera, Rect }
+import ./camera { Camera, Rect, Vec }
+import ./design { Design }
 import ./engraver { Mark }
 import ./scene { Scene }
+import ./scenery { backdrop }
 
 const width = 720
 const height = 960
-const tower_frame = Rect { left: 70.0, top: 50.0, right: 650.0, bottom: 870.0 }
+const border = Rect { left: 24.0, top: 24.0, right: 696.0, bottom: 900.0 }
+const tower_frame = Rect { left: 44.0, top: 36.0, right: 676.0, bottom: 886.0 }
 
-pub view Plate(scene: Scene) {
+pub view Plate(design: Design, scene: Scene) {
+  live scenery = backdrop(design.rng(:scenery), border, horizon_behind(scene))
   live picture = scene.picture(Camera(0.0), tower_frame)
 
   <svg class="engraving" viewBox="0 0 {width} {height}" role="img" aria-label="An impossible tower">
     <Hatching/>
     <rect class="paper" width={width} height={height}/>
+    <Marks marks={@scenery}/>
+    <Border/>
     <Marks marks={@picture.marks}/>
   </svg>
 }
 
+// The sea has to reach a little way past the island, or the island would float in the sky.
+fn horizon_behind(scene: Scene) -> F64 {
+  camera = Camera(0.0).fitted(scene.extent, tower_frame)
+  shore = scene.terrace.middle.plus(Vec(-1.0, -1.0, 0.0).times(scene.terrace.radius * 0.8))
+  min(camera.project(shore).y - 30.0, 600.0)
+}
+
 pub view Marks(marks: [Mark]) {
   for i, mark in marks key i { <path class={mark.pen.name} d={mark.path}/> }
+}
+
+view Border() {
+  <path class="line" d={outline(border, 0.0)}/>
+  <path class="heavy_line" d={outline(border, 5.0)}/>
+}
+
+fn outline(rect: Rect, outset: F64) -> Text {
+  "M{rect.left - outset} {rect.top - outset}H{rect.right + outset}V{rect.bottom + outset}H{rect.left - outset}Z"
 }
 
 // The lines are ruled on the paper and not on the stone, so they run straight over a false joint.
@@ -31,8 +53,8 @@ view Hatching() {
       patternUnits="userSpaceOnUse"
       patternTransform="rotate(30)"
     >
-      <rect class="paper" width="30" height="3.6"/>
-      <rect class="ruling" y="1" width="30" height="0.4"/>
+      <rect class="light-wash" width="30" height="3.6"/>
+      <rect class="ruling" y="1" width="30" height="0.3"/>
     </pattern>
     <pattern
       id="shaded"
@@ -41,8 +63,8 @@ view Hatching() {
       patternUnits="userSpaceOnUse"
       patternTransform="rotate(-30)"
     >
-      <rect class="paper" width="30" height="2.2"/>
-      <rect class="ruling" y="0.6" width="30" height="1.15"/>
+      <rect class="deep-wash" width="30" height="2.2"/>
+      <rect class="ruling" y="0.6" width="30" height="0.8"/>
     </pattern>
     <pattern
       id="dark"
@@ -52,7 +74,7 @@ view Hatching() {
       patternTransform="rotate(45)"
     >
       <rect class="ruling" width="2.2" height="2.2"/>
-      <rect class="paper" x="0.5" y="0.5" width="1.2" height="1.2"/>
+      <rect class="deep-wash" x="0.5" y="0.5" width="1.2" height="1.2"/>
     </pattern>
   </defs>
 }

@@ -2,12 +2,14 @@
 import ./camera { Camera, Rect, Vec }
 import ./engraver { Mark, engrave, painting_order }
 import ./piers
+import ./railings
 import ./shapes { Solid }
 import ./structure { Storey }
+import ./terrace { Terrace }
 import ./walkways
 
 // The picture is fitted around the points of `extent`.
-pub data Scene { solids: List<Solid>, extent: List<Vec> }
+pub data Scene { terrace: Terrace, solids: List<Solid>, extent: List<Vec> }
 
 pub data Picture { camera: Camera, marks: List<Mark> }
 
@@ -15,10 +17,12 @@ pub fn Scene.of(storeys: [Storey]) -> Scene {
   var solids = List<Solid>()
   for storey in storeys {
     solids.append(walkways.model(storey.circuit.tiles))
+    solids.append(railings.model(storey.circuit.tiles))
     solids.append(storey.supports.flat_map(piers.model))
   }
 
-  Scene { extent: solids.flat_map(ends_of), solids }
+  terrace = Terrace.under(storeys)
+  Scene { extent: terrace.waterline() + solids.flat_map(ends_of), terrace, solids }
 }
 
 fn ends_of(solid: Solid) -> List<Vec> {
@@ -28,6 +32,7 @@ fn ends_of(solid: Solid) -> List<Vec> {
 
 pub fn Scene.picture(self, from: Camera, frame: Rect) -> Picture {
   camera = from.fitted(@extent, frame)
-  marks = painting_order(@solids, camera).flat_map(i => engrave(@solids[i].shapes, camera))
+  var marks = engrave(@terrace.model(), camera)
+  for i in painting_order(@solids, camera) { marks.append(engrave(@solids[i].shapes, camera)) }
   Picture { camera, marks }
 }

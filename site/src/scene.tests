@@ -23,6 +23,10 @@ test "the masonry keeps inside the blocks that the rules reason about" (design: 
   for storey in grow_storeys(design) {
     tiles = storey.circuit.tiles
     for i, solid in walkways.model(tiles) { expect keeps_inside(solid, block_of(tiles[i])) }
+    for solid in railings.model(tiles) {
+      expect tiles.any(tile => keeps_inside(solid, block_of(tile)))
+    }
+
     for support in storey.supports {
       expect piers.model(support).all(solid => keeps_inside(solid, support.block()))
     }
@@ -87,5 +91,14 @@ test "at each place, the face that's painted last is the one nearest the eye" {
     }
 
     expect overlaps > 500
+  }
+}
+
+test "every pier that reaches the ground stands on the paving" (design: Design) {
+  storeys = grow_storeys(design)
+  terrace = Terrace.under(storeys)
+  for support in storeys.flat_map(storey => storey.supports) {
+    if support.foot != :ground { continue }
+    expect terrace.carries(support.landing.x, support.landing.y)
   }
 }

@@ -10,8 +10,12 @@ pub table Pen | is_filled: Bool {
   shaded      | true
   dark        | true
   ink         | true
+  paving      | true
+  mist        | true
+  heavy_line  | false
   line        | false
   hairline    | false
+  faint_line  | false
 }
 
 // A flat outline, which is only drawn while its normal is turned toward the viewer.
@@ -24,6 +28,9 @@ pub type Shape = stone(Face) | drawn(faces: List<Face>, pen: Pen)
 pub data Solid { column: Column, shapes: List<Shape>, bottom: F64, top: F64, middle: Vec }
 
 pub const upward = Vec(0.0, 0.0, 1.0)
+
+// A line that can be seen from every side.
+pub fn wire(take corners: List<Vec>) -> Face { Face { corners, normal: upward } }
 
 pub fn Shape.points(self) -> List<Vec> {
   match self {
