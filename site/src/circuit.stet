@@ -19,6 +19,11 @@ pub fn Tile.exit(self) -> End {
   End { at: @at.moved(@leaves, 1).raised(@slope.rise), heading: @leaves }
 }
 
+// Whether no walkway meets this side of the tile.
+pub fn Tile.is_open_on(self, side: Heading) -> Bool {
+  side != @leaves and side != @enters.opposite()
+}
+
 // Two ends that are apart in space and meet in the drawing.
 pub type FalseJoint { pub readonly exit: End, pub readonly entry: End }
   claim share_a_line_of_sight(@exit.at, @entry.at) and @exit.heading == @entry.heading

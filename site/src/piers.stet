@@ -59,6 +59,7 @@ pub fn gateway(at: Point, height: F64) -> List<Solid> {
     (-half_width, height),
     (-half_width, 0.0),
   ]
+  pierced_wall = opening + wall
   all_round(at).map(side => {
     reveals = sweep(
       opening,
@@ -71,7 +72,7 @@ pub fn gateway(at: Point, height: F64) -> List<Solid> {
     ]))
     side.solid([
       :drawn(reveals, :dark),
-      :stone(side.front(half_width, opening + wall)),
+      :stone(side.front(half_width, pierced_wall)),
       :drawn(imposts + courses(side, opening[opening.size / 2].1 + 0.3, height), :hairline),
     ])
   })

@@ -11,7 +11,7 @@ const border = Rect { left: 24.0, top: 24.0, right: 696.0, bottom: 900.0 }
 const tower_frame = Rect { left: 44.0, top: 36.0, right: 676.0, bottom: 886.0 }
 
 pub view Plate(design: Design, scene: Scene) {
-  live scenery = backdrop(design.rng(:scenery), border, horizon_behind(scene))
+  live scenery = backdrop(design, border, horizon_behind(scene))
   live picture = scene.picture(Camera(0.0), tower_frame)
 
   <svg class="engraving" viewBox="0 0 {width} {height}" role="img" aria-label="An impossible tower">

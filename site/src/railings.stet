@@ -2,7 +2,7 @@
 import ./circuit { Tile, steps_per_flight }
 import ./routes { is_landing }
 import ./shapes { Face, Frame, Solid, all_round, wire }
-import ./walkways { frame_of, is_open_side }
+import ./walkways { frame_of }
 
 const inset = 0.74
 const rail_height = 0.62
@@ -38,7 +38,7 @@ fn span_rail(tile: Tile, aside: F64) -> Solid {
 
 // An open side is railed off. Where a walkway arrives, two stubs reach out to meet its rails.
 fn landing_rail(tile: Tile, side: Frame) -> Solid {
-  is_open = is_open_side(tile, side.heading)
+  is_open = tile.is_open_on(side.heading)
   places: List<F64> = if is_open { [-inset, 0.0] } else { [-inset] }
   balusters = places.map(aside => wire([
     side.point(inset, aside, 0.0),

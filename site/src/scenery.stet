@@ -2,11 +2,13 @@
 // plate.
 import random { Rng }
 import ./camera { Rect, Spot }
+import ./design { Design }
 import ./engraver { Mark }
 
 const sky_ruling = 3.4
 
-pub fn backdrop(take rng: Rng, frame: Rect, horizon: F64) -> List<Mark> {
+pub fn backdrop(design: Design, frame: Rect, horizon: F64) -> List<Mark> {
+  var rng = design.rng(:scenery)
   var marks = sky(Rect { ..frame, bottom: horizon })
 
   // The tower takes the middle of the plate, so the moon keeps to one side.

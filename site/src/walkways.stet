@@ -1,6 +1,5 @@
 // Models the landings, and the stairs and arches between them.
 import ./circuit { Slope, Tile, steps_per_flight }
-import ./grid { Heading }
 import ./routes { tiles_per_bay }
 import ./shapes { Face, Flat, Frame, Shape, Solid, all_round, arc, cuboid, round_headed, sweep }
 import ./structure { arch_depth }
@@ -27,17 +26,12 @@ pub fn model(tiles: [Tile]) -> List<Solid> {
 
 pub fn frame_of(tile: Tile) -> Frame { Frame { at: tile.at, heading: tile.leaves } }
 
-// Whether no walkway meets this side of a tile.
-pub fn is_open_side(tile: Tile, side: Heading) -> Bool {
-  side != tile.leaves and side != tile.enters.opposite()
-}
-
 fn landing(tile: Tile) -> Solid {
   var shapes = cuboid(tile.at, 1.0, -F64(arch_depth), 0.0)
   var lines = List<Face>(), windows = List<Face>()
   for side in all_round(tile.at) {
     lines.push(side.front(1.0, [(-1.0, -coping), (1.0, -coping)]))
-    if is_open_side(tile, side.heading) {
+    if tile.is_open_on(side.heading) {
       lines.push(side.front(1.0, round_headed(0.42, -2.2, -0.72)))
       lines.push(side.front(1.0, [(-0.55, -2.2), (0.55, -2.2)]))
       windows.push(side.front(1.0, round_headed(0.26, -2.2, -0.9)))
@@ -99,9 +93,10 @@ fn half_span(tile: Tile, arch: HalfArch) -> Solid {
     shapes.push(:stone(face))
   }
 
+  profile = arch.underside + top
   var joints = List<Face>()
   for aside in [-half_width, half_width] {
-    shapes.push(:stone(frame.flank(aside, arch.underside + top)))
+    shapes.push(:stone(frame.flank(aside, profile)))
     joints.push(frame.flank(aside, arch.ring))
     for i, inner in arch.underside { joints.push(frame.flank(aside, [inner, arch.ring[i]])) }
   }

@@ -1,0 +1,56 @@
+// A finished tower, and what may be said about it.
+import ./circuit { Circuit }
+import ./design { Design }
+import ./growth { grow_storeys }
+import ./ornaments { Ornament, wishes }
+import ./structure { Storey }
+
+pub type Tower {
+  pub readonly storeys: List<Storey>,
+  pub readonly ornaments: List<Ornament>,
+  pub readonly left_out: List<Ornament>,
+}
+  // No ornament hides a false joint, on any storey.
+  claim every ornament in @ornaments {
+    every storey in @storeys {
+      if storey.circuit.false_joint() is some(joint) { not ornament.block().hides(joint) }
+    }
+  }
+
+pub fn Tower.grow(design: Design) -> Tower {
+  storeys = grow_storeys(design)
+  Tower.adorned(storeys, wishes(design, storeys))
+}
+
+pub fn Tower.adorned(storeys: [Storey], wished: [Ornament]) -> Tower {
+  claim result.storeys == storeys
+
+  // Hiding a joint is the only reason for leaving an ornament out.
+  claim result.ornaments == wished.filter(ornament => not hides_a_joint(ornament, storeys))
+  claim result.left_out == wished.filter(ornament => hides_a_joint(ornament, storeys))
+
+  Tower {
+    storeys,
+    ornaments: wished.filter(ornament => not hides_a_joint(ornament, storeys)),
+    left_out: wished.filter(ornament => hides_a_joint(ornament, storeys)),
+  }
+}
+
+fn hides_a_joint(ornament: Ornament, storeys: [Storey]) -> Bool {
+  claim result == any storey in storeys {
+    storey.circuit.false_joint() is some(joint) and ornament.block().hides(joint)
+  }
+
+  storeys.any(
+    storey => storey.circuit.false_joint() is some(joint) and ornament.block().hides(joint)
+  )
+}
+
+// The routes that the page advertises as endless. Being Circuits, they're all closed.
+pub fn Tower.endless_staircases(self) -> List<Circuit> {
+  claim every circuit in result { circuit.steps_up() > circuit.steps_down() }
+  claim result.size
+    == @storeys.count(storey => storey.circuit.steps_up() > storey.circuit.steps_down())
+
+  @storeys.filter(storey => storey.circuit.is_endless()).map(storey => storey.circuit)
+}
