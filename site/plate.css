@@ -5,6 +5,10 @@
   --light-wash: #e9d8b4;
   --deep-wash: #bfa37a;
   --ink: #2a2018;
+  --red: #c4432b;
+  --green: #86ad98;
+  --leaf: #6f8757;
+  --gold: #eebc4e;
   --faint-ink: #7d6e5b;
   stroke-linecap: round;
   stroke-linejoin: round;
@@ -15,12 +19,17 @@
 .engraving .deep-wash { fill: var(--deep-wash) }
 .engraving .ruling { fill: var(--ink) }
 
-.engraving :is(.lit, .half_lit, .shaded, .dark, .paving, .line) { stroke: var(--ink); stroke-width: 0.8 }
+.engraving :is(.lit, .half_lit, .shaded, .dark, .paving, .line, .red, .green, .leaf, .gold) { stroke: var(--ink); stroke-width: 0.8 }
 .engraving .lit { fill: var(--highlight) }
 .engraving .paving { fill: var(--paper) }
 .engraving .half_lit { fill: url(#half-lit) }
 .engraving .shaded { fill: url(#shaded) }
 .engraving .dark { fill: url(#dark) }
+.engraving .hatch { fill: url(#hatch) }
+.engraving .red { fill: var(--red) }
+.engraving .green { fill: var(--green) }
+.engraving .leaf { fill: var(--leaf) }
+.engraving .gold { fill: var(--gold) }
 .engraving .ink { fill: var(--ink) }
 .engraving .line { fill: none }
 .engraving .hairline { fill: none; stroke: var(--ink); stroke-width: 0.45 }

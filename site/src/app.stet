@@ -1,10 +1,10 @@
 import ./design { Design }
-import ./growth { grow_storeys }
 import ./plate { Plate }
 import ./scene { Scene }
+import ./tower { Tower }
 
 live design = Design { seed: "heron", height: 3, paradoxes: 3 }
-live scene = Scene.of(grow_storeys(@design))
+live scene = Scene.of(Tower.grow(@design))
 
 view Page() {
   <main><Plate design={@design} scene={@scene}/></main>

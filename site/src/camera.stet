@@ -48,6 +48,11 @@ pub fn Camera.rightward(self, at: Vec) -> F64 { at.x * @eye_y - at.y * @eye_x }
 // How far toward the viewer something is, along the ground.
 pub fn Camera.nearness(self, at: Vec) -> F64 { at.x * @eye_x + at.y * @eye_y }
 
+// The level move that goes this far to the viewer's right, and this far toward them.
+pub fn Camera.sideways(self, right: F64, nearer: F64) -> Vec {
+  Vec(right * @eye_y + nearer * @eye_x, nearer * @eye_y - right * @eye_x, 0.0)
+}
+
 pub fn Camera.project(self, at: Vec) -> Spot {
   Spot {
     x: @origin.x + @scale * @rightward(at),

@@ -1,7 +1,7 @@
 // Turns solids into the marks of an engraving, in the order that they have to be printed.
 import ./camera { Camera, Vec }
 import ./depth { Column, Quarter, back_to_front }
-import ./shapes { Face, Pen, Shape, Solid }
+import ./shapes { Face, Flat, Pen, Shape, Solid, Turning, wire }
 
 // `path` is the data of an SVG path.
 pub data Mark { path: Text, pen: Pen }
@@ -26,14 +26,18 @@ pub fn painting_order(solids: [Solid], camera: Camera) -> List<Int> {
 pub fn engrave(shapes: [Shape], camera: Camera) -> List<Mark> {
   var marks = List<Mark>()
   for shape in shapes {
-    mark = match shape {
-      :stone(face) => trace_faces([face], shading(face.normal, camera), camera)
-      :drawn(faces, pen) => trace_faces(faces, pen, camera)
+    match shape {
+      :stone(face) => marks.push(trace_faces([face], shading(face.normal, camera), camera))
+      :drawn(faces, pen) => marks.push(trace_faces(faces, pen, camera))
+      :turned(turning, pen) => marks.append(trace_turning(turning, pen, camera))
+      :cutout(at, outline, pen) => {
+        corners = outline.map(((right, up)) => at.plus(camera.sideways(right, 0.0)).raised(up))
+        marks.push(trace_faces([wire(corners)], pen, camera))
+      }
     }
-
-    if not mark.path.is_empty() { marks.push(mark) }
   }
 
+  marks.retain(mark => not mark.path.is_empty())
   marks
 }
 
@@ -57,4 +61,34 @@ fn trace_faces(faces: [Face], pen: Pen, camera: Camera) -> Mark {
   }
 
   Mark { path, pen }
+}
+
+// A round thing is its outline, some ribs, and a patch of shade down its right side.
+fn trace_turning(turning: Turning, pen: Pen, camera: Camera) -> List<Mark> {
+  ribs = [-50.0, -15.0, 20.0, 55.0].map(angle => wire(meridian(turning, angle, camera)))
+  [
+    trace_faces([gore(turning, -90.0, camera)], pen, camera),
+    trace_faces([gore(turning, 20.0, camera)], :hatch, camera),
+    trace_faces(ribs, :hairline, camera),
+  ]
+}
+
+// The part of the surface from some angle round to the right-hand edge.
+fn gore(turning: Turning, from: F64, camera: Camera) -> Face {
+  hem = List.filled_by(7, i => {
+    on_surface(turning.base, turning.profile[0], from + (90.0 - from) * F64(i) / 6.0, camera)
+  })
+
+  wire(meridian(turning, from, camera).reversed() + hem + meridian(turning, 90.0, camera))
+}
+
+fn meridian(turning: Turning, angle: F64, camera: Camera) -> List<Vec> {
+  turning.profile.map(ring => on_surface(turning.base, ring, angle, camera))
+}
+
+// `angle` is in degrees, to the right of the side that's nearest to the viewer.
+fn on_surface(base: Vec, ring: Flat, angle: F64, camera: Camera) -> Vec {
+  (radius, up) = ring
+  radians = angle.to_radians()
+  base.plus(camera.sideways(radius * radians.sin(), radius * radians.cos())).raised(up)
 }

@@ -76,5 +76,14 @@ view Hatching() {
       <rect class="ruling" width="2.2" height="2.2"/>
       <rect class="deep-wash" x="0.5" y="0.5" width="1.2" height="1.2"/>
     </pattern>
+    <pattern
+      id="hatch"
+      width="30"
+      height="1.8"
+      patternUnits="userSpaceOnUse"
+      patternTransform="rotate(-50)"
+    >
+      <rect class="ruling" y="0.6" width="30" height="0.65"/>
+    </pattern>
   </defs>
 }

@@ -1,11 +1,12 @@
 // A whole tower as solids, and a picture of it from some direction.
 import ./camera { Camera, Rect, Vec }
+import ./carvings
 import ./engraver { Mark, engrave, painting_order }
 import ./piers
 import ./railings
 import ./shapes { Solid }
-import ./structure { Storey }
 import ./terrace { Terrace }
+import ./tower { Tower }
 import ./walkways
 
 // The picture is fitted around the points of `extent`.
@@ -13,15 +14,16 @@ pub data Scene { terrace: Terrace, solids: List<Solid>, extent: List<Vec> }
 
 pub data Picture { camera: Camera, marks: List<Mark> }
 
-pub fn Scene.of(storeys: [Storey]) -> Scene {
+pub fn Scene.of(tower: Tower) -> Scene {
   var solids = List<Solid>()
-  for storey in storeys {
+  for storey in tower.storeys {
     solids.append(walkways.model(storey.circuit.tiles))
     solids.append(railings.model(storey.circuit.tiles))
     solids.append(storey.supports.flat_map(piers.model))
   }
 
-  terrace = Terrace.under(storeys)
+  solids.append(tower.ornaments.flat_map(carvings.model))
+  terrace = Terrace.under(tower.storeys)
   Scene { extent: terrace.waterline() + solids.flat_map(ends_of), terrace, solids }
 }
 

@@ -2,6 +2,8 @@ import random
 import ./camera { Spot }
 import ./design { Design }
 import ./growth { grow_storeys }
+import ./grid { Heading, Point }
+import ./ornaments { Form, Ornament }
 import ./shapes { Face }
 import ./sight { Block }
 import ./structure { block_of }
@@ -29,6 +31,15 @@ test "the masonry keeps inside the blocks that the rules reason about" (design: 
 
     for support in storey.supports {
       expect piers.model(support).all(solid => keeps_inside(solid, support.block()))
+    }
+  }
+}
+
+test "every ornament keeps inside the block that's tested against the joints" {
+  for form in Form.all {
+    for facing in Heading.all {
+      ornament = Ornament { form, at: Point { x: 4, y: -2, z: 9 }, facing }
+      expect carvings.model(ornament).all(solid => keeps_inside(solid, ornament.block()))
     }
   }
 }
@@ -74,7 +85,7 @@ fn distance_to(face: Face, start: Vec, camera: Camera) -> F64 {
 test "at each place, the face that's painted last is the one nearest the eye" {
   var rng = random.new(7)
   for turn in [0.0, 20.0, 45.0, 100.0, 170.0, -70.0, -135.0] {
-    scene = Scene.of(grow_storeys(Design { seed: "{turn}", height: 3, paradoxes: 2 }))
+    scene = Scene.of(Tower.grow(Design { seed: "{turn}", height: 3, paradoxes: 2, abundance: 10 }))
     camera = Camera(turn)
     sheets = sheets_in_painting_order(scene, camera)
     var overlaps = 0

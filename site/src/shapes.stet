@@ -10,6 +10,11 @@ pub table Pen | is_filled: Bool {
   shaded      | true
   dark        | true
   ink         | true
+  hatch       | true
+  red         | true
+  green       | true
+  leaf        | true
+  gold        | true
   paving      | true
   mist        | true
   heavy_line  | false
@@ -21,8 +26,15 @@ pub table Pen | is_filled: Bool {
 // A flat outline, which is only drawn while its normal is turned toward the viewer.
 pub data Face { corners: List<Vec>, normal: Vec }
 
-// `stone` is shaded by the way that it faces.
-pub type Shape = stone(Face) | drawn(faces: List<Face>, pen: Pen)
+// Something round, as from a lathe. `profile` has its radius at each height, from the bottom up.
+pub data Turning { base: Vec, profile: List<Flat> }
+
+// `stone` is shaded by the way that it faces, and a `cutout` always faces the viewer.
+pub type Shape =
+  | stone(Face)
+  | drawn(faces: List<Face>, pen: Pen)
+  | turned(turning: Turning, pen: Pen)
+  | cutout(at: Vec, outline: List<Flat>, pen: Pen)
 
 // Some shapes in one column, listed so that none covers one that comes after it.
 pub data Solid { column: Column, shapes: List<Shape>, bottom: F64, top: F64, middle: Vec }
@@ -32,11 +44,21 @@ pub const upward = Vec(0.0, 0.0, 1.0)
 // A line that can be seen from every side.
 pub fn wire(take corners: List<Vec>) -> Face { Face { corners, normal: upward } }
 
+// Some points that the shape stays between, however it's seen.
 pub fn Shape.points(self) -> List<Vec> {
   match self {
     :stone(face) => face.corners
     :drawn(faces, _) => faces.flat_map(face => face.corners)
+    :turned(turning, _) => squared_off(turning.base, turning.profile)
+    :cutout(at, outline, _) => squared_off(at, outline)
   }
+}
+
+fn squared_off(axis: Vec, outline: [Flat]) -> List<Vec> {
+  outline.flat_map(((radius, up)) => [
+    axis.plus(Vec(radius, radius, up)),
+    axis.plus(Vec(-radius, -radius, up)),
+  ])
 }
 
 // Measures from the middle of a tile: `ahead` along a heading, `aside` across it, and `up`.
