@@ -36,3 +36,13 @@
 .engraving .heavy_line { fill: none; stroke: var(--ink); stroke-width: 1.6 }
 .engraving .faint_line { fill: none; stroke: var(--faint-ink); stroke-width: 0.55 }
 .engraving .mist { fill: var(--paper); stroke: var(--faint-ink); stroke-width: 0.8 }
+
+.engraving text {
+  fill: var(--ink);
+  font-family: "Iowan Old Style", "Palatino Linotype", Palatino, Georgia, "Liberation Serif", serif;
+  text-anchor: middle;
+}
+
+.engraving .title { font-size: 19px; letter-spacing: 0.12em; text-transform: uppercase }
+.engraving .title.long { font-size: 15px; letter-spacing: 0.03em }
+.engraving .summary { font-size: 13px; font-style: italic }

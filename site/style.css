@@ -1,6 +1,45 @@
 @import "stet/look";
 @import "./plate.css";
 
-@palette { color: #c8452c; gray: warm }
+@palette { color: #d9583b; gray: warm }
 
-.engraving { height: 100dvh }
+:root {
+  --font-sans: "Iowan Old Style", "Palatino Linotype", Palatino, Georgia, "Liberation Serif", serif;
+  --font-heading: var(--font-sans);
+  --font-size: 16px;
+  --radius: 4px;
+  --wall: #1d1916;
+  --gilt: #d8b878;
+  --margin: 1.25rem;
+}
+
+body { background: var(--wall) }
+
+/* The print hangs in the middle of the wall, as tall as the window lets it be. */
+.workshop {
+  --print-width: min((100dvh - 2 * var(--margin)) * 0.75, 100vw - 40rem);
+  display: grid;
+  grid-template:
+    "title print notes" auto
+    "dials print notes" 1fr / minmax(16rem, 20rem) var(--print-width) minmax(16rem, 22rem);
+  justify-content: center;
+  gap: 1.25rem clamp(1.5rem, 3vw, 3.5rem);
+  padding: var(--margin);
+  background: none;
+}
+
+.workshop > header { grid-area: title }
+.workshop h1 { font-size: 2.1rem; font-weight: 400; line-height: 1.05; color: var(--gilt) }
+.workshop > header p { margin: 0.6rem 0 0; font-style: italic; color: var(--muted-foreground) }
+
+.print { grid-area: print; align-self: start; position: sticky; top: var(--margin) }
+.print .engraving { display: block; width: 100% }
+
+.dials { grid-area: dials; display: grid; gap: 0.75rem; align-content: start }
+.dials > small { margin-top: -0.6rem; font-style: italic }
+
+.dial { display: grid; grid-template-columns: 1fr auto; gap: 0.1rem }
+.dial .reading { font-style: italic; font-weight: 400; color: var(--gilt) }
+.dial input { grid-column: 1 / -1; width: 100% }
+
+.kinds { display: flex; flex-flow: row wrap; gap: 0.4rem 1rem; margin: 0; padding: 0; border: 0 }

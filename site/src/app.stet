@@ -1,11 +1,49 @@
+import calls { CallError }
+import router
 import ./design { Design }
-import ./plate { Plate }
-import ./scene { Scene }
-import ./tower { Tower }
+import ./dials { Dials }
+import ./names
+import ./studio { Studio }
 
-live design = Design { seed: "heron", height: 3, paradoxes: 3 }
-live scene = Scene.of(Tower.grow(@design))
+// The design lives in the address, so a link or a reload brings the same tower back.
+view Home(
+  edit seed: Text = "patient herons",
+  edit height: Int = 3,
+  edit paradoxes: Int = 3,
+  edit ornament: Int = 7,
+  edit without: Text = "",
+) at "/" {
+  live design = Design.nearest(@seed, @height, @paradoxes, @ornament, @without)
 
-view Page() {
-  <main><Plate design={@design} scene={@scene}/></main>
+  fn choose(chosen: Design) {
+    @seed = chosen.seed
+    @height = chosen.height
+    @paradoxes = chosen.paradoxes
+    @ornament = chosen.abundance
+    @without = chosen.omitted_kinds()
+  }
+
+  // This adds to the browser's history, so Back returns to a tower that was passed too quickly.
+  fn shuffle() {
+    fresh = names.another_seed(@seed, Random.below(names.seed_count))
+    router.push(router.with_current_query("/?seed={fresh}"))
+  }
+
+  <title>"{names.title(@design.seed)} · The Impossible Tower"</title>
+  <main class="workshop dark">
+    <header>
+      <h1>"The Impossible Tower"</h1>
+      <p>"Stairs that climb forever. They join up perfectly on paper, and could never be built."</p>
+    </header>
+    <Studio design={@design}/>
+    <Dials design={@design} on.choose={choose(value)} on.shuffle={shuffle()}/>
+  </main>
+}
+
+view Lost(error: CallError) at else {
+  <title>"The Impossible Tower"</title>
+  <main class="flow narrow dark">
+    <h1>"These stairs lead nowhere"</h1>
+    <p>"There's no tower at this address. " <a href="/">"Go back to the first one."</a></p>
+  </main>
 }

@@ -1,6 +1,88 @@
-import test_tabs { css, open_tab }
+import test_tabs { BrowserTab, css, open_tab, role }
 
-test "the page opens on an engraving" with test_tabs {
+with test_tabs
+
+fn caption(tab: BrowserTab) -> List<Text> { tab.texts(css(".print text")) }
+
+// Some paths from the middle of the drawing, which are enough to tell two towers apart.
+fn sample(tab: BrowserTab) -> List<Text?> {
+  [100, 150, 200].map(n => tab.attribute(css(".print .tower > path:nth-of-type({n})"), "d"))
+}
+
+test "the page opens on a finished engraving" {
   tab = open_tab("/")
-  expect tab.count(css(".engraving path")) > 300
+  expect caption(tab) == ["The Tower of Patient Herons", "3 storeys, with 3 endless staircases"]
+  expect tab.count(css(".print .tower > path")) > 500
+}
+
+test "a seed names the tower and regrows it, and the old seed brings the old one back" {
+  tab = open_tab("/")
+  first = sample(tab)
+  tab.type("Seed", "ada")
+  expect caption(tab)[0] == "The Tower of Ada" and sample(tab) != first
+  tab.type("Seed", "")
+  expect caption(tab)[0] == "The Nameless Tower"
+  tab.type("Seed", "patient herons")
+  expect sample(tab) == first
+}
+
+test "height and paradoxes push each other along" {
+  tab = open_tab("/")
+  tab.type("Height", "1")
+  expect caption(tab)[1] == "1 storey, with 1 endless staircase"
+  tab.type("Paradoxes", "2")
+  expect caption(tab)[1] == "2 storeys, with 2 endless staircases"
+  tab.type("Height", "4")
+  expect caption(tab)[1] == "4 storeys, with 2 endless staircases"
+  tab.type("Paradoxes", "0")
+  expect caption(tab)[1] == "4 storeys, honestly built"
+  expect (tab.value("Height"), tab.value("Paradoxes")) == ("4", "0")
+}
+
+test "trees can be turned off and on, and a bare tower has no ornaments at all" {
+  tab = open_tab("/?height=1")
+  trees = tab.count(css(".print .leaf"))
+  tab.click("Trees")
+  expect trees > 0 and tab.count(css(".print .leaf")) == 0
+  tab.click("Trees")
+  expect tab.count(css(".print .leaf")) == trees
+  tab.type("Ornament", "0")
+  expect tab.count(css(".tower > .leaf, .tower > .red, .tower > .gold, .tower > .green")) == 0
+  expect tab.is_disabled("Trees")
+}
+
+test "a reload keeps the whole design" {
+  tab = open_tab("/")
+  tab.type("Seed", "salt & 100% pepper")
+  tab.type("Height", "2")
+  tab.type("Ornament", "9")
+  tab.click("Domes")
+  tab.click("Statues")
+  before = sample(tab)
+  tab.reload()
+  expect sample(tab) == before and tab.value("Seed") == "salt & 100% pepper"
+  expect tab.value("Ornament") == "9"
+  expect ["Domes", "Banners", "Statues"].map(kind => tab.is_checked(kind)) == [false, true, false]
+}
+
+test "growing another keeps the dials, and Back returns to the last tower" {
+  tab = open_tab("/?seed=ada&height=2&paradoxes=1")
+  tab.click("Grow another")
+  expect tab.value("Seed") != "ada" and caption(tab)[1] == "2 storeys, with 1 endless staircase"
+  tab.back()
+  expect caption(tab) == ["The Tower of Ada", "2 storeys, with 1 endless staircase"]
+}
+
+test "an address that asks for too much gets the nearest tower" {
+  tab = open_tab("/?height=-4&paradoxes=99&ornament=1000&without=dragons&seed={"x".repeat(500)}")
+  expect caption(tab)[1] == "1 storey, with 1 endless staircase"
+  expect tab.value("Ornament") == "10" and tab.value("Seed").size == 32
+  tab.visit("/?height=tall")
+  expect caption(tab)[1] == "3 storeys, with 3 endless staircases"
+}
+
+test "an address with no tower leads back to one" {
+  tab = open_tab("/cellar")
+  tab.click(role(:link))
+  expect caption(tab)[0] == "The Tower of Patient Herons"
 }

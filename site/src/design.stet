@@ -3,6 +3,7 @@ import random { Rng }
 
 pub const most_storeys = 6
 pub const most_abundance = 10
+pub const longest_seed = 32
 
 pub type Height = Int where 1 <= it <= most_storeys
 pub type Paradoxes = Int where 0 <= it <= most_storeys
@@ -24,6 +25,54 @@ pub data Design {
   ornaments: List<OrnamentKind> = OrnamentKind.all,
   abundance: Abundance = 6,
 } where paradoxes <= height
+
+// The design that's closest to what an address asks for, since anyone can edit one.
+pub fn Design.nearest(
+  seed: Str,
+  height: Int,
+  paradoxes: Int,
+  abundance: Int,
+  omitted_kinds: Str,
+) -> Design {
+  storeys = height.clamp(1, most_storeys)
+  omitted = omitted_kinds.split('-').list()
+  Design {
+    seed: shortened(seed),
+    height: storeys,
+    paradoxes: paradoxes.clamp(0, storeys),
+    ornaments: OrnamentKind.all.filter(kind => not omitted.has(kind.name)),
+    abundance: abundance.clamp(0, most_abundance),
+  }
+}
+
+fn shortened(seed: Str) -> Text {
+  var kept = ""
+  for letter in seed.chars {
+    if kept.char_count() == longest_seed { break }
+    kept.push_char(letter)
+  }
+
+  kept
+}
+
+pub fn Design.omitted_kinds(self) -> Text {
+  OrnamentKind.all.filter(kind => not @ornaments.has(kind)).map(kind => kind.name).join("-")
+}
+
+// The dial that's being moved always gets its way, and the other follows if it has to.
+pub fn Design.with_height(self, height: Height) -> Design {
+  Design { ..self, height, paradoxes: min(@paradoxes, height) }
+}
+
+pub fn Design.with_paradoxes(self, paradoxes: Paradoxes) -> Design {
+  Design { ..self, height: max(@height, paradoxes), paradoxes }
+}
+
+pub fn Design.with_ornament(self, kind: OrnamentKind, is_wanted: Bool) -> Design {
+  ornaments =
+    OrnamentKind.all.filter(each => if each == kind { is_wanted } else { @ornaments.has(each) })
+  Design { ..self, ornaments }
+}
 
 // Each job draws from a stream of its own, so that changing the ornaments leaves the walls alone.
 pub type Job = walls | ornaments | scenery

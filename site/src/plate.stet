@@ -2,24 +2,32 @@
 import ./camera { Camera, Rect, Vec }
 import ./design { Design }
 import ./engraver { Mark }
+import ./names
 import ./scene { Scene }
 import ./scenery { backdrop }
+import ./tower { Tower }
 
 const width = 720
 const height = 960
 const border = Rect { left: 24.0, top: 24.0, right: 696.0, bottom: 900.0 }
 const tower_frame = Rect { left: 44.0, top: 36.0, right: 676.0, bottom: 886.0 }
 
-pub view Plate(design: Design, scene: Scene) {
+pub view Plate(design: Design, tower: Tower, scene: Scene) {
   live scenery = backdrop(design, border, horizon_behind(scene))
   live picture = scene.picture(Camera(0.0), tower_frame)
 
-  <svg class="engraving" viewBox="0 0 {width} {height}" role="img" aria-label="An impossible tower">
+  <svg
+    class="engraving"
+    viewBox="0 0 {width} {height}"
+    role="img"
+    aria-label="{names.title(design.seed)}: {summary(tower)}"
+  >
     <Hatching/>
     <rect class="paper" width={width} height={height}/>
     <Marks marks={@scenery}/>
     <Border/>
-    <Marks marks={@picture.marks}/>
+    <Caption title={names.title(design.seed)} summary={summary(tower)}/>
+    <g class="tower"><Marks marks={@picture.marks}/></g>
   </svg>
 }
 
@@ -32,6 +40,18 @@ fn horizon_behind(scene: Scene) -> F64 {
 
 pub view Marks(marks: [Mark]) {
   for i, mark in marks key i { <path class={mark.pen.name} d={mark.path}/> }
+}
+
+fn summary(tower: Tower) -> Text {
+  storeys = tower.storeys.size.with_noun("storey", "storeys")
+  endless = tower.endless_staircases().size
+  if endless == 0 { return "{storeys}, honestly built" }
+  "{storeys}, with {endless.with_noun("endless staircase", "endless staircases")}"
+}
+
+view Caption(title: Str, summary: Str) {
+  <text class="title" class.long={title.char_count() > 32} x={width / 2} y="930">{title}</text>
+  <text class="summary" x={width / 2} y="948">{summary}</text>
 }
 
 view Border() {

@@ -1,0 +1,79 @@
+// The controls that choose a design.
+import icons { Icon }
+import ./design { Design, OrnamentKind, longest_seed, most_abundance, most_storeys }
+
+pub view Dials(design: Design, on.choose: Design, on.shuffle) {
+  <section class="dials" aria-label="Design">
+    <label>
+      "Seed"
+      <input
+        value={design.seed}
+        maxlength={longest_seed}
+        placeholder="Any word, or your name"
+        autocomplete="off"
+        spellcheck={false}
+        on.input={on.choose(Design { ..design, seed: value })}
+      />
+    </label>
+    <button on.click={on.shuffle()}><Icon name={icons.dices}/>"Grow another"</button>
+
+    <Dial
+      name="Height"
+      reading={design.height.with_noun("storey", "storeys")}
+      least={1}
+      most={most_storeys}
+      setting={design.height}
+      on.set={on.choose(design.with_height(value))}
+    />
+    <Dial
+      name="Paradoxes"
+      reading={if design.paradoxes == 0 { "none" } else { "{design.paradoxes}" }}
+      most={most_storeys}
+      setting={design.paradoxes}
+      on.set={on.choose(design.with_paradoxes(value))}
+    />
+    <small class="muted">"Each paradox takes up a whole storey."</small>
+    <Dial
+      name="Ornament"
+      reading={describe_abundance(design.abundance)}
+      most={most_abundance}
+      setting={design.abundance}
+      on.set={on.choose(Design { ..design, abundance: value })}
+    />
+    <fieldset class="kinds" aria-label="Kinds of ornament" disabled={design.abundance == 0}>
+      for kind in OrnamentKind.all {
+        <label>
+          <input
+            type="checkbox"
+            checked={design.ornaments.has(kind)}
+            on.change={on.choose(design.with_ornament(kind, checked))}
+          />
+          {kind.label}
+        </label>
+      }
+    </fieldset>
+  </section>
+}
+
+table describe_abundance(abundance: Int) -> Str {
+  0     => "bare"
+  1..=3 => "modest"
+  4..=7 => "handsome"
+  else  => "lavish"
+}
+
+pub view Dial(name: Str, reading: Str, least: Int = 0, most: Int, setting: Int, on.set: Int) {
+  <label class="dial">
+    <span>{name}</span>
+    <span class="reading">{reading}</span>
+    <input
+      type="range"
+      aria-label={name}
+      aria-valuetext={reading}
+      min={least}
+      max={most}
+      value={setting}
+      on.input={on.set(value)}
+    />
+  </label>
+}

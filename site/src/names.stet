@@ -1,0 +1,45 @@
+// Seeds that are pleasant to say, and the titles that go under the engravings.
+import unicode
+
+const tempers: List<Text> = [
+  "patient", "wandering", "sleepless", "gilded", "doubtful", "silent", "crooked", "tireless",
+  "hopeful", "forgetful", "solemn", "giddy", "stubborn", "curious", "humble", "moonlit",
+  "borrowed", "distant", "learned", "restless", "idle", "earnest", "winter", "amber",
+]
+
+const subjects: List<Text> = [
+  "herons", "monks", "geometers", "bells", "pilgrims", "owls", "masons", "foxes",
+  "clocks", "widows", "swallows", "scribes", "lanterns", "kings", "tides", "ravens",
+  "sailors", "moths", "ladders", "echoes", "hermits", "comets", "weavers", "cats",
+]
+
+pub const seed_count = tempers.size * subjects.size
+
+// One of the seeds, going by `roll`, but never the one that's already there.
+pub fn another_seed(current: Str, roll: Size) -> Text {
+  if seed_number(roll) == current { seed_number(roll + 1) } else { seed_number(roll) }
+}
+
+fn seed_number(number: Size) -> Text {
+  "{tempers[number % tempers.size]} {subjects[number / tempers.size % subjects.size]}"
+}
+
+pub fn title(seed: Str) -> Text {
+  words = seed.split(' ').list().filter(word => not word.is_blank()).map(capitalized)
+  if words.is_empty() { "The Nameless Tower" } else { "The Tower of {words.join(" ")}" }
+}
+
+fn capitalized(word: Str) -> Text {
+  var result = ""
+  for letter in word.chars {
+    if result.is_empty() { result = unicode.upper("{letter}") } else { result.push_char(letter) }
+  }
+
+  result
+}
+
+expect title(" patient  herons") == "The Tower of Patient Herons"
+expect title("élan McCoy") == "The Tower of Élan McCoy"
+expect title("  ") == "The Nameless Tower"
+expect another_seed("patient herons", 0) == "wandering herons"
+expect Set.of(List.filled_by(seed_count, i => seed_number(i))).size == 576

@@ -1,0 +1,17 @@
+// Grows the tower for a design, and shows it.
+import extra/zoomable { Zoomable }
+import ./design { Design }
+import ./plate { Plate }
+import ./scene { Scene }
+import ./tower { Tower }
+
+pub view Studio(design: Design) {
+  live tower = Tower.grow(design)
+  live scene = Scene.of(@tower)
+
+  <div class="print">
+    <Zoomable label="The engraving">
+      <Plate design={design} tower={@tower} scene={@scene}/>
+    </Zoomable>
+  </div>
+}
