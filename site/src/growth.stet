@@ -9,8 +9,8 @@ import ./sight { Block }
 import ./structure { Foot, Storey, Support, arch_depth, false_joints }
 
 const ground_floor_height = 8
-const storey_height = 12
-const candidates_wanted = 16
+const storey_height = 13
+const candidates_wanted = 24
 const tries_per_round = 60
 const least_piers = 2
 
@@ -40,7 +40,8 @@ fn breadth_at(floor: Int, height: Int) -> Breadth {
   if floor * 3 < height { :grand } else if floor + 1 < height { :middling } else { :small }
 }
 
-// What a new storey has to respect. `decks` has the height of the highest walkway in each column.
+// What a new storey has to respect. `decks` has the height of the highest walkway in each column,
+// and `height` is how far up the paper the middle of the storey should come.
 data Site { storeys: [Storey], decks: Map<(Int, Int), Int>, joints: List<FalseJoint>, height: Int }
 
 fn Site.above(storeys: [Storey]) -> Site {
@@ -48,7 +49,7 @@ fn Site.above(storeys: [Storey]) -> Site {
   var decks = Map<(Int, Int), Int>()
   for tile in tiles { decks[(tile.at.x, tile.at.y)] = tile.at.z }
   height = match storeys.last() {
-    some(storey) => middle_of(storey.circuit.tiles).z + storey_height
+    some(storey) => height_on_paper(middle_of(storey.circuit.tiles)) + storey_height
     none => ground_floor_height
   }
 
@@ -82,8 +83,13 @@ fn place(edit rng: Rng, bays: [Bay], height: Int, drift: Int) -> List<Tile> {
   middle = middle_of(routes.lay(bays, Point { x: 0, y: 0, z: 0 }))
   x = (rng.between(-drift, bay_length + drift) - middle.x).floor_div(bay_length) * bay_length
   y = (rng.between(-drift, bay_length + drift) - middle.y).floor_div(bay_length) * bay_length
-  routes.lay(bays, Point { x, y, z: height - middle.z })
+  z = height - height_on_paper(Point { x: middle.x + x, y: middle.y + y, z: middle.z })
+  routes.lay(bays, Point { x, y, z })
 }
+
+// Moving toward the viewer is moving down the paper. Storeys are spaced by this measure, so that
+// they stay apart in the drawing.
+fn height_on_paper(point: Point) -> Int { point.z - (point.x + point.y) / 2 }
 
 // Makes a storey of the tiles, unless it would break a rule.
 fn fit(tiles: [Tile], site: Site) -> Storey? {
@@ -133,11 +139,11 @@ fn decks_covered(blocks: [Block], tiles: [Tile]) -> Int {
 fn ugliness(storey: Storey, site: Site) -> Int {
   tiles = storey.circuit.tiles
   middle = middle_of(tiles)
-  own = 3 * tangle(tiles) + (middle.x - middle.y).abs()
+  own = 3 * tangle(tiles) + 2 * (middle.x - middle.y).abs()
   below = site.storeys.last() else return own
   own
-    + decks_covered(storey.blocks(), below.circuit.tiles)
-    - 3 * storey.supports.count(support => stands_on(support, below))
+    + 2 * decks_covered(storey.blocks(), below.circuit.tiles)
+    - 4 * storey.supports.count(support => stands_on(support, below))
 }
 
 // How many times one part of a route passes over another in the drawing.

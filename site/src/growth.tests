@@ -32,7 +32,8 @@ test "even the most crowded towers keep their joints in view, and stay compact" 
       expect not others.any(block => block.hides(joint))
     }
 
-    expect storeys[5].circuit.tiles.all(tile => tile.at.z < 80)
+    // With no slack at all, the sixth storey would be 8 + 5 × 13 = 73 units up the paper.
+    expect height_on_paper(middle_of(storeys[5].circuit.tiles)) < 80
   }
 }
 

@@ -38,7 +38,7 @@ pub fn wishes(design: Design, storeys: [Storey]) -> List<Ornament> {
   generosity = F64(design.abundance) / F64(most_abundance)
   for niche in niches(edit rng, storeys) {
     block = niche.ornament.block()
-    luck = rng.float() / niche.appeal
+    luck = rng.float() * F64(1 + obstruction(block, storeys)) / niche.appeal
     if luck >= 1.0 or taken.any(other => other != niche.host and other.overlaps(block)) { continue }
     taken.push(block)
     if luck < generosity and design.ornaments.has(niche.ornament.form.kind) {
@@ -47,6 +47,15 @@ pub fn wishes(design: Design, storeys: [Storey]) -> List<Ornament> {
   }
 
   wished
+}
+
+// How many tiles an ornament would stand in front of, apart from those right next to it. The
+// routes are easier to follow if such places are seldom used.
+fn obstruction(block: Block, storeys: [Storey]) -> Int {
+  storeys.sum(storey => storey.circuit.tiles.count(tile => {
+    is_distant = (tile.at.x - block.x).abs() + (tile.at.y - block.y).abs() > 4
+    is_distant and block.covers(Block.around(tile.at, 0, 1))
+  }))
 }
 
 fn niches(edit rng: Rng, storeys: [Storey]) -> List<Niche> {
