@@ -8,6 +8,7 @@
   --red: #c4432b;
   --green: #86ad98;
   --leaf: #6f8757;
+  --blue: #27588c;
   --gold: #eebc4e;
   --faint-ink: #7d6e5b;
   stroke-linecap: round;
@@ -46,3 +47,13 @@
 .engraving .title { font-size: 19px; letter-spacing: 0.12em; text-transform: uppercase }
 .engraving .title.long { font-size: 15px; letter-spacing: 0.03em }
 .engraving .summary { font-size: 13px; font-style: italic }
+
+.engraving .climber { stroke: var(--ink); stroke-width: 0.05 }
+.engraving .cloak { fill: var(--blue) }
+.engraving .face { fill: var(--highlight) }
+.engraving .legs { fill: none; stroke-width: 0.14 }
+.engraving .staff { fill: none; stroke-width: 0.07 }
+
+/* These are in masks, where black hides. */
+.engraving .solid-cover { fill: black; stroke: black; stroke-width: 0.8 }
+.engraving .thin-cover { fill: none; stroke: black; stroke-width: 0.6 }

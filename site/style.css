@@ -13,7 +13,7 @@
   --margin: 1.25rem;
 }
 
-body { background: var(--wall) }
+:root, body { background: var(--wall) }
 
 /* The print hangs in the middle of the wall, as tall as the window lets it be. */
 .workshop {
@@ -33,7 +33,11 @@ body { background: var(--wall) }
 .workshop > header p { margin: 0.6rem 0 0; font-style: italic; color: var(--muted-foreground) }
 
 .print { grid-area: print; align-self: start; position: sticky; top: var(--margin) }
-.print .engraving { display: block; width: 100% }
+.sheets { position: relative; width: var(--print-width) }
+.sheets .engraving { display: block; width: 100% }
+
+/* The hint gives the moving figures a layer of their own. */
+.sheets .overlay { position: absolute; inset: 0; will-change: opacity }
 
 .dials { grid-area: dials; display: grid; gap: 0.75rem; align-content: start }
 .dials > small { margin-top: -0.6rem; font-style: italic }

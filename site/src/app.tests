@@ -1,4 +1,4 @@
-import test_tabs { BrowserTab, css, open_tab, role }
+import test_tabs { BrowserTab, css, open_blank_tab, open_tab, role, wait }
 
 with test_tabs
 
@@ -85,4 +85,20 @@ test "an address with no tower leads back to one" {
   tab = open_tab("/cellar")
   tab.click(role(:link))
   expect caption(tab)[0] == "The Tower of Patient Herons"
+}
+
+fn first_climber(tab: BrowserTab) -> Text? {
+  tab.attribute(css(".overlay > g:first-of-type > .climber"), "transform")
+}
+
+test "the climbers walk, unless the device asks for less motion" {
+  for is_reduced in [false, true] {
+    tab = open_blank_tab()
+    tab.set_reduced_motion(is_reduced)
+    tab.visit("/?height=1")
+    start = first_climber(tab)
+    wait(500ms)
+    expect (first_climber(tab) == start) == is_reduced
+    tab.close()
+  }
 }

@@ -65,6 +65,18 @@ pub fn Camera.faces(self, normal: Vec) -> Bool {
   @nearness(normal) * @tilt_cosine + normal.z * @tilt_sine > 0.001
 }
 
+// A rectangle that holds the picture of a column, two units square, between two heights.
+pub fn Camera.column_bounds(self, at: Vec, bottom: F64, top: F64) -> Rect {
+  (foot, head) = (@project(Vec(at.x, at.y, bottom)), @project(Vec(at.x, at.y, top)))
+  radius = 1.5 * @scale
+  Rect {
+    left: foot.x - radius,
+    top: head.y - radius,
+    right: foot.x + radius,
+    bottom: foot.y + radius,
+  }
+}
+
 // The same view, moved and scaled to put all of the points in the middle of the frame.
 pub fn Camera.fitted(self, points: [Vec], frame: Rect) -> Camera {
   plain = Camera { ..self, scale: 1.0, origin: Spot { x: 0.0, y: 0.0 } }

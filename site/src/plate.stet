@@ -2,6 +2,7 @@
 import ./camera { Camera, Rect, Vec }
 import ./design { Design }
 import ./engraver { Mark }
+import ./figures { Figures }
 import ./names
 import ./scene { Scene }
 import ./scenery { backdrop }
@@ -28,6 +29,9 @@ pub view Plate(design: Design, tower: Tower, scene: Scene) {
     <Border/>
     <Caption title={names.title(design.seed)} summary={summary(tower)}/>
     <g class="tower"><Marks marks={@picture.marks}/></g>
+  </svg>
+  <svg class="engraving overlay" viewBox="0 0 {width} {height}" aria-hidden="true">
+    <Figures tower={tower} picture={@picture}/>
   </svg>
 }
 

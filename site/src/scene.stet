@@ -1,6 +1,7 @@
 // A whole tower as solids, and a picture of it from some direction.
 import ./camera { Camera, Rect, Vec }
 import ./carvings
+import ./depth { Column }
 import ./engraver { Mark, engrave, painting_order }
 import ./piers
 import ./railings
@@ -12,7 +13,17 @@ import ./walkways
 // The picture is fitted around the points of `extent`.
 pub data Scene { terrace: Terrace, solids: List<Solid>, extent: List<Vec> }
 
-pub data Picture { camera: Camera, marks: List<Mark> }
+pub data Picture { camera: Camera, marks: List<Mark>, layers: List<Layer> }
+
+// Where a solid is, and which of the picture's marks are its own.
+pub data Layer {
+  column: Column,
+  bottom: F64,
+  middle: Vec,
+  bounds: Rect,
+  first_mark: Int,
+  end_mark: Int,
+}
 
 pub fn Scene.of(tower: Tower) -> Scene {
   var solids = List<Solid>()
@@ -28,13 +39,26 @@ pub fn Scene.of(tower: Tower) -> Scene {
 }
 
 fn ends_of(solid: Solid) -> List<Vec> {
-  (x, y) = (F64(solid.column.x), F64(solid.column.y))
-  [Vec(x, y, solid.bottom - 1.0), Vec(x, y, solid.top + 1.0)]
+  [solid.axis().raised(solid.bottom - 1.0), solid.axis().raised(solid.top + 1.0)]
 }
 
 pub fn Scene.picture(self, from: Camera, frame: Rect) -> Picture {
   camera = from.fitted(@extent, frame)
   var marks = engrave(@terrace.model(), camera)
-  for i in painting_order(@solids, camera) { marks.append(engrave(@solids[i].shapes, camera)) }
-  Picture { camera, marks }
+  var layers = List<Layer>()
+  for i in painting_order(@solids, camera) {
+    solid = @solids[i]
+    first_mark = marks.size
+    marks.append(engrave(solid.shapes, camera))
+    layers.push(Layer {
+      column: solid.column,
+      bottom: solid.bottom,
+      middle: solid.middle,
+      bounds: camera.column_bounds(solid.axis(), solid.bottom, solid.top),
+      first_mark,
+      end_mark: marks.size,
+    })
+  }
+
+  Picture { camera, marks, layers }
 }

@@ -3,6 +3,7 @@ import ./camera { Spot }
 import ./design { Design }
 import ./growth { grow_storeys }
 import ./grid { Heading, Point }
+import ./helpers { encloses }
 import ./ornaments { Form, Ornament }
 import ./shapes { Face }
 import ./sight { Block }
@@ -59,19 +60,6 @@ fn sheets_in_painting_order(scene: Scene, camera: Camera) -> List<Sheet> {
   faces
     .filter(face => camera.faces(face.normal))
     .map(face => Sheet { face, outline: face.corners.map(corner => camera.project(corner)) })
-}
-
-fn encloses(outline: [Spot], spot: Spot) -> Bool {
-  var is_inside = false
-  for i, a in outline {
-    b = outline[(i + 1) % outline.size]
-    if (a.y > spot.y) != (b.y > spot.y)
-        and spot.x < a.x + (spot.y - a.y) * (b.x - a.x) / (b.y - a.y) {
-      is_inside = not is_inside
-    }
-  }
-
-  is_inside
 }
 
 fn dot(a: Vec, b: Vec) -> F64 { a.x * b.x + a.y * b.y + a.z * b.z }

@@ -39,6 +39,9 @@ pub type Shape =
 // Some shapes in one column, listed so that none covers one that comes after it.
 pub data Solid { column: Column, shapes: List<Shape>, bottom: F64, top: F64, middle: Vec }
 
+// Where the middle of its column meets the ground.
+pub fn Solid.axis(self) -> Vec { Vec(F64(@column.x), F64(@column.y), 0.0) }
+
 pub const upward = Vec(0.0, 0.0, 1.0)
 
 // A line that can be seen from every side.

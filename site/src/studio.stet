@@ -11,7 +11,7 @@ pub view Studio(design: Design) {
 
   <div class="print">
     <Zoomable label="The engraving">
-      <Plate design={design} tower={@tower} scene={@scene}/>
+      <div class="sheets"><Plate design={design} tower={@tower} scene={@scene}/></div>
     </Zoomable>
   </div>
 }

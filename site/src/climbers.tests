@@ -1,0 +1,83 @@
+import ./design { Design }
+import ./grid { Point }
+import ./helpers { encloses, outlines }
+import ./ornaments { Ornament }
+import ./routes { Bay, lay }
+import ./scene { Scene }
+import ./structure { Storey, Support }
+import ./tower { Tower }
+
+const frame = Rect { left: 0.0, top: 0.0, right: 600.0, bottom: 800.0 }
+
+// It has 18 tiles, of which these go up: 4, 5, 10, 13, 14 and 16.
+fn penrose() -> Circuit {
+  bays = [
+    Bay { heading: :east, slopes: (:level, :level) },
+    Bay { heading: :east, slopes: (:up, :up) },
+    Bay { heading: :south, slopes: (:level, :level) },
+    Bay { heading: :south, slopes: (:up, :level) },
+    Bay { heading: :west, slopes: (:up, :up) },
+    Bay { heading: :north, slopes: (:up, :level) },
+  ]
+  Circuit.close(lay(bays, Point { x: 0, y: 0, z: 8 })) else panic("it should close")
+}
+
+fn picture_with(ornaments: [Ornament]) -> Picture {
+  pier = Support { landing: Point { x: 0, y: 0, z: 8 }, foot: :ground }
+  tower = Tower.adorned([Storey { circuit: penrose(), supports: [pier] }], ornaments)
+  Scene.of(tower).picture(Camera(0.0), frame)
+}
+
+test "a climber follows the stairs up, and turns at the middle of a landing" {
+  expect stance(penrose(), 4.5) == Stance { tile: 4, feet: Vec(8.0, 0.0, 8.5), heading: :east }
+  expect stance(penrose(), 6.25) == Stance { tile: 6, feet: Vec(11.5, 0.0, 10.0), heading: :east }
+  expect stance(penrose(), 24.75) == Stance { tile: 6, feet: Vec(12.0, 0.5, 10.0), heading: :south }
+}
+
+test "in the drawing a climber never jumps, even at a false joint" (design: Design) {
+  camera = Camera(0.0)
+  for storey in Tower.grow(design).storeys {
+    for seam in 1..=storey.circuit.tiles.size {
+      before = camera.project(stance(storey.circuit, F64(seam) - 0.001).feet)
+      after = camera.project(stance(storey.circuit, F64(seam) + 0.001).feet)
+      expect (before.x - after.x).hypot(before.y - after.y) < 0.01
+    }
+  }
+}
+
+test "the steps that have been climbed add up" {
+  expect starts(penrose()) == [1.5, 8.5, 13.5]
+  expect steps_climbed(penrose(), 0.0) == 0
+
+  // The first climbs tile 4, the second tile 10, and the third one step of 13, then 14 and 16.
+  expect steps_climbed(penrose(), 3.5) == 3 + 3 + 7
+  expect steps_climbed(penrose(), 36.0) == 3 * 2 * 18
+}
+
+test "no stone covers a climber's feet on an open walkway, on either side of the false joint" {
+  picture = picture_with([])
+  for eighth in -16..24 {
+    now = stance(penrose(), F64(eighth) / 8.0)
+    marks = cover(picture, penrose(), now.tile)
+    expect marks.any(mark => mark.pen == :line)  // The near railing does.
+    stone = marks.filter(mark => mark.pen.is_filled).flat_map(mark => outlines(mark.path))
+    for right in [-0.3, 0.0, 0.3] {
+      toe = picture.camera.project(now.feet.plus(picture.camera.sideways(right, 0.0)))
+      expect not stone.any(outline => encloses(outline, toe))
+    }
+  }
+}
+
+test "a tree covers a climber from the front, but not from behind" {
+  (in_front, behind) = (Point { x: 16, y: 6, z: 11 }, Point { x: 8, y: -2, z: 4 })
+  for (at, covers) in [(in_front, true), (behind, false)] {
+    picture = picture_with([Ornament { form: :cypress, at, facing: :east }])
+    expect cover(picture, penrose(), 7).any(mark => mark.pen == :leaf) == covers
+  }
+}
+
+test "two of a pavilion's four walls cover the climber inside it" {
+  at = penrose().tiles[6].at
+  picture = picture_with([Ornament { form: :spire, at, facing: :east }])
+  expect cover(picture, penrose(), 6).count(mark => mark.pen == :dark) == 2
+}
