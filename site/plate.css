@@ -54,6 +54,16 @@
 .engraving .legs { fill: none; stroke-width: 0.14 }
 .engraving .staff { fill: none; stroke-width: 0.07 }
 
+/* A sketch is too small for hatching, so it has flat washes and a finer pen. */
+.engraving.sketch path { stroke-width: 0.45 }
+.engraving.sketch .half_lit { fill: var(--light-wash) }
+.engraving.sketch :is(.shaded, .dark) { fill: var(--deep-wash) }
+.engraving.sketch .ink { fill: var(--faint-ink) }
+
+.engraving .halo { fill: none; stroke: var(--highlight); stroke-width: 6; opacity: 0.85 }
+.engraving .dotted { stroke: var(--red); stroke-width: 2.6; stroke-dasharray: 0.1 5 }
+.engraving .gap circle { fill: var(--red); stroke: var(--highlight); stroke-width: 1.2 }
+
 /* These are in masks, where black hides. */
 .engraving .solid-cover { fill: black; stroke: black; stroke-width: 0.8 }
 .engraving .thin-cover { fill: none; stroke: black; stroke-width: 0.6 }

@@ -47,3 +47,10 @@
 .dial input { grid-column: 1 / -1; width: 100% }
 
 .kinds { display: flex; flex-flow: row wrap; gap: 0.4rem 1rem; margin: 0; padding: 0; border: 0 }
+
+.notes { grid-area: notes; display: grid; gap: 1rem; align-content: start }
+
+.side-view { margin: 0 }
+.side-view svg { display: block; width: 100% }
+.side-view figcaption { margin-top: 0.5rem; font-size: 0.9rem; color: var(--muted-foreground) }
+.side-view b { font-weight: 400; color: var(--gilt) }

@@ -102,3 +102,31 @@ test "the climbers walk, unless the device asks for less motion" {
     tab.close()
   }
 }
+
+fn number(tab: BrowserTab, selector: Str, name: Str) -> F64 {
+  tab.attribute(css(selector), name)?.to_float() else panic("{selector} has no {name}")
+}
+
+// How far the line across a false joint runs to the right, and down.
+fn gap(tab: BrowserTab, figure: Str) -> (F64, F64) {
+  line = "{figure} .gap .dotted"
+  (
+    number(tab, line, "x2") - number(tab, line, "x1"),
+    number(tab, line, "y2") - number(tab, line, "y1"),
+  )
+}
+
+test "the side view shows one gap for each paradox, along the engraving's line of sight" {
+  tab = open_tab("/?height=4&paradoxes=3")
+  expect tab.count(css(".side-view .gap")) == 3
+  tab.type("Paradoxes", "1")
+
+  // The gap is 6 high and 6√2 long, and the view is tilted by 12°.
+  (right, down) = gap(tab, ".side-view")
+  expect right < 0.0 and (down / -right).is_near(0.9781 / 1.4142, 0.001)
+
+  expect not tab.has_text(css("figcaption"), "could really be built")
+  tab.type("Paradoxes", "0")
+  expect tab.count(css(".side-view .gap")) == 0
+  expect tab.has_text(css("figcaption"), "could really be built")
+}

@@ -26,14 +26,22 @@ pub data Layer {
 }
 
 pub fn Scene.of(tower: Tower) -> Scene {
-  var solids = List<Solid>()
-  for storey in tower.storeys {
-    solids.append(walkways.model(storey.circuit.tiles))
-    solids.append(railings.model(storey.circuit.tiles))
-    solids.append(storey.supports.flat_map(piers.model))
-  }
-
+  var solids = masonry(tower)
+  for storey in tower.storeys { solids.append(railings.model(storey.circuit.tiles)) }
   solids.append(tower.ornaments.flat_map(carvings.model))
+  Scene.on_island(solids, tower)
+}
+
+// The tower with no railings or ornaments.
+pub fn Scene.masonry_of(tower: Tower) -> Scene { Scene.on_island(masonry(tower), tower) }
+
+fn masonry(tower: Tower) -> List<Solid> {
+  tower.storeys.flat_map(
+    storey => walkways.model(storey.circuit.tiles) + storey.supports.flat_map(piers.model)
+  )
+}
+
+fn Scene.on_island(take solids: List<Solid>, tower: Tower) -> Scene {
   terrace = Terrace.under(tower.storeys)
   Scene { extent: terrace.waterline() + solids.flat_map(ends_of), terrace, solids }
 }

@@ -77,7 +77,7 @@ test "at each place, the face that's painted last is the one nearest the eye" {
     camera = Camera(turn)
     sheets = sheets_in_painting_order(scene, camera)
     var overlaps = 0
-    for _ in 0..1500 {
+    for _ in 0..6000 {
       near = (rng.choice(scene.solids) else panic("a tower has solids")).middle
       start = near.plus(Vec(rng.normal(), rng.normal(), rng.normal()).times(0.5))
       spot = camera.project(start)
@@ -89,7 +89,7 @@ test "at each place, the face that's painted last is the one nearest the eye" {
       expect distances.all(distance => distance <= painted + 0.000001)
     }
 
-    expect overlaps > 500
+    expect overlaps > 2000
   }
 }
 

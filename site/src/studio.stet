@@ -3,6 +3,7 @@ import extra/zoomable { Zoomable }
 import ./design { Design }
 import ./plate { Plate }
 import ./scene { Scene }
+import ./side_view { SideView }
 import ./tower { Tower }
 
 pub view Studio(design: Design) {
@@ -14,4 +15,5 @@ pub view Studio(design: Design) {
       <div class="sheets"><Plate design={design} tower={@tower} scene={@scene}/></div>
     </Zoomable>
   </div>
+  <aside class="notes"><SideView tower={@tower}/></aside>
 }

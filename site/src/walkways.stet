@@ -85,11 +85,11 @@ fn half_span(tile: Tile, arch: HalfArch) -> Solid {
   top = treads(tile.slope).reversed()
   (back, front) = (arch.underside[0], arch.underside[arch.underside.size - 1])
 
-  // Of two faces across the span, only the higher can cover the other.
+  // A step can only be covered by a higher one, or by the cut end of the tile.
   var steps = across(frame, top)
   if tile.slope == :up { steps.reverse() }
   var shapes: List<Shape> = [:drawn(across(frame, arch.underside), :dark)]
-  for face in across(frame, [front, top[0]]) + across(frame, [(-1.0, 0.0), back]) + steps {
+  for face in steps + across(frame, [front, top[0]]) + across(frame, [(-1.0, 0.0), back]) {
     shapes.push(:stone(face))
   }
 

@@ -1,0 +1,40 @@
+// The small second figure, which gives the trick away.
+import ./annotations { Gaps }
+import ./camera { Camera, Rect }
+import ./plate { Marks }
+import ./scene { Scene }
+import ./structure { false_joints }
+import ./tower { Tower }
+
+const width = 360
+const height = 400
+const tower_frame = Rect { left: 16.0, top: 18.0, right: 344.0, bottom: 384.0 }
+
+// From a quarter of the way round, the engraving's line of sight lies flat on the paper.
+const from_the_side = Camera(90.0, tilt: 12.0)
+
+pub view SideView(tower: Tower) {
+  live picture = Scene.masonry_of(tower).picture(from_the_side, tower_frame)
+  live gaps = false_joints(tower.storeys).size
+
+  <figure class="side-view">
+    <svg
+      class="engraving sketch"
+      viewBox="0 0 {width} {height}"
+      role="img"
+      aria-label="The tower from the side, with {@gaps.with_noun("gap", "gaps")}"
+    >
+      <rect class="paper" width={width} height={height}/>
+      <Marks marks={@picture.marks.filter(mark => mark.pen.is_filled)}/>
+      <Gaps tower={tower} camera={@picture.camera} radius={3.0}/>
+    </svg>
+    <figcaption>
+      <b>"From the side. "</b>
+      if @gaps == 0 {
+        "There's nothing to give away. This tower could really be built."
+      } else {
+        "Each red line spans a gap. In the engraving it points straight at your eye, and vanishes."
+      }
+    </figcaption>
+  </figure>
+}
