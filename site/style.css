@@ -54,3 +54,6 @@
 .side-view svg { display: block; width: 100% }
 .side-view figcaption { margin-top: 0.5rem; font-size: 0.9rem; color: var(--muted-foreground) }
 .side-view b { font-weight: 400; color: var(--gilt) }
+
+.turning { display: grid; gap: 0.75rem }
+.turnable .sheets { cursor: ew-resize; user-select: none }

@@ -1,4 +1,3 @@
-import calls { CallError }
 import router
 import ./design { Design }
 import ./dials { Dials }
@@ -40,7 +39,7 @@ view Home(
   </main>
 }
 
-view Lost(error: CallError) at else {
+view Lost() at else {
   <title>"The Impossible Tower"</title>
   <main class="flow narrow dark">
     <h1>"These stairs lead nowhere"</h1>

@@ -130,3 +130,68 @@ test "the side view shows one gap for each paradox, along the engraving's line o
   expect tab.count(css(".side-view .gap")) == 0
   expect tab.has_text(css("figcaption"), "could really be built")
 }
+
+test "giving away the trick opens the joints, and restoring it brings back the same drawing" {
+  tab = open_tab("/")
+  tab.set_frame_rate(5)
+  front = sample(tab)
+  expect tab.count(css(".print .gap")) == 0
+  tab.click("Give away the trick")
+  wait(3s)
+  expect tab.value("Walk round") == "60" and sample(tab) != front
+  expect tab.count(css(".print .gap")) == 3
+  tab.click("Restore the illusion")
+  wait(3s)
+  expect sample(tab) == front and tab.count(css(".print .gap")) == 0
+}
+
+test "changing one's mind halfway through the turn ends up at the front" {
+  tab = open_tab("/?height=1")
+  tab.set_frame_rate(10)
+  front = sample(tab)
+  tab.click("Give away the trick")
+  wait(800ms)
+  expect tab.value("Walk round") != "0" and tab.value("Walk round") != "60"
+  tab.click("Restore the illusion")
+  wait(3s)
+  expect sample(tab) == front and tab.is_visible("Give away the trick")
+}
+
+test "the slider takes over from a turn that's under way" {
+  tab = open_tab("/?height=1")
+  tab.set_frame_rate(10)
+  tab.click("Give away the trick")
+  wait(500ms)
+  tab.type("Walk round", "-90")
+  wait(3s)
+  expect tab.value("Walk round") == "-90" and tab.count(css(".print .sketch")) == 0
+
+  // From this side, the far end is 6√2 to the right of the near one, and 6 × √(2/3) lower.
+  (right, down) = gap(tab, ".print")
+  expect right > 0.0 and (down / right).is_near(0.57735, 0.001)
+}
+
+test "dragging turns the tower, and a drag that ends near the front snaps to it" {
+  tab = open_tab("/?height=1")
+  tab.point_at(css(".print"), 300.0, 200.0)
+  tab.pointer_down()
+  tab.point_at(css(".print"), 200.0, 200.0)
+  tab.pointer_up()
+  tab.point_at(css(".print"), 100.0, 200.0)
+  expect tab.value("Walk round") == "40"
+  tab.pointer_down()
+  tab.point_at(css(".print"), 195.0, 200.0)
+  expect tab.value("Walk round") == "2"
+  tab.pointer_up()
+  expect tab.value("Walk round") == "0"
+}
+
+test "while zoomed in, dragging doesn't turn the tower" {
+  tab = open_tab("/?height=1")
+  tab.click("Zoom in")
+  tab.point_at(css(".print"), 300.0, 200.0)
+  tab.pointer_down()
+  tab.point_at(css(".print"), 200.0, 200.0)
+  tab.pointer_up()
+  expect tab.value("Walk round") == "0"
+}

@@ -91,8 +91,10 @@ fn is_under(layer: Layer, tile: Tile) -> Bool {
   layer.column == column_of(tile) and layer.bottom < F64(tile.at.z) - underfoot
 }
 
-// In the climber's own column, it's the roof and whatever is on the viewer's side of the middle.
+// The viewer looks down, so nothing below a climber's feet is in front of them. In their own
+// column, the roof is, and so is whatever is on the viewer's side of the middle.
 fn is_in_front(layer: Layer, tile: Tile, camera: Camera) -> Bool {
+  if layer.top <= F64(min(tile.entry().at.z, tile.exit().at.z)) { return false }
   if layer.column == column_of(tile) {
     return camera.nearness(layer.middle) > camera.nearness(Vec.of(tile.at)) - 0.05
   }

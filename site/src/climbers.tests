@@ -79,5 +79,5 @@ test "a tree covers a climber from the front, but not from behind" {
 test "two of a pavilion's four walls cover the climber inside it" {
   at = penrose().tiles[6].at
   picture = picture_with([Ornament { form: :spire, at, facing: :east }])
-  expect cover(picture, penrose(), 6).count(mark => mark.pen == :dark) == 2
+  expect cover(picture, penrose(), 6).count(mark => mark.pen == :unlit) == 2
 }

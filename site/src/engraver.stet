@@ -23,11 +23,15 @@ pub fn painting_order(solids: [Solid], camera: Camera) -> List<Int> {
   })
 }
 
-pub fn engrave(shapes: [Shape], camera: Camera) -> List<Mark> {
+// A sketch leaves out the hairlines, which are most of the work.
+pub type Finish = sketch | engraving
+
+pub fn engrave(shapes: [Shape], camera: Camera, finish: Finish = :engraving) -> List<Mark> {
   var marks = List<Mark>()
   for shape in shapes {
     match shape {
       :stone(face) => marks.push(trace_faces([face], shading(face.normal, camera), camera))
+      :drawn(_, :hairline) if finish == :sketch => continue
       :drawn(faces, pen) => marks.push(trace_faces(faces, pen, camera))
       :turned(turning, pen) => marks.append(trace_turning(turning, pen, camera))
       :cutout(at, outline, pen) => {
@@ -44,8 +48,8 @@ pub fn engrave(shapes: [Shape], camera: Camera) -> List<Mark> {
 // The light comes from over the viewer's left shoulder, however the tower is turned.
 fn shading(normal: Vec, camera: Camera) -> Pen {
   if normal.z > 0.5 { return :lit }
-  if normal.z < -0.1 { return :dark }
-  if camera.rightward(normal) < 0.0 { :half_lit } else { :shaded }
+  if normal.z < -0.1 { return :unlit }
+  if camera.rightward(normal) < 0.4 { :half_lit } else { :shaded }
 }
 
 fn trace_faces(faces: [Face], pen: Pen, camera: Camera) -> Mark {

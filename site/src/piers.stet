@@ -71,7 +71,7 @@ pub fn gateway(at: Point, height: F64) -> List<Solid> {
       (hand * half_width, impost),
     ]))
     side.solid([
-      :drawn(reveals, :dark),
+      :drawn(reveals, :unlit),
       :stone(side.front(half_width, pierced_wall)),
       :drawn(imposts + courses(side, opening[opening.size / 2].1 + 0.3, height), :hairline),
     ])

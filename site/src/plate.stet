@@ -1,7 +1,8 @@
 // The engraving itself. Its inks are in plate.css.
+import ./annotations { Gaps }
 import ./camera { Camera, Rect, Vec }
 import ./design { Design }
-import ./engraver { Mark }
+import ./engraver { Finish, Mark }
 import ./figures { Figures }
 import ./names
 import ./scene { Scene }
@@ -13,12 +14,13 @@ const height = 960
 const border = Rect { left: 24.0, top: 24.0, right: 696.0, bottom: 900.0 }
 const tower_frame = Rect { left: 44.0, top: 36.0, right: 676.0, bottom: 886.0 }
 
-pub view Plate(design: Design, tower: Tower, scene: Scene) {
+pub view Plate(design: Design, tower: Tower, scene: Scene, turn: F64, finish: Finish) {
   live scenery = backdrop(design, border, horizon_behind(scene))
-  live picture = scene.picture(Camera(0.0), tower_frame)
+  live picture = scene.picture(Camera(turn), tower_frame, finish: finish)
 
   <svg
     class="engraving"
+    class.sketch={finish == :sketch}
     viewBox="0 0 {width} {height}"
     role="img"
     aria-label="{names.title(design.seed)}: {summary(tower)}"
@@ -32,6 +34,9 @@ pub view Plate(design: Design, tower: Tower, scene: Scene) {
   </svg>
   <svg class="engraving overlay" viewBox="0 0 {width} {height}" aria-hidden="true">
     <Figures tower={tower} picture={@picture}/>
+    if turn != 0.0 {
+      <Gaps tower={tower} camera={@picture.camera} radius={4.5}/>
+    }
   </svg>
 }
 
@@ -91,7 +96,7 @@ view Hatching() {
       <rect class="ruling" y="0.6" width="30" height="0.8"/>
     </pattern>
     <pattern
-      id="dark"
+      id="unlit"
       width="2.2"
       height="2.2"
       patternUnits="userSpaceOnUse"

@@ -2,7 +2,7 @@
 import ./camera { Camera, Rect, Vec }
 import ./carvings
 import ./depth { Column }
-import ./engraver { Mark, engrave, painting_order }
+import ./engraver { Finish, Mark, engrave, painting_order }
 import ./piers
 import ./railings
 import ./shapes { Solid }
@@ -19,6 +19,7 @@ pub data Picture { camera: Camera, marks: List<Mark>, layers: List<Layer> }
 pub data Layer {
   column: Column,
   bottom: F64,
+  top: F64,
   middle: Vec,
   bounds: Rect,
   first_mark: Int,
@@ -50,17 +51,18 @@ fn ends_of(solid: Solid) -> List<Vec> {
   [solid.axis().raised(solid.bottom - 1.0), solid.axis().raised(solid.top + 1.0)]
 }
 
-pub fn Scene.picture(self, from: Camera, frame: Rect) -> Picture {
+pub fn Scene.picture(self, from: Camera, frame: Rect, finish: Finish = :engraving) -> Picture {
   camera = from.fitted(@extent, frame)
   var marks = engrave(@terrace.model(), camera)
   var layers = List<Layer>()
   for i in painting_order(@solids, camera) {
     solid = @solids[i]
     first_mark = marks.size
-    marks.append(engrave(solid.shapes, camera))
+    marks.append(engrave(solid.shapes, camera, finish: finish))
     layers.push(Layer {
       column: solid.column,
       bottom: solid.bottom,
+      top: solid.top,
       middle: solid.middle,
       bounds: camera.column_bounds(solid.axis(), solid.bottom, solid.top),
       first_mark,

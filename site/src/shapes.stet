@@ -8,7 +8,7 @@ pub table Pen | is_filled: Bool {
   lit         | true
   half_lit    | true
   shaded      | true
-  dark        | true
+  unlit       | true
   ink         | true
   hatch       | true
   red         | true

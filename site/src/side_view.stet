@@ -14,18 +14,18 @@ const tower_frame = Rect { left: 16.0, top: 18.0, right: 344.0, bottom: 384.0 }
 const from_the_side = Camera(90.0, tilt: 12.0)
 
 pub view SideView(tower: Tower) {
-  live picture = Scene.masonry_of(tower).picture(from_the_side, tower_frame)
+  live picture = Scene.masonry_of(tower).picture(from_the_side, tower_frame, finish: :sketch)
   live gaps = false_joints(tower.storeys).size
 
   <figure class="side-view">
     <svg
-      class="engraving sketch"
+      class="engraving sketch miniature"
       viewBox="0 0 {width} {height}"
       role="img"
       aria-label="The tower from the side, with {@gaps.with_noun("gap", "gaps")}"
     >
       <rect class="paper" width={width} height={height}/>
-      <Marks marks={@picture.marks.filter(mark => mark.pen.is_filled)}/>
+      <Marks marks={@picture.marks}/>
       <Gaps tower={tower} camera={@picture.camera} radius={3.0}/>
     </svg>
     <figcaption>

@@ -1,19 +1,73 @@
 // Grows the tower for a design, and shows it.
-import extra/zoomable { Zoomable }
+import icons { Icon }
+import extra/zoomable { Zoom, Zoomable }
 import ./design { Design }
+import ./dials { Dial }
 import ./plate { Plate }
 import ./scene { Scene }
 import ./side_view { SideView }
 import ./tower { Tower }
+import ./turntable
 
 pub view Studio(design: Design) {
   live tower = Tower.grow(design)
-  live scene = Scene.of(@tower)
 
-  <div class="print">
-    <Zoomable label="The engraving">
-      <div class="sheets"><Plate design={design} tower={@tower} scene={@scene}/></div>
+  <Print design={design} tower={@tower}/>
+  <aside class="notes">
+    <TurnControls has_trick={design.paradoxes > 0}/>
+    <SideView tower={@tower}/>
+  </aside>
+}
+
+// Dragging turns the tower, except while it's zoomed in, when it moves the paper.
+view Print(design: Design, tower: Tower) {
+  var zoom = Zoom()
+  live scene = Scene.of(tower)
+
+  <div
+    class="print"
+    class.turnable={@zoom.scale == 1.0}
+    on.pointermove={
+      if event.pressure > 0.0 and not event.touch and @zoom.scale == 1.0 {
+        turntable.drag(event.dx)
+      }
+    }
+    on.pointerup={turntable.let_go()}
+  >
+    <Zoomable label="The engraving" zoom={edit @zoom}>
+      <div class="sheets">
+        <Plate
+          design={design}
+          tower={tower}
+          scene={@scene}
+          turn={turntable.turn}
+          finish={if turntable.is_moving { :sketch } else { :engraving }}
+        />
+      </div>
     </Zoomable>
   </div>
-  <aside class="notes"><SideView tower={@tower}/></aside>
+}
+
+view TurnControls(has_trick: Bool) {
+  live degrees = turntable.turn.round().to_int_clamped()
+
+  <section class="turning" aria-label="Point of view">
+    <button class="primary" on.click={turntable.reveal_or_restore()}>
+      <Icon name={icons.rotate_3d}/>
+      match (turntable.is_revealing, has_trick) {
+        (false, true) => "Give away the trick"
+        (true, true) => "Restore the illusion"
+        (false, false) => "Look from another side"
+        (true, false) => "Look from the front"
+      }
+    </button>
+    <Dial
+      name="Walk round"
+      reading={if turntable.turn == 0.0 { "from the front" } else { "{@degrees}°" }}
+      least={-180}
+      most={180}
+      setting={@degrees}
+      on.set={turntable.set(F64(value))}
+    />
+  </section>
 }

@@ -88,7 +88,7 @@ fn half_span(tile: Tile, arch: HalfArch) -> Solid {
   // A step can only be covered by a higher one, or by the cut end of the tile.
   var steps = across(frame, top)
   if tile.slope == :up { steps.reverse() }
-  var shapes: List<Shape> = [:drawn(across(frame, arch.underside), :dark)]
+  var shapes: List<Shape> = [:drawn(across(frame, arch.underside), :unlit)]
   for face in steps + across(frame, [front, top[0]]) + across(frame, [(-1.0, 0.0), back]) {
     shapes.push(:stone(face))
   }
