@@ -70,3 +70,7 @@
 .halo { stroke: var(--highlight); stroke-width: 6; opacity: 0.85 }
 .dotted { stroke: var(--red); stroke-width: 2.6; stroke-dasharray: 0.1 5 }
 .gap circle { fill: var(--red); stroke: var(--highlight); stroke-width: 1.2 }
+.thread, .ring { stroke: var(--red); stroke-width: 2.6 }
+.count circle { fill: var(--red); stroke: var(--highlight); stroke-width: 1.2 }
+.engraving .count text { fill: var(--highlight); font-size: 13px; font-weight: 700 }
+.phantom { stroke: var(--red); stroke-width: 1.3 }

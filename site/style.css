@@ -21,7 +21,8 @@
   display: grid;
   grid-template:
     "title print notes" auto
-    "dials print notes" 1fr / minmax(16rem, 20rem) var(--print-width) minmax(16rem, 22rem);
+    "dials print notes" auto
+    "tally print notes" 1fr / minmax(16rem, 20rem) var(--print-width) minmax(16rem, 22rem);
   justify-content: center;
   gap: 1.25rem clamp(1.5rem, 3vw, 3.5rem);
   padding: var(--margin);
@@ -57,3 +58,21 @@
 
 .turning { display: grid; gap: 0.75rem }
 .turnable .sheets { cursor: ew-resize; user-select: none }
+
+.ledger h2 { display: flex; flex-wrap: wrap; justify-content: space-between; align-items: baseline; gap: 0 0.75rem; font-size: 1rem; font-weight: 400; color: var(--gilt) }
+.ledger h2 small { font-size: 0.85rem; font-style: italic; color: var(--muted-foreground) }
+.ledger ul { margin: 0.4rem 0 0; padding: 0; list-style: none; border-top: 1px solid var(--border) }
+.ledger li { margin: 0; border-bottom: 1px solid var(--border) }
+
+.route { display: grid; grid-template-columns: 4.5rem 1fr auto; width: 100%; padding: 0.3rem 0.5rem; text-align: start }
+.route:hover { background: var(--muted) }
+.route[aria-pressed="true"] { background: #4a2118; box-shadow: inset 3px 0 var(--primary) }
+.route > :last-child { font-style: italic }
+.route .endless { color: var(--gilt) }
+
+.left-out { margin-top: 0.75rem; font-size: 0.9rem; color: var(--muted-foreground) }
+
+.tally { grid-area: tally; align-self: start; display: flex; gap: 0.75rem; align-items: center }
+.tally button { flex: none }
+.tally p { margin: 0; font-style: italic; color: var(--muted-foreground) }
+.tally b { font-style: normal; font-weight: 400; font-variant-numeric: tabular-nums; color: var(--gilt) }

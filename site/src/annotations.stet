@@ -1,7 +1,72 @@
 // The red ink that explains a tower.
-import ./camera { Camera, Vec }
+import ./camera { Camera, Spot, Vec }
+import ./carvings
+import ./circuit { Circuit, steps_per_flight }
+import ./engraver { engrave }
+import ./routes { tiles_per_bay }
 import ./structure { false_joints }
 import ./tower { Tower }
+
+// What the person has asked to have pointed out.
+pub data Pointers { traced_floor: Int? = none, shows_left_out: Bool = false }
+
+pub view Annotations(tower: Tower, camera: Camera, pointers: Pointers) {
+  if pointers.shows_left_out { <LeftOut tower={tower} camera={camera}/> }
+  if pointers.traced_floor is some(floor) and tower.storeys.get(floor) is some(storey) {
+    <Tracing circuit={storey.circuit} camera={camera}/>
+  }
+}
+
+view LeftOut(tower: Tower, camera: Camera) {
+  for i, ornament in tower.left_out key i {
+    shapes = carvings.model(ornament).flat_map(solid => solid.shapes)
+    <path
+      class="phantom"
+      d={engrave(shapes, camera, finish: :sketch).map(mark => mark.path).join("")}
+    />
+  }
+}
+
+// A line along a route, with the steps of each span, and a ring round its false joint.
+view Tracing(circuit: Circuit, camera: Camera) {
+  live path = center_line(circuit, camera)
+
+  <g class="tracing">
+    <path class="halo" d={@path}/>
+    <path class="thread" d={@path}/>
+    if circuit.false_joint() is some(joint) {
+      at = camera.project(Vec.of(joint.entry.at))
+      <circle class="halo" cx={at.x} cy={at.y} r={camera.scale * 1.3}/>
+      <circle class="ring" cx={at.x} cy={at.y} r={camera.scale * 1.3}/>
+    }
+
+    for i, bay in circuit.tiles.chunks(tiles_per_bay) key i {
+      steps = bay.sum(tile => tile.slope.rise) * steps_per_flight
+      if steps != 0 {
+        <Count at={camera.project(Vec.of(bay[1].exit().at))} steps={steps}/>
+      }
+    }
+  </g>
+}
+
+view Count(at: Spot, steps: Int) {
+  <g class="count" transform="translate({at.text()})">
+    <circle cy="-19" r="11"/>
+    <text y="-14.5">
+      if steps > 0 { "+{steps}" } else { "−{-steps}" }
+    </text>
+  </g>
+}
+
+fn center_line(circuit: Circuit, camera: Camera) -> Text {
+  var path = "M{camera.project(Vec.of(circuit.tiles[0].entry().at)).text()}"
+  for tile in circuit.tiles {
+    middle = Vec.of(tile.at).raised(F64(tile.slope.rise) / 2.0)
+    path.add("L{camera.project(middle).text()}L{camera.project(Vec.of(tile.exit().at)).text()}")
+  }
+
+  path
+}
 
 // A dotted line across each false joint. From the front, its two ends are the same spot.
 pub view Gaps(tower: Tower, camera: Camera, radius: F64) {

@@ -1,8 +1,11 @@
 import test_tabs { BrowserTab, css, open_blank_tab, open_tab, role, wait }
+import ./design { Design }
+import ./helpers { outlines }
+import ./tower { Tower }
 
 with test_tabs
 
-fn caption(tab: BrowserTab) -> List<Text> { tab.texts(css(".print text")) }
+fn caption(tab: BrowserTab) -> List<Text> { tab.texts(css(".print .title, .print .summary")) }
 
 // Some paths from the middle of the drawing, which are enough to tell two towers apart.
 fn sample(tab: BrowserTab) -> List<Text?> {
@@ -194,4 +197,94 @@ test "while zoomed in, dragging doesn't turn the tower" {
   tab.point_at(css(".print"), 200.0, 200.0)
   tab.pointer_up()
   expect tab.value("Walk round") == "0"
+}
+
+fn trace_storey(tab: BrowserTab, storey: Int) {
+  tab.click(css(".ledger li:nth-last-child({storey}) button"))
+}
+
+// Adds up the counts that are printed along the traced route, as steps up and steps down.
+fn traced_steps(tab: BrowserTab) -> (Int, Int) {
+  counts = tab.texts(css(".count text"))
+    .map(text => text.replace("−", "-").to_int() else panic("not a count"))
+  (counts.sum(count => max(count, 0)), counts.sum(count => max(-count, 0)))
+}
+
+test "each line of the ledger agrees with the route that it traces" {
+  tab = open_tab("/?seed=ada&height=4&paradoxes=2")
+  lines = tab.texts(css(".route")).reversed()
+  expect lines.size == 4 and lines.count(line => line.ends_with("endless")) == 2
+  for floor, line in lines {
+    trace_storey(tab, floor + 1)
+    (up, down) = traced_steps(tab)
+    expect up == down or up == down + 18
+    verdict = if up > down { "endless" } else { "honest" }
+    expect line == "Storey {floor + 1} {up} up, {down} down {verdict}"
+    expect tab.count(css(".ring")) == (if up > down { 1 } else { 0 })
+  }
+}
+
+fn thread_is_closed(tab: BrowserTab) -> Bool {
+  thread = outlines(tab.attribute(css(".thread"), "d") else panic("nothing is traced"))[0]
+  (start, end) = (thread[0], thread[thread.size - 1])
+
+  // The path's numbers are rounded to a tenth.
+  (start.x - end.x).hypot(start.y - end.y) < 0.15
+}
+
+test "an endless route is drawn closed from the front, and from nowhere else" {
+  tab = open_tab("/?height=2&paradoxes=1")
+  trace_storey(tab, 2)
+  expect thread_is_closed(tab)
+  tab.type("Walk round", "5")
+  expect not thread_is_closed(tab)
+  trace_storey(tab, 1)
+  expect thread_is_closed(tab)
+}
+
+test "a tracing outlasts new ornaments, but not a second click or new walls" {
+  tab = open_tab("/")
+  trace_storey(tab, 3)
+  tab.click("Domes")
+  expect tab.count(css(".tracing")) == 1
+  trace_storey(tab, 3)
+  expect tab.count(css(".tracing")) == 0
+  trace_storey(tab, 3)
+  tab.type("Height", "2")
+  tab.type("Height", "3")
+  expect tab.count(css(".tracing")) == 0
+}
+
+test "the ornaments that were left out are counted, and can be outlined" {
+  count = Tower.grow(Design { seed: "heron", height: 3, paradoxes: 3, abundance: 10 }).left_out.size
+  tab = open_tab("/?seed=heron&ornament=10")
+  expect count > 1 and tab.count(css(".phantom")) == 0
+  tab.click("Outline the {count} ornaments left out to keep the false joints in view")
+  expect tab.count(css(".phantom")) == count
+  tab.type("Paradoxes", "0")
+  expect tab.count(css(".left-out, .phantom")) == 0
+}
+
+test "the tally counts every climber's steps, holds while they rest, and starts over for a new tower" {
+  tab = open_tab("/?height=1")
+  tab.set_frame_rate(5)
+  tower = Tower.grow(Design { seed: "patient herons", height: 1, paradoxes: 1 })
+  circuit = tower.storeys[0].circuit
+  wait(Duration.from_ms(circuit.tiles.size * 100_000 / 55))
+  tab.click("Rest the climbers")
+  tally = tab.texts(css(".tally b"))
+
+  // That was one lap, less the frame that starts the clock, in which each might take a step.
+  climbers = tab.count(css(".climber"))
+  steps = tally[0].to_int() else panic("not a count")
+  expect 0 <= climbers * circuit.steps_up() - steps <= climbers
+
+  resting = first_climber(tab)
+  wait(5s)
+  expect tab.texts(css(".tally b")) == tally and first_climber(tab) == resting
+  tab.click("Grow another")
+  expect tab.texts(css(".tally b")) == ["0"]
+  tab.click("Send the climbers on")
+  wait(10s)
+  expect tab.texts(css(".tally b")) != ["0"]
 }

@@ -1,5 +1,5 @@
 // The engraving itself. Its inks are in plate.css.
-import ./annotations { Gaps }
+import ./annotations { Annotations, Gaps, Pointers }
 import ./camera { Camera, Rect, Vec }
 import ./design { Design }
 import ./engraver { Finish, Mark }
@@ -14,7 +14,14 @@ const height = 960
 const border = Rect { left: 24.0, top: 24.0, right: 696.0, bottom: 900.0 }
 const tower_frame = Rect { left: 44.0, top: 36.0, right: 676.0, bottom: 886.0 }
 
-pub view Plate(design: Design, tower: Tower, scene: Scene, turn: F64, finish: Finish) {
+pub view Plate(
+  design: Design,
+  tower: Tower,
+  scene: Scene,
+  turn: F64,
+  finish: Finish,
+  pointers: Pointers,
+) {
   live scenery = backdrop(design, border, horizon_behind(scene))
   live picture = scene.picture(Camera(turn), tower_frame, finish: finish)
 
@@ -34,6 +41,7 @@ pub view Plate(design: Design, tower: Tower, scene: Scene, turn: F64, finish: Fi
   </svg>
   <svg class="engraving overlay" viewBox="0 0 {width} {height}" aria-hidden="true">
     <Figures tower={tower} picture={@picture}/>
+    <Annotations tower={tower} camera={@picture.camera} pointers={pointers}/>
     if turn != 0.0 {
       <Gaps tower={tower} camera={@picture.camera} radius={4.5}/>
     }

@@ -1,26 +1,41 @@
 // Grows the tower for a design, and shows it.
 import icons { Icon }
 import extra/zoomable { Zoom, Zoomable }
+import ./annotations { Pointers }
 import ./design { Design }
 import ./dials { Dial }
+import ./ledger { Ledger, Tally }
 import ./plate { Plate }
 import ./scene { Scene }
 import ./side_view { SideView }
+import ./stroll
 import ./tower { Tower }
 import ./turntable
 
 pub view Studio(design: Design) {
+  var pointers = Pointers {}
   live tower = Tower.grow(design)
+  live walls = (design.seed, design.height, design.paradoxes)
 
-  <Print design={design} tower={@tower}/>
+  // New ornaments leave the routes as they were, but new walls don't.
+  task forget_old_routes {
+    restart on @walls
+
+    @pointers.traced_floor = none
+    stroll.start_over()
+  }
+
+  <Print design={design} tower={@tower} pointers={@pointers}/>
   <aside class="notes">
     <TurnControls has_trick={design.paradoxes > 0}/>
     <SideView tower={@tower}/>
+    <Ledger tower={@tower} pointers={edit @pointers}/>
   </aside>
+  <Tally tower={@tower}/>
 }
 
 // Dragging turns the tower, except while it's zoomed in, when it moves the paper.
-view Print(design: Design, tower: Tower) {
+view Print(design: Design, tower: Tower, pointers: Pointers) {
   var zoom = Zoom()
   live scene = Scene.of(tower)
 
@@ -41,6 +56,7 @@ view Print(design: Design, tower: Tower) {
           tower={tower}
           scene={@scene}
           turn={turntable.turn}
+          pointers={pointers}
           finish={if turntable.is_moving { :sketch } else { :engraving }}
         />
       </div>
