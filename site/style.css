@@ -22,6 +22,7 @@
   grid-template:
     "title print notes" auto
     "dials print notes" auto
+    "sharing print notes" auto
     "tally print notes" 1fr / minmax(16rem, 20rem) var(--print-width) minmax(16rem, 22rem);
   justify-content: center;
   gap: 1.25rem clamp(1.5rem, 3vw, 3.5rem);
@@ -76,3 +77,5 @@
 .tally button { flex: none }
 .tally p { margin: 0; font-style: italic; color: var(--muted-foreground) }
 .tally b { font-style: normal; font-weight: 400; font-variant-numeric: tabular-nums; color: var(--gilt) }
+
+.sharing { grid-area: sharing; display: grid; grid-template-columns: 1fr 1fr; gap: 0.5rem }

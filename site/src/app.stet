@@ -1,7 +1,9 @@
 import router
+import widgets/toasts
 import ./design { Design }
 import ./dials { Dials }
 import ./names
+import ./sharing { Sharing }
 import ./studio { Studio }
 
 // The design lives in the address, so a link or a reload brings the same tower back.
@@ -36,6 +38,8 @@ view Home(
     </header>
     <Studio design={@design}/>
     <Dials design={@design} on.choose={choose(value)} on.shuffle={shuffle()}/>
+    <Sharing seed={@design.seed}/>
+    <toasts.ToastList/>
   </main>
 }
 

@@ -288,3 +288,39 @@ test "the tally counts every climber's steps, holds while they rest, and starts 
   wait(10s)
   expect tab.texts(css(".tally b")) != ["0"]
 }
+
+test "the saved file has the whole engraving, its climbers and its inks" {
+  tab = open_tab("/?seed=Ada+<%26>+Bo&height=2")
+  tab.click("Rest the climbers")
+  tab.click("Save as SVG")
+  wait(100ms)
+  [file] = tab.downloads() else panic("there should be one download")
+  svg = file.text()
+  expect file.name == "tower-of-ada-bo.svg"
+  expect svg.contains(">The Tower of Ada &lt;&amp;&gt; Bo</text>")
+  expect svg.split_text("<path ").list().size - 1 == tab.count(css(".sheets path"))
+  expect svg.contains(".cloak \{ fill: #27588c }") and not svg.contains("var(--")
+}
+
+test "saving during a turn waits for the finished engraving" {
+  tab = open_tab("/?height=1")
+  tab.set_frame_rate(5)
+  tab.click("Give away the trick")
+  tab.click("Save as SVG")
+  wait(3s)
+  [file] = tab.downloads() else panic("there should be one download")
+  expect file.text().contains(`class="hairline"`) and file.text().contains(`class="gap"`)
+}
+
+test "a copied link grows the same tower" {
+  tab = open_tab("/")
+  tab.type("Seed", "a #1 tower?")
+  tab.type("Paradoxes", "4")
+  tab.click("Copy link")
+  expect tab.is_visible("Link copied. It grows this very tower.")
+  (_, some(query)) =
+    (tab.copied() else panic("nothing was copied")).cut('?') else panic("no design")
+  friend = open_tab("/?{query}", browser: "friend")
+  expect caption(friend) == ["The Tower of A #1 Tower?", "4 storeys, with 4 endless staircases"]
+  expect sample(friend) == sample(tab)
+}

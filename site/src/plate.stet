@@ -9,8 +9,8 @@ import ./scene { Scene }
 import ./scenery { backdrop }
 import ./tower { Tower }
 
-const width = 720
-const height = 960
+pub const width = 720
+pub const height = 960
 const border = Rect { left: 24.0, top: 24.0, right: 696.0, bottom: 900.0 }
 const tower_frame = Rect { left: 44.0, top: 36.0, right: 676.0, bottom: 886.0 }
 
@@ -26,6 +26,7 @@ pub view Plate(
   live picture = scene.picture(Camera(turn), tower_frame, finish: finish)
 
   <svg
+    id="engraving"
     class="engraving"
     class.sketch={finish == :sketch}
     viewBox="0 0 {width} {height}"
@@ -39,7 +40,7 @@ pub view Plate(
     <Caption title={names.title(design.seed)} summary={summary(tower)}/>
     <g class="tower"><Marks marks={@picture.marks}/></g>
   </svg>
-  <svg class="engraving overlay" viewBox="0 0 {width} {height}" aria-hidden="true">
+  <svg id="overlay" class="engraving overlay" viewBox="0 0 {width} {height}" aria-hidden="true">
     <Figures tower={tower} picture={@picture}/>
     <Annotations tower={tower} camera={@picture.camera} pointers={pointers}/>
     if turn != 0.0 {
