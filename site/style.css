@@ -35,6 +35,10 @@
 .workshop > header p { margin: 0.6rem 0 0; font-style: italic; color: var(--muted-foreground) }
 
 .print { grid-area: print; align-self: start; position: sticky; top: var(--margin) }
+.print .zoomable-buttons { inset: auto 4.5% 7.5% auto; flex-direction: column; gap: 3px }
+.print .zoomable-buttons button { border: 1px solid #2a2018; background: #fffbf0; color: #2a2018 }
+.print .zoomable-buttons [aria-disabled="true"]:not(:focus) { display: none }
+
 .sheets { position: relative; width: var(--print-width) }
 .sheets .engraving { display: block; width: 100% }
 
@@ -79,3 +83,49 @@
 .tally b { font-style: normal; font-weight: 400; font-variant-numeric: tabular-nums; color: var(--gilt) }
 
 .sharing { grid-area: sharing; display: grid; grid-template-columns: 1fr 1fr; gap: 0.5rem }
+
+/* With less room, everything else goes in one column beside the print. */
+@media (width < 72rem) {
+  .workshop {
+    --print-width: min((100dvh - 2 * var(--margin)) * 0.75, 100vw - 22rem);
+    grid-template:
+      "print title" "print turning" "print dials" "print ledger" "print side" "print tally"
+      "print sharing" 1fr / var(--print-width) minmax(16rem, 22rem);
+  }
+
+  .notes { display: contents }
+  .turning { grid-area: turning }
+  .ledger { grid-area: ledger }
+  .side-view { grid-area: side }
+  .sharing { align-self: start }
+}
+
+/* On a phone, the print stays at the top while the controls scroll under it. */
+@media (width < 40rem) {
+  .workshop {
+    --margin: 1rem;
+    --print-width: min(56svh * 0.75, 100vw - 2 * var(--margin));
+    grid-template: "title" "print" "turning" "dials" "ledger" "side" "tally" "sharing" / minmax(0, 1fr);
+    gap: 1rem;
+  }
+
+  .workshop h1 { font-size: 1.8rem }
+
+  .print {
+    top: 0;
+    z-index: 1;
+    display: grid;
+    grid-template-columns: var(--print-width);
+    justify-content: center;
+    margin: -0.5rem calc(-1 * var(--margin));
+    padding-block: 0.5rem;
+    background: var(--wall);
+  }
+
+  /* The keyboard takes the room that the field would have had. */
+  .workshop:has(.seed:focus) .print { position: static }
+
+  .side-view svg { max-height: 34svh; background: var(--paper) }
+
+  :root { scroll-padding-top: 60svh }
+}

@@ -324,3 +324,18 @@ test "a copied link grows the same tower" {
   expect caption(friend) == ["The Tower of A #1 Tower?", "4 storeys, with 4 endless staircases"]
   expect sample(friend) == sample(tab)
 }
+
+test "the page fits a phone, a tablet and a laptop, with the whole print in view" {
+  tab = open_tab("/?height=2")
+  for (width, height) in [
+    (340, 640), (390, 844), (844, 390), (820, 1180), (1152, 720), (1440, 900),
+  ] {
+    tab.resize(width, height)
+    print = tab.bounding_box(css("#engraving"))
+    expect not tab.overflows_horizontally(css("html"))
+    expect print.width > 240.0 and print.y + print.height <= F64(height)
+    expect not print.overlaps(tab.bounding_box(css(".dials")))
+  }
+}
+
+test "no run of clicks and keys breaks the page" { open_tab("/?height=1").run_random_steps(40) }

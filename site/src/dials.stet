@@ -7,6 +7,7 @@ pub view Dials(design: Design, on.choose: Design, on.shuffle) {
     <label>
       "Seed"
       <input
+        class="seed"
         value={design.seed}
         maxlength={longest_seed}
         placeholder="Any word, or your name"
