@@ -8,7 +8,7 @@ import ./studio { Studio }
 
 // The design lives in the address, so a link or a reload brings the same tower back.
 view Home(
-  edit seed: Text = "patient herons",
+  edit seed: Text = "restless pilgrims",
   edit height: Int = 3,
   edit paradoxes: Int = 3,
   edit ornament: Int = 7,

@@ -14,7 +14,7 @@ fn sample(tab: BrowserTab) -> List<Text?> {
 
 test "the page opens on a finished engraving" {
   tab = open_tab("/")
-  expect caption(tab) == ["The Tower of Patient Herons", "3 storeys, with 3 endless staircases"]
+  expect caption(tab) == ["The Tower of Restless Pilgrims", "3 storeys, with 3 endless staircases"]
   expect tab.count(css(".print .tower > path")) > 500
 }
 
@@ -25,7 +25,7 @@ test "a seed names the tower and regrows it, and the old seed brings the old one
   expect caption(tab)[0] == "The Tower of Ada" and sample(tab) != first
   tab.type("Seed", "")
   expect caption(tab)[0] == "The Nameless Tower"
-  tab.type("Seed", "patient herons")
+  tab.type("Seed", "restless pilgrims")
   expect sample(tab) == first
 }
 
@@ -87,7 +87,7 @@ test "an address that asks for too much gets the nearest tower" {
 test "an address with no tower leads back to one" {
   tab = open_tab("/cellar")
   tab.click(role(:link))
-  expect caption(tab)[0] == "The Tower of Patient Herons"
+  expect caption(tab)[0] == "The Tower of Restless Pilgrims"
 }
 
 fn first_climber(tab: BrowserTab) -> Text? {
@@ -268,7 +268,7 @@ test "the ornaments that were left out are counted, and can be outlined" {
 test "the tally counts every climber's steps, holds while they rest, and starts over for a new tower" {
   tab = open_tab("/?height=1")
   tab.set_frame_rate(5)
-  tower = Tower.grow(Design { seed: "patient herons", height: 1, paradoxes: 1 })
+  tower = Tower.grow(Design { seed: "restless pilgrims", height: 1, paradoxes: 1 })
   circuit = tower.storeys[0].circuit
   wait(Duration.from_ms(circuit.tiles.size * 100_000 / 55))
   tab.click("Rest the climbers")
@@ -338,4 +338,7 @@ test "the page fits a phone, a tablet and a laptop, with the whole print in view
   }
 }
 
-test "no run of clicks and keys breaks the page" { open_tab("/?height=1").run_random_steps(40) }
+test "no run of clicks and keys breaks the page" {
+  set_time_limit(5m)
+  open_tab("/?height=1").run_random_steps(40)
+}

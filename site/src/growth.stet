@@ -14,6 +14,9 @@ const candidates_wanted = 24
 const tries_per_round = 60
 const least_piers = 2
 
+// With more slack than this, a storey no longer has to stand on the one below.
+const most_slack_while_joined = 8
+
 // A gateway and an arch have to fit between a landing and the one that stands on it.
 const least_clearance = 8
 
@@ -66,9 +69,10 @@ fn grow_storey(edit rng: Rng, site: Site, is_false: Bool, breadth: Breadth) -> S
     var candidates = List<Storey>()
     for _ in 0..tries_per_round {
       bays = routes.propose(edit rng, is_false, breadth)
-      candidates.push(
-        fit(place(edit rng, bays, site.height + slack, 1 + slack), site) else continue
-      )
+      storey = fit(place(edit rng, bays, site.height + slack, 1 + slack), site) else continue
+      is_apart = site.storeys.last() is some(below) and piers_on(storey, below) == 0
+      if is_apart and slack <= most_slack_while_joined { continue }
+      candidates.push(storey)
       if candidates.size == candidates_wanted { break }
     }
 
@@ -130,6 +134,10 @@ fn stands_on(support: Support, below: Storey) -> Bool {
   below.circuit.tiles.any(tile => tile.at == Point { ..support.landing, z })
 }
 
+fn piers_on(storey: Storey, below: Storey) -> Int {
+  storey.supports.count(support => stands_on(support, below))
+}
+
 fn decks_covered(blocks: [Block], tiles: [Tile]) -> Int {
   tiles.count(tile => blocks.any(block => block.covers(Block.around(tile.at, 0, 1))))
 }
@@ -141,9 +149,7 @@ fn ugliness(storey: Storey, site: Site) -> Int {
   middle = middle_of(tiles)
   own = 3 * tangle(tiles) + 2 * (middle.x - middle.y).abs()
   below = site.storeys.last() else return own
-  own
-    + 2 * decks_covered(storey.blocks(), below.circuit.tiles)
-    - 4 * storey.supports.count(support => stands_on(support, below))
+  own + 2 * decks_covered(storey.blocks(), below.circuit.tiles) - 4 * piers_on(storey, below)
 }
 
 // How many times one part of a route passes over another in the drawing.

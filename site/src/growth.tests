@@ -51,3 +51,10 @@ test "a seed always grows the same walls, whatever the ornaments" {
   expect walls == grow_storeys(Design { ..plain(" heron ", 3, 2), ornaments: [], abundance: 1 })
   expect walls != grow_storeys(plain("egret", 3, 2))
 }
+
+test "each storey stands on the one below, so the tower is one building" {
+  for seed in 0..50 {
+    storeys = grow_storeys(plain("{seed}", 5, 4))
+    for i in 1..5 { expect piers_on(storeys[i], storeys[i - 1]) > 0 }
+  }
+}
