@@ -1,11 +1,11 @@
 import random
 import ./camera { Spot }
-import ./design { Design }
+import ./design { Design, OrnamentKind }
 import ./growth { grow_storeys }
 import ./grid { Heading, Point }
-import ./helpers { encloses }
+import ./helpers { encloses, outlines }
 import ./ornaments { Form, Ornament }
-import ./shapes { Face }
+import ./shapes { Face, Frame }
 import ./sight { Block }
 import ./structure { block_of }
 
@@ -99,5 +99,31 @@ test "every pier that reaches the ground stands on the paving" (design: Design) 
   for support in storeys.flat_map(storey => storey.supports) {
     if support.foot != :ground { continue }
     expect terrace.carries(support.landing.x, support.landing.y)
+  }
+}
+
+// The column of the solid whose stone or paint is uppermost at a spot.
+fn column_seen_at(picture: Picture, spot: Spot) -> Column? {
+  picture.layers.last_where(layer => {
+    layer.bounds.meets(Rect { left: spot.x, top: spot.y, right: spot.x, bottom: spot.y })
+      and picture.marks[layer.first_mark..layer.end_mark].any(mark => {
+        mark.pen.is_filled and outlines(mark.path).any(outline => encloses(outline, spot))
+      })
+  })?.column
+}
+
+test "in the finished picture, the two tiles at a false joint are seen to meet" (design: Design) {
+  tower = Tower.grow(Design { ..design, ornaments: OrnamentKind.all, abundance: 10 })
+  picture = Scene.of(tower)
+    .picture(Camera(0.0), Rect { left: 0.0, top: 0.0, right: 6000.0, bottom: 8000.0 })
+  for circuit in tower.endless_staircases() {
+    (first, last) = (circuit.tiles[0], circuit.tiles[circuit.tiles.size - 1])
+    seam = Frame { at: first.entry().at, heading: first.enters }
+    for aside in [-0.7, 0.0, 0.7] {
+      for (ahead, tile) in [(-0.05, last), (0.05, first)] {
+        spot = picture.camera.project(seam.point(ahead, aside, 0.0))
+        expect column_seen_at(picture, spot) == Column { x: tile.at.x, y: tile.at.y }
+      }
+    }
   }
 }
