@@ -69,7 +69,8 @@ test "a reload keeps the whole design" {
 }
 
 test "growing another keeps the dials, and Back returns to the last tower" {
-  tab = open_tab("/?seed=ada&height=2&paradoxes=1")
+  tab = open_tab("/?seed=ada&height=2")
+  tab.type("Paradoxes", "1")
   tab.click("Grow another")
   expect tab.value("Seed") != "ada" and caption(tab)[1] == "2 storeys, with 1 endless staircase"
   tab.back()
@@ -187,6 +188,13 @@ test "dragging turns the tower, and a drag that ends near the front snaps to it"
   expect tab.value("Walk round") == "2"
   tab.pointer_up()
   expect tab.value("Walk round") == "0"
+}
+
+test "zooming in on a joint that's just ajar doesn't shut it" {
+  tab = open_tab("/?height=1")
+  tab.type("Walk round", "2")
+  tab.click("Zoom in")
+  expect tab.value("Walk round") == "2"
 }
 
 test "while zoomed in, dragging doesn't turn the tower" {

@@ -13,6 +13,8 @@ pub var turn = 0.0
 // Where the tower is, or where it's on its way to.
 var goal = 0.0
 
+var is_dragged = false
+
 pub live is_revealing = @goal != 0.0
 
 // The engraving is only sketched while this is true, which keeps the turning smooth.
@@ -33,10 +35,12 @@ pub fn set(degrees: F64) {
 
 pub fn drag(pixels: F64) {
   set((@turn - pixels * degrees_per_pixel + 180.0).floor_mod(360.0) - 180.0)
+  @is_dragged = true
 }
 
 pub fn let_go() {
-  if not sweep.running and 0.0 < @turn.abs() < snap_degrees { set(0.0) }
+  if @is_dragged and @turn.abs() < snap_degrees { set(0.0) }
+  @is_dragged = false
 }
 
 pub fn reveal_or_restore() {
