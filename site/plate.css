@@ -22,6 +22,7 @@
 .paper, .paving { fill: var(--paper) }
 .light-wash { fill: var(--light-wash) }
 .deep-wash { fill: var(--deep-wash) }
+.no-wash { fill: none }
 .ruling { fill: var(--ink) }
 
 .lit { fill: var(--highlight) }

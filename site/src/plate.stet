@@ -4,6 +4,7 @@ import ./camera { Camera, Rect, Vec }
 import ./design { Design }
 import ./engraver { Finish, Mark }
 import ./figures { Figures }
+import ./hatching { Hatching }
 import ./names
 import ./scene { Scene }
 import ./scenery { backdrop }
@@ -79,49 +80,4 @@ view Border() {
 
 fn outline(rect: Rect, outset: F64) -> Text {
   "M{rect.left - outset} {rect.top - outset}H{rect.right + outset}V{rect.bottom + outset}H{rect.left - outset}Z"
-}
-
-// The lines are ruled on the paper and not on the stone, so they run straight over a false joint.
-view Hatching() {
-  <defs>
-    <pattern
-      id="half-lit"
-      width="30"
-      height="3.6"
-      patternUnits="userSpaceOnUse"
-      patternTransform="rotate(30)"
-    >
-      <rect class="light-wash" width="30" height="3.6"/>
-      <rect class="ruling" y="1" width="30" height="0.3"/>
-    </pattern>
-    <pattern
-      id="shaded"
-      width="30"
-      height="2.2"
-      patternUnits="userSpaceOnUse"
-      patternTransform="rotate(-30)"
-    >
-      <rect class="deep-wash" width="30" height="2.2"/>
-      <rect class="ruling" y="0.6" width="30" height="0.8"/>
-    </pattern>
-    <pattern
-      id="unlit"
-      width="2.2"
-      height="2.2"
-      patternUnits="userSpaceOnUse"
-      patternTransform="rotate(45)"
-    >
-      <rect class="ruling" width="2.2" height="2.2"/>
-      <rect class="deep-wash" x="0.5" y="0.5" width="1.2" height="1.2"/>
-    </pattern>
-    <pattern
-      id="hatch"
-      width="30"
-      height="1.8"
-      patternUnits="userSpaceOnUse"
-      patternTransform="rotate(-50)"
-    >
-      <rect class="ruling" y="0.6" width="30" height="0.65"/>
-    </pattern>
-  </defs>
 }
