@@ -2,7 +2,7 @@
 import ./camera { Vec }
 import ./ornaments { Ornament }
 import ./piers { gateway, slab }
-import ./shapes { Flat, Frame, Pen, Shape, Solid, Turning, cuboid, rectangle, wire }
+import ./shapes { Flat, Frame, Pen, Shape, Solid, Turning, arc, cuboid, rectangle, wire }
 
 // These are profiles for the lathe, as a radius and a height, from the bottom up.
 const onion: List<Flat> = [
@@ -31,9 +31,9 @@ const pennant: List<Flat> = [
 ]
 
 const robed_figure: List<Flat> = [
-  (-0.4, 0.0), (-0.28, 0.9), (-0.42, 1.15), (-0.34, 1.75), (-0.1, 1.9), (-0.2, 2.1), (-0.16, 2.34),
-  (0.0, 2.42), (0.16, 2.34), (0.2, 2.1), (0.12, 1.9), (0.36, 1.92), (0.56, 2.6), (0.72, 2.56),
-  (0.54, 1.72), (0.26, 1.5), (0.24, 0.9), (0.4, 0.0),
+  (-0.42, 0.0), (-0.28, 1.1), (-0.46, 1.3), (-0.36, 1.85), (-0.1, 1.98), (-0.2, 2.18),
+  (-0.16, 2.42), (0.0, 2.5), (0.16, 2.42), (0.2, 2.18), (0.1, 1.98), (0.36, 1.85), (0.46, 1.3),
+  (0.28, 1.1), (0.42, 0.0),
 ]
 
 const pavilion_height = 3.4
@@ -121,9 +121,13 @@ fn hanging_lantern(frame: Frame) -> List<Shape> {
   lantern(frame.point(0.0, 0.0, -1.95)) + [pole(frame.point(0.0, 0.0, -0.8), 0.8)]
 }
 
+// A geometer, who holds a golden ball.
 fn statue(foot: Vec) -> List<Shape> {
-  folds: List<Flat> = [(-0.28, 1.7), (0.2, 1.1), (0.08, 0.1), (0.0, 1.0), (-0.16, 0.1)]
-  [:cutout(foot, robed_figure, :lit), :cutout(foot, folds, :hairline)]
+  folds: List<Flat> = [
+    (-0.28, 1.1), (-0.08, 1.3), (-0.18, 0.1), (0.0, 1.1), (0.18, 0.1), (0.08, 1.3), (0.28, 1.1),
+  ]
+  ball = arc(0.2, 1.45, 0.2) + arc(-0.2, 1.45, -0.2)
+  [:cutout(foot, robed_figure, :lit), :cutout(foot, folds, :hairline), :cutout(foot, ball, :gold)]
 }
 
 fn tree(foot: Vec, crown: [Flat]) -> List<Shape> {
