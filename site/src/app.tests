@@ -1,4 +1,5 @@
 import test_tabs { BrowserTab, css, open_blank_tab, open_tab, role, wait }
+import ./camera { Spot }
 import ./design { Design }
 import ./helpers { outlines }
 import ./tower { Tower }
@@ -232,9 +233,14 @@ test "each line of the ledger agrees with the route that it traces" {
   }
 }
 
+// The traced route's start, and then the middle and the end of each of its tiles.
+fn thread(tab: BrowserTab) -> List<Spot> {
+  outlines(tab.attribute(css(".thread"), "d") else panic("nothing is traced"))[0]
+}
+
 fn thread_is_closed(tab: BrowserTab) -> Bool {
-  thread = outlines(tab.attribute(css(".thread"), "d") else panic("nothing is traced"))[0]
-  (start, end) = (thread[0], thread[thread.size - 1])
+  spots = thread(tab)
+  (start, end) = (spots[0], spots[spots.size - 1])
 
   // The path's numbers are rounded to a tenth.
   (start.x - end.x).hypot(start.y - end.y) < 0.15
@@ -248,6 +254,28 @@ test "an endless route is drawn closed from the front, and from nowhere else" {
   expect not thread_is_closed(tab)
   trace_storey(tab, 1)
   expect thread_is_closed(tab)
+}
+
+test "the ring is at the false joint, where the traced route starts" {
+  tab = open_tab("/?height=1")
+  trace_storey(tab, 1)
+  start = thread(tab)[0]
+  expect number(tab, ".ring", "cx").is_near(start.x, 0.06)
+  expect number(tab, ".ring", "cy").is_near(start.y, 0.06)
+}
+
+test "a climber goes forward along the route, under a mask of what's in front" {
+  tab = open_tab("/?height=1")
+  tab.set_frame_rate(20)
+  trace_storey(tab, 1)
+  wait(50ms + 1s * 300 / 55)
+
+  // From the middle of the second tile, three tiles on is the middle of the fifth.
+  (position, _) = (first_climber(tab) else panic("no climber")).cut(')')
+  feet = outlines(position.replace("translate(", ""))[0][0]
+  goal = thread(tab)[9]
+  expect (feet.x - goal.x).hypot(feet.y - goal.y) < 2.0
+  expect tab.attribute(css(".overlay > g:first-of-type"), "mask") == "url(#cover-0)"
 }
 
 test "a tracing outlasts new ornaments, but not a second click or new walls" {
