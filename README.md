@@ -42,15 +42,17 @@ that the camera agrees with the grid, and that the two tiles are seen to meet in
 **Every advertised endless staircase is a closed route with more steps up than down.** It's proved
 that a route counts as endless just when it has more steps up than down, that it has a false joint
 just when the two counts differ, and that the joint's drop is the difference (`circuit.stet`,
-`tower.stet`). Page tests check that the caption and the list of storeys say the same. That a tower
-has as many paradoxes as were asked for, and that the search for one ends, is only tested.
+`tower.stet`). Tests check that the caption, the list of storeys and the steps that are drawn say
+the same. That a tower has as many paradoxes as were asked for, and that the search for one ends,
+is only tested.
 
 **Ornaments that would hide a false joint are left out.** Each ornament has a box round it. It's
 proved that no tower keeps an ornament whose box is in front of the space round a false joint, and
 that `Tower.adorned` leaves out no others (`tower.stet`). It's also proved that no line from the
 eye to the seam then passes through that box (`sight.stet`). That ornaments are drawn inside their
-boxes is only tested. A box is larger than its ornament, so one that only comes close is left out
-too. The rule is about the view from the front. Railings aren't ornaments, and run over the joints.
+boxes is only tested, and so is that a box which is said to be in front really is. A box is larger
+than its ornament, so one that only comes close is left out too. The rule is about the view from
+the front. Railings aren't ornaments, and run over the joints.
 Masonry is kept from hiding a joint by a check on each new storey, which is tested and not proved.
 
 **What's in front covers what's behind.** It's proved that whatever is in front of something in
