@@ -143,7 +143,7 @@ test "giving away the trick opens the joints, and restoring it brings back the s
   expect tab.count(css(".print .gap")) == 0
   tab.click("Give away the trick")
   wait(3s)
-  expect tab.value("Walk round") == "60" and sample(tab) != front
+  expect tab.value("Walk round") == "-60" and sample(tab) != front
   expect tab.count(css(".print .gap")) == 3
   tab.click("Restore the illusion")
   wait(3s)
@@ -156,7 +156,7 @@ test "changing one's mind halfway through the turn ends up at the front" {
   front = sample(tab)
   tab.click("Give away the trick")
   wait(800ms)
-  expect tab.value("Walk round") != "0" and tab.value("Walk round") != "60"
+  expect not ["0", "60", "-60"].any(degrees => tab.value("Walk round") == degrees)
   tab.click("Restore the illusion")
   wait(3s)
   expect sample(tab) == front and tab.is_visible("Give away the trick")

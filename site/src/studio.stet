@@ -9,6 +9,7 @@ import ./plate { Plate }
 import ./scene { Scene }
 import ./side_view { SideView }
 import ./stroll
+import ./structure { false_joints }
 import ./tower { Tower }
 import ./turntable
 
@@ -27,7 +28,7 @@ pub view Studio(design: Design) {
 
   <Print design={design} tower={@tower} pointers={@pointers}/>
   <aside class="notes">
-    <TurnControls has_trick={design.paradoxes > 0}/>
+    <TurnControls tower={@tower}/>
     <SideView tower={@tower}/>
     <Ledger tower={@tower} pointers={edit @pointers}/>
   </aside>
@@ -64,13 +65,20 @@ view Print(design: Design, tower: Tower, pointers: Pointers) {
   </div>
 }
 
-view TurnControls(has_trick: Bool) {
+// Turning this way swings the highest joint's cut end out into the open, and not over its own
+// route.
+fn revealing_turn(tower: Tower) -> F64 {
+  if false_joints(tower.storeys).last()?.exit.heading == :north { -60.0 } else { 60.0 }
+}
+
+view TurnControls(tower: Tower) {
+  live has_trick = not false_joints(tower.storeys).is_empty()
   live degrees = turntable.turn.round().to_int_clamped()
 
   <section class="turning" aria-label="Point of view">
-    <button class="primary" on.click={turntable.reveal_or_restore()}>
+    <button class="primary" on.click={turntable.reveal_or_restore(revealing_turn(tower))}>
       <Icon name={icons.rotate_3d}/>
-      match (turntable.is_revealing, has_trick) {
+      match (turntable.is_revealing, @has_trick) {
         (false, true) => "Give away the trick"
         (true, true) => "Restore the illusion"
         (false, false) => "Look from another side"

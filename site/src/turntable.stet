@@ -1,6 +1,5 @@
 // How far the viewer has walked round the tower.
 
-const revealing_turn = 60.0
 const sweep_milliseconds = 1600.0
 const degrees_per_pixel = 0.4
 
@@ -43,7 +42,7 @@ pub fn let_go() {
   @is_dragged = false
 }
 
-pub fn reveal_or_restore() {
+pub fn reveal_or_restore(revealing_turn: F64) {
   @goal = if @is_revealing { 0.0 } else { revealing_turn }
   if Window.matches_media("(prefers-reduced-motion: reduce)") { set(@goal) } else { sweep() }
 }
