@@ -24,7 +24,11 @@ pub table Form    | kind: OrnamentKind | bottom: Int | top: Int {
 
 pub data Ornament { form: Form, at: Point, facing: Heading }
 
-pub fn Ornament.block(self) -> Block { Block.around(@at, @form.bottom, @form.top) }
+pub fn Ornament.block(self) -> Block {
+  claim result.bottom < result.top
+
+  Block.around(@at, @form.bottom, @form.top)
+}
 
 // A place for an ornament. `appeal` is the chance that it's used, when ornaments are at their most
 // abundant. `host` is the walkway that it's fixed to, if the two share a column.

@@ -41,7 +41,61 @@ pub fn window(joint: FalseJoint) -> Block {
   Block.around(far_end, -1, 2)
 }
 
-pub fn Block.hides(self, joint: FalseJoint) -> Bool { @covers(window(joint)) }
+// A stretch of a line of sight. It starts at a speck, and runs `length` toward the eye along each
+// of the three axes.
+pub spec data Sightline { from: Speck, length: Int }
+
+spec fn end_of(line: Sightline) -> Speck {
+  Speck { x: line.from.x + line.length, y: line.from.y + line.length, z: line.from.z + line.length }
+}
+
+// Within half a tile of an end, from the masonry one unit under it to a head two units over it.
+// This doesn't use `window`, so that each is a check on the other.
+spec fn is_round(speck: Speck, end: Point) -> Bool {
+  (speck.x - end.x * 1000).abs() < 1000
+    and (speck.y - end.y * 1000).abs() < 1000
+    and -1000 < speck.z - end.z * 1000 < 2000
+}
+
+// Whether this line starts in the space round either end of the joint, and ends in the block.
+spec fn is_stopped(line: Sightline, joint: FalseJoint, block: Block) -> Bool {
+  (is_round(line.from, joint.entry.at) or is_round(line.from, joint.exit.at))
+    and line.length >= 0
+    and is_inside(end_of(line), block)
+}
+
+// This is what it means to hide a joint: the eye has to look through the block to see some speck
+// of the space round it.
+pub spec fn is_in_the_way(block: Block, joint: FalseJoint) -> Bool {
+  any line: Sightline { is_stopped(line, joint, block) }
+}
+
+pub fn Block.hides(self, joint: FalseJoint) -> Bool {
+  claim if is_in_the_way(self, joint) { result }
+  claim if result and @bottom < @top { is_in_the_way(self, joint) }
+
+  proof one_line_is_enough(line_into(self, window(joint)), joint, self)
+  @covers(window(joint))
+}
+
+// If one block covers the other, this line leads from inside the other to inside it. It's half a
+// unit longer than it takes for the two to touch, and starts a quarter of a unit into their
+// overlap.
+spec fn line_into(block: Block, other: Block) -> Sightline {
+  to_touch = max(max(block.x - other.x - 2, block.y - other.y - 2), block.bottom - other.top)
+  length = max(to_touch, 0) * 1000 + 500
+  from = Speck {
+    x: max((other.x - 1) * 1000, (block.x - 1) * 1000 - length) + 250,
+    y: max((other.y - 1) * 1000, (block.y - 1) * 1000 - length) + 250,
+    z: max(other.bottom * 1000, block.bottom * 1000 - length) + 250,
+  }
+
+  Sightline { from, length }
+}
+
+proof fn one_line_is_enough(line: Sightline, joint: FalseJoint, block: Block) {
+  claim if is_stopped(line, joint, block) { is_in_the_way(block, joint) }
+}
 
 // If a block isn't said to hide a joint, no line from the eye to the seam passes through it.
 // That holds for both of the joint's ends, right across the walkway.

@@ -1,3 +1,7 @@
+import ./circuit { Circuit }
+import ./grid { Heading }
+import ./routes { Bay, lay }
+
 type Near = Int where -6 <= it <= 6
 type Tall = Int where 1 <= it <= 4
 
@@ -44,4 +48,21 @@ test "blocks that only touch don't overlap" {
   expect target.overlaps(Block { x: 1, y: 0, bottom: 1, top: 3 })
   expect not target.overlaps(Block { x: 2, y: 0, bottom: 0, top: 2 })
   expect not target.overlaps(Block { x: 0, y: 0, bottom: 2, top: 3 })
+}
+
+// Its far end is at (0, 1, 0), and its near one at (6, 7, 6).
+fn climbing_joint() -> FalseJoint {
+  headings: List<Heading> = [:east, :east, :south, :south, :west, :north]
+  bays = headings.map(heading => Bay { heading, slopes: (:up, :level) })
+  circuit = Circuit.close(lay(bays, Point { x: 0, y: 0, z: 0 })) else panic("it should close")
+  circuit.false_joint() else panic("it should be false")
+}
+
+test "a block hides a joint even if it's only in front of someone's head, or the stone below" {
+  // Each pair is about 20 units nearer the eye, and its second block is one unit farther out.
+  joint = climbing_joint()
+  expect Block { x: 19, y: 20, bottom: 22, top: 23 }.hides(joint)
+  expect not Block { x: 19, y: 20, bottom: 23, top: 24 }.hides(joint)
+  expect Block { x: 21, y: 22, bottom: 18, top: 19 }.hides(joint)
+  expect not Block { x: 21, y: 22, bottom: 17, top: 18 }.hides(joint)
 }

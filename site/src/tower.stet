@@ -3,6 +3,7 @@ import ./circuit { Circuit }
 import ./design { Design }
 import ./growth { grow_storeys }
 import ./ornaments { Ornament, wishes }
+import ./sight { is_in_the_way }
 import ./structure { Storey }
 
 pub type Tower {
@@ -13,7 +14,7 @@ pub type Tower {
   // No ornament hides a false joint, on any storey.
   claim every ornament in @ornaments {
     every storey in @storeys {
-      if storey.circuit.false_joint() is some(joint) { not ornament.block().hides(joint) }
+      if storey.circuit.false_joint() is some(joint) { not is_in_the_way(ornament.block(), joint) }
     }
   }
 
@@ -38,7 +39,7 @@ pub fn Tower.adorned(storeys: [Storey], wished: [Ornament]) -> Tower {
 
 fn hides_a_joint(ornament: Ornament, storeys: [Storey]) -> Bool {
   claim result == any storey in storeys {
-    storey.circuit.false_joint() is some(joint) and ornament.block().hides(joint)
+    storey.circuit.false_joint() is some(joint) and is_in_the_way(ornament.block(), joint)
   }
 
   storeys.any(
