@@ -60,6 +60,16 @@ pub fn Circuit.steps_down(self) -> Int {
   @tiles.count(tile => tile.slope == :down) * steps_per_flight
 }
 
+// Whether the joint leads from the far edge of the route's last tile to the near edge of its first.
+pub spec fn is_joint_of(joint: FalseJoint, circuit: Circuit) -> Bool {
+  (first, last) = (circuit.tiles[0], circuit.tiles[circuit.tiles.size - 1])
+  (exit, entry) = (joint.exit, joint.entry)
+  (exit.heading == last.leaves and entry.heading == first.enters)
+    and (exit.at.x == last.at.x + last.leaves.dx and entry.at.x == first.at.x - first.enters.dx)
+    and (exit.at.y == last.at.y + last.leaves.dy and entry.at.y == first.at.y - first.enters.dy)
+    and (exit.at.z == last.at.z + last.slope.rise and entry.at.z == first.at.z)
+}
+
 pub fn Circuit.false_joint(self) -> FalseJoint? {
   // A route could be built just when it goes down as far as it goes up. If it doesn't, the
   // false joint makes up exactly the difference.
@@ -68,6 +78,8 @@ pub fn Circuit.false_joint(self) -> FalseJoint? {
   claim if result is some(joint) {
     joint.exit == @tiles[@tiles.size - 1].exit() and joint.entry == @tiles[0].entry()
   }
+
+  claim every joint: FalseJoint { is_joint_of(joint, self) == (result == joint) }
 
   proof flights_add_up(@tiles)
   (exit, entry) = (@tiles[@tiles.size - 1].exit(), @tiles[0].entry())

@@ -7,6 +7,7 @@ import ./grid { Point }
 import ./routes { Bay, Breadth, bay_length, landings }
 import ./sight { Block }
 import ./structure { Foot, Storey, Support, arch_depth, false_joints }
+import ./unhidden { adding_keeps_joints_in_view, can_be_added, joints_are_in_view }
 
 const ground_floor_height = 8
 const storey_height = 13
@@ -21,9 +22,14 @@ const most_slack_while_joined = 8
 const least_clearance = 8
 
 pub fn grow_storeys(design: Design) -> List<Storey> {
+  claim joints_are_in_view(result)
+
   var rng = design.rng(:walls), storeys = List<Storey>()
   for floor, is_false in which_are_false(edit rng, design) {
+    invariant joints_are_in_view(storeys)
+
     storey = grow_storey(edit rng, Site.above(storeys), is_false, breadth_at(floor, design.height))
+    proof adding_keeps_joints_in_view(storeys, storey)
     storeys.push(storey)
   }
 
@@ -48,6 +54,8 @@ fn breadth_at(floor: Int, height: Int) -> Breadth {
 data Site { storeys: [Storey], decks: Map<(Int, Int), Int>, joints: List<FalseJoint>, height: Int }
 
 fn Site.above(storeys: [Storey]) -> Site {
+  claim identical(result.storeys, storeys)
+
   tiles = storeys.flat_map(storey => storey.circuit.tiles)
   var decks = Map<(Int, Int), Int>()
   for tile in tiles { decks[(tile.at.x, tile.at.y)] = tile.at.z }
@@ -64,19 +72,28 @@ fn Site.deck_under(self, at: Point) -> Int? { @decks.get((at.x, at.y)) }
 // A storey that's far enough from the rest hides nothing, so one that won't fit is given more and
 // more slack until it does.
 fn grow_storey(edit rng: Rng, site: Site, is_false: Bool, breadth: Breadth) -> Storey {
+  claim can_be_added(result, site.storeys)
+
   var slack = 0
   loop {
     var candidates = List<Storey>()
     for _ in 0..tries_per_round {
+      invariant every candidate in candidates { can_be_added(candidate, site.storeys) }
+
       bays = routes.propose(edit rng, is_false, breadth)
       storey = fit(place(edit rng, bays, site.height + slack, 1 + slack), site) else continue
       is_apart = site.storeys.last() is some(below) and piers_on(storey, below) == 0
       if is_apart and slack <= most_slack_while_joined { continue }
+      prove can_be_added(storey, site.storeys)
       candidates.push(storey)
       if candidates.size == candidates_wanted { break }
     }
 
-    if candidates.min_by(storey => ugliness(storey, site)) is some(best) { return best }
+    if candidates.min_by(storey => ugliness(storey, site)) is some(best) {
+      prove candidates.has(best)
+      return best
+    }
+
     slack += 1
   }
 }
@@ -97,6 +114,8 @@ fn height_on_paper(point: Point) -> Int { point.z - (point.x + point.y) / 2 }
 
 // Makes a storey of the tiles, unless it would break a rule.
 fn fit(tiles: [Tile], site: Site) -> Storey? {
+  claim if result is some(storey) { can_be_added(storey, site.storeys) }
+
   if not has_room(tiles, site) { return none }
   supports = landings(tiles).map(landing => support_for(landing, site))
   if supports.count(support => support.foot != :corbel) < least_piers { return none }

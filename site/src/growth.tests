@@ -58,3 +58,27 @@ test "each storey stands on the one below, so the tower is one building" {
     for i in 1..5 { expect piers_on(storeys[i], storeys[i - 1]) > 0 }
   }
 }
+
+// Without the check on a storey's own masonry, the search would choose a bad one for n54.
+test "no storey hides its own joint, with a pier or with another part of its route" {
+  for seed in 0..100 {
+    for storey in grow_storeys(plain("n{seed}", 3, 3)) {
+      joint = storey.circuit.false_joint() else panic("every storey should be false")
+      tiles = storey.circuit.tiles
+      expect not tiles[3..tiles.size - 2].any(tile => block_of(tile).hides(joint))
+      expect not storey.supports.any(support => support.block().hides(joint))
+    }
+  }
+}
+
+test "a storey's own pier in front of its joint is noticed" {
+  var storey = copy grow_storeys(plain("heron", 1, 1))[0]
+  expect storey.keeps_joints_in_view([])
+  at = storey.circuit.tiles[0].at
+  storey.supports.push(Support {
+    landing: Point { x: at.x + 30, y: at.y + 30, z: at.z + 40 },
+    foot: :ground,
+  })
+
+  expect not storey.keeps_joints_in_view([])
+}

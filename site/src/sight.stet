@@ -67,6 +67,7 @@ spec fn is_stopped(line: Sightline, joint: FalseJoint, block: Block) -> Bool {
 // This is what it means to hide a joint: the eye has to look through the block to see some speck
 // of the space round it.
 pub spec fn is_in_the_way(block: Block, joint: FalseJoint) -> Bool {
+  opaque
   any line: Sightline { is_stopped(line, joint, block) }
 }
 

@@ -1,8 +1,12 @@
 // The masonry of a tower: its storeys, and what holds them up.
-import ./circuit { Circuit, FalseJoint, Tile }
+import ./circuit { Circuit, FalseJoint, Tile, is_joint_of }
 import ./grid { Point }
 import ./routes { tiles_per_bay }
 import ./sight { Block }
+import ./unhidden {
+  can_be_added, is_room_of_support, is_room_of_tile, rest_spares, spares, spares_joint_of,
+  spares_own_joint,
+}
 
 // An arch springs from this far below its landing.
 pub const arch_depth = 3
@@ -16,6 +20,8 @@ pub data Support { landing: Point, foot: Foot }
 pub data Storey { circuit: Circuit, supports: List<Support> }
 
 pub fn Support.block(self) -> Block {
+  claim is_room_of_support(result, self)
+
   top = @landing.z - arch_depth
   bottom = match @foot {
     :ground => 0
@@ -28,6 +34,8 @@ pub fn Support.block(self) -> Block {
 
 // The room that a tile takes up, with its arch, its railings and whoever is on it.
 pub fn block_of(tile: Tile) -> Block {
+  claim is_room_of_tile(result, tile)
+
   Block.around(tile.at, min(tile.slope.rise, 0) - arch_depth, max(tile.slope.rise, 0) + headroom)
 }
 
@@ -37,6 +45,8 @@ pub fn Storey.blocks(self) -> List<Block> {
 
 // The two spans and the landing that meet at a joint are a part of it, so they don't count.
 fn Storey.hides_own(self, joint: FalseJoint) -> Bool {
+  claim result or rest_spares(self, joint)
+
   tiles = @circuit.tiles
   for i in tiles_per_bay..tiles.size - (tiles_per_bay - 1) {
     if block_of(tiles[i]).hides(joint) { return true }
@@ -46,15 +56,25 @@ fn Storey.hides_own(self, joint: FalseJoint) -> Bool {
 }
 
 pub fn false_joints(storeys: [Storey]) -> List<FalseJoint> {
+  claim every storey in storeys {
+    every joint: FalseJoint {
+      if is_joint_of(joint, storey.circuit) { result.has(joint) }
+    }
+  }
+
   storeys.filter_map(storey => storey.circuit.false_joint())
 }
 
 fn Storey.hides_any(self, joints: [FalseJoint]) -> Bool {
+  claim result or every joint in joints { spares(self, joint) }
+
   @blocks().any(block => joints.any(joint => block.hides(joint)))
 }
 
 // Whether this storey can join the others with no masonry in front of a joint, its own or theirs.
 pub fn Storey.keeps_joints_in_view(self, others: [Storey]) -> Bool {
+  claim if result { can_be_added(self, others) }
+
   if @hides_any(false_joints(others)) { return false }
   joint = @circuit.false_joint() else return true
   not @hides_own(joint) and not others.any(other => other.hides_any([joint]))

@@ -5,6 +5,7 @@ import ./growth { grow_storeys }
 import ./ornaments { Ornament, wishes }
 import ./sight { is_in_the_way }
 import ./structure { Storey }
+import ./unhidden { joints_are_in_view }
 
 pub type Tower {
   pub readonly storeys: List<Storey>,
@@ -17,6 +18,8 @@ pub type Tower {
       if storey.circuit.false_joint() is some(joint) { not is_in_the_way(ornament.block(), joint) }
     }
   }
+  // Nor does any masonry.
+  claim joints_are_in_view(@storeys)
 
 pub fn Tower.grow(design: Design) -> Tower {
   storeys = grow_storeys(design)
@@ -24,6 +27,7 @@ pub fn Tower.grow(design: Design) -> Tower {
 }
 
 pub fn Tower.adorned(storeys: [Storey], wished: [Ornament]) -> Tower {
+  proved require joints_are_in_view(storeys)
   claim result.storeys == storeys
 
   // Hiding a joint is the only reason for leaving an ornament out.
