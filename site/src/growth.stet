@@ -1,7 +1,7 @@
 // Grows a tower's storeys from the ground up. For each one it tries many routes in many places,
 // throws out those that break a rule, and keeps the one that makes the best picture.
 import random { Rng }
-import ./circuit { Circuit, FalseJoint, Tile }
+import ./circuit { Circuit, FalseJoint, Slope, Tile }
 import ./design { Design }
 import ./grid { Point }
 import ./routes { Bay, Breadth, bay_length, landings }
@@ -22,10 +22,17 @@ const most_slack_while_joined = 8
 const least_clearance = 8
 
 pub fn grow_storeys(design: Design) -> List<Storey> {
+  claim result.size == design.height
+  claim result.count(climbs_forever) == design.paradoxes
+  claim every storey in result { climbs_forever(storey) or could_be_built(storey) }
   claim joints_are_in_view(result)
 
   var rng = design.rng(:walls), storeys = List<Storey>()
-  for floor, is_false in which_are_false(edit rng, design) {
+  floors = which_are_false(edit rng, design)
+  for floor, is_false in floors {
+    invariant storeys.size == floor
+      and storeys.count(climbs_forever) == floors[..floor].count(chosen => chosen)
+    invariant every grown in storeys { climbs_forever(grown) or could_be_built(grown) }
     invariant joints_are_in_view(storeys)
 
     storey = grow_storey(edit rng, Site.above(storeys), is_false, breadth_at(floor, design.height))
@@ -36,8 +43,25 @@ pub fn grow_storeys(design: Design) -> List<Storey> {
   storeys
 }
 
+pub spec fn climbs_forever(storey: Storey) -> Bool { flights(storey, :up) > flights(storey, :down) }
+
+// Circuit.false_joint claims that such a route has none.
+pub spec fn could_be_built(storey: Storey) -> Bool {
+  flights(storey, :up) == flights(storey, :down)
+}
+
+spec fn flights(storey: Storey, slope: Slope) -> Int {
+  storey.circuit.tiles.count(tile => tile.slope == slope)
+}
+
+spec fn is_as_asked(storey: Storey, is_false: Bool) -> Bool {
+  if is_false { climbs_forever(storey) } else { could_be_built(storey) }
+}
+
 // The top storey is the easiest to see, so it gets the first paradox.
 fn which_are_false(edit rng: Rng, design: Design) -> List<Bool> {
+  claim result.size == design.height and result.count(is_false => is_false) == design.paradoxes
+
   var floors = List.filled_by(design.height - 1, i => i + 1 < design.paradoxes)
   rng.shuffle(edit floors)
   floors.push(design.paradoxes > 0)
@@ -72,16 +96,19 @@ fn Site.deck_under(self, at: Point) -> Int? { @decks.get((at.x, at.y)) }
 // A storey that's far enough from the rest hides nothing, so one that won't fit is given more and
 // more slack until it does.
 fn grow_storey(edit rng: Rng, site: Site, is_false: Bool, breadth: Breadth) -> Storey {
-  claim can_be_added(result, site.storeys)
+  claim can_be_added(result, site.storeys) and is_as_asked(result, is_false)
 
   var slack = 0
   loop {
     var candidates = List<Storey>()
     for _ in 0..tries_per_round {
-      invariant every candidate in candidates { can_be_added(candidate, site.storeys) }
+      invariant every candidate in candidates {
+        can_be_added(candidate, site.storeys) and is_as_asked(candidate, is_false)
+      }
 
       bays = routes.propose(edit rng, is_false, breadth)
       storey = fit(place(edit rng, bays, site.height + slack, 1 + slack), site) else continue
+      if not is_of_kind(storey, is_false) { continue }
       is_apart = site.storeys.last() is some(below) and piers_on(storey, below) == 0
       if is_apart and slack <= most_slack_while_joined { continue }
       prove can_be_added(storey, site.storeys)
@@ -96,6 +123,13 @@ fn grow_storey(edit rng: Rng, site: Site, is_false: Bool, breadth: Breadth) -> S
 
     slack += 1
   }
+}
+
+// Routes are meant to be proposed of the right kind, but nothing in routes.stet is trusted.
+fn is_of_kind(storey: Storey, is_false: Bool) -> Bool {
+  claim result == is_as_asked(storey, is_false)
+
+  if is_false { storey.circuit.is_endless() } else { storey.circuit.false_joint() is none }
 }
 
 // Lays the bays at about this height, with their landings on the lattice and their middle near

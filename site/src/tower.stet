@@ -1,7 +1,7 @@
 // A finished tower, and what may be said about it.
 import ./circuit { Circuit }
 import ./design { Design }
-import ./growth { grow_storeys }
+import ./growth { climbs_forever, could_be_built, grow_storeys }
 import ./ornaments { Ornament, wishes }
 import ./sight { is_in_the_way }
 import ./structure { Storey }
@@ -22,6 +22,10 @@ pub type Tower {
   claim joints_are_in_view(@storeys)
 
 pub fn Tower.grow(design: Design) -> Tower {
+  claim result.storeys.size == design.height
+  claim result.storeys.count(climbs_forever) == design.paradoxes
+  claim every storey in result.storeys { climbs_forever(storey) or could_be_built(storey) }
+
   storeys = grow_storeys(design)
   Tower.adorned(storeys, wishes(design, storeys))
 }
@@ -56,6 +60,7 @@ pub fn Tower.endless_staircases(self) -> List<Circuit> {
   claim every circuit in result { circuit.steps_up() > circuit.steps_down() }
   claim result.size
     == @storeys.count(storey => storey.circuit.steps_up() > storey.circuit.steps_down())
+  claim result == @storeys.filter(climbs_forever).map(storey => storey.circuit)
 
   @storeys.filter(storey => storey.circuit.is_endless()).map(storey => storey.circuit)
 }
