@@ -361,6 +361,20 @@ test "a copied link grows the same tower" {
   expect sample(friend) == sample(tab)
 }
 
+test "a copied link keeps a seed that's empty, or that looks like a part of an address" {
+  seed = each("", " a  b ", "1+1=2&height=6", "%41 100%", "塔/🏰")
+  tab = open_tab("/?height=1")
+  tab.type("Seed", seed)
+  tab.type("Ornament", "10")
+  tab.click("Trees")
+  tab.click("Copy link")
+  (_, some(query)) =
+    (tab.copied() else panic("nothing was copied")).cut('?') else panic("no design")
+  friend = open_tab("/?{query}", browser: "friend")
+  expect ["Seed", "Height", "Ornament"].map(field => friend.value(field)) == [seed, "1", "10"]
+  expect not friend.is_checked("Trees") and sample(friend) == sample(tab)
+}
+
 test "the page fits a phone, a tablet and a laptop, with the whole print in view" {
   tab = open_tab("/?height=2")
   for (width, height) in [

@@ -34,6 +34,11 @@ pub fn Design.nearest(
   abundance: Int,
   omitted_kinds: Str,
 ) -> Design {
+  // A setting that's in range is kept, and any other goes to the nearer end of its range.
+  claim result.height == max(1, min(height, most_storeys))
+  claim result.paradoxes == max(0, min(paradoxes, result.height))
+  claim result.abundance == max(0, min(abundance, most_abundance))
+
   storeys = height.clamp(1, most_storeys)
   omitted = omitted_kinds.split('-').list()
   Design {
@@ -61,10 +66,18 @@ pub fn Design.omitted_kinds(self) -> Text {
 
 // The dial that's being moved always gets its way, and the other follows if it has to.
 pub fn Design.with_height(self, height: Height) -> Design {
+  claim result.height == height
+    and result.paradoxes == if @paradoxes <= height { @paradoxes } else { height }
+  claim result.seed == @seed and result.ornaments == @ornaments and result.abundance == @abundance
+
   Design { ..self, height, paradoxes: min(@paradoxes, height) }
 }
 
 pub fn Design.with_paradoxes(self, paradoxes: Paradoxes) -> Design {
+  claim result.paradoxes == paradoxes
+    and result.height == if paradoxes <= @height { @height } else { paradoxes }
+  claim result.seed == @seed and result.ornaments == @ornaments and result.abundance == @abundance
+
   Design { ..self, height: max(@height, paradoxes), paradoxes }
 }
 

@@ -1,0 +1,24 @@
+type Turn = height(Height) | paradoxes(Paradoxes) | ornament(OrnamentKind, Bool)
+
+test "whatever the dials are turned to, the parts of its address give the same design" (
+  seed: Text,
+  abundance: Int,
+  turns: List<Turn>,
+) {
+  var design = Design.nearest(seed, 3, 3, abundance, "")
+  for turn in turns {
+    design = match turn {
+      :height(height) => design.with_height(height)
+      :paradoxes(paradoxes) => design.with_paradoxes(paradoxes)
+      :ornament(kind, is_wanted) => design.with_ornament(kind, is_wanted)
+    }
+
+    omitted = design.omitted_kinds()
+    expect Design.nearest(design.seed, design.height, design.paradoxes, design.abundance, omitted)
+      == design
+  }
+}
+
+test "a long seed is cut between letters, however many bytes they take" {
+  expect Design.nearest("塔".repeat(40), 1, 1, 1, "").seed == "塔".repeat(32)
+}
