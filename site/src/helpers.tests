@@ -1,7 +1,12 @@
 // Reading drawings back, for tests.
 import test_tabs { BrowserTab, css }
-import ./camera { Spot }
+import ./camera { Camera, Rect, Spot, Vec }
+import ./depth { Column }
 import ./engraver { Mark }
+import ./shapes { Face, Solid }
+
+// A path's numbers are rounded to a tenth, which hardly matters in a picture of this size.
+pub const vast_frame = Rect { left: 0.0, top: 0.0, right: 600000.0, bottom: 800000.0 }
 
 pub fn encloses(outline: [Spot], spot: Spot) -> Bool {
   var is_inside = false
@@ -38,4 +43,30 @@ pub fn expect_paths(tab: BrowserTab, parent: Str, paths: [Text]) {
     run = paths[start..min(start + 101, paths.size)].join(" + ")
     expect tab.count(css("{parent} > {run}")) > 0
   }
+}
+
+// A face as it lies on the plate, for the slow models that follow rays.
+pub data Sheet { face: Face, outline: List<Spot>, column: Column }
+
+// The solid's flat, filled faces that are turned toward the viewer.
+pub fn sheets_of(solid: Solid, camera: Camera) -> List<Sheet> {
+  var faces = List<Face>()
+  for shape in solid.shapes {
+    if shape is :stone(face) { faces.push(face) }
+    if shape is :drawn(several, pen) and pen.is_filled { faces.extend(several) }
+  }
+
+  faces.filter(face => camera.faces(face.normal)).map(face => Sheet {
+    face,
+    outline: face.corners.map(corner => camera.project(corner)),
+    column: solid.column,
+  })
+}
+
+fn dot(a: Vec, b: Vec) -> F64 { a.x * b.x + a.y * b.y + a.z * b.z }
+
+// How far toward the eye a ray from `start` goes before it meets the face's plane.
+pub fn distance_to(face: Face, start: Vec, camera: Camera) -> F64 {
+  eye = Vec(camera.eye_x * camera.tilt_cosine, camera.eye_y * camera.tilt_cosine, camera.tilt_sine)
+  (dot(face.normal, face.corners[0]) - dot(face.normal, start)) / dot(face.normal, eye)
 }

@@ -3,9 +3,9 @@ import ./camera { Spot }
 import ./design { Design, OrnamentKind }
 import ./growth { grow_storeys }
 import ./grid { Heading, Point }
-import ./helpers { encloses, outlines }
+import ./helpers { Sheet, distance_to, encloses, outlines, sheets_of, vast_frame }
 import ./ornaments { Form, Ornament }
-import ./shapes { Face, Frame }
+import ./shapes { Frame }
 import ./sight { Block }
 import ./structure { block_of }
 
@@ -45,29 +45,8 @@ test "every ornament keeps inside the block that's tested against the joints" {
   }
 }
 
-// A face as it lies on the plate, for the slow model below.
-data Sheet { face: Face, outline: List<Spot> }
-
 fn sheets_in_painting_order(scene: Scene, camera: Camera) -> List<Sheet> {
-  var faces = List<Face>()
-  for i in painting_order(scene.solids, camera) {
-    for shape in scene.solids[i].shapes {
-      if shape is :stone(face) { faces.push(face) }
-      if shape is :drawn(several, pen) and pen.is_filled { faces.extend(several) }
-    }
-  }
-
-  faces
-    .filter(face => camera.faces(face.normal))
-    .map(face => Sheet { face, outline: face.corners.map(corner => camera.project(corner)) })
-}
-
-fn dot(a: Vec, b: Vec) -> F64 { a.x * b.x + a.y * b.y + a.z * b.z }
-
-// How far toward the eye a ray from `start` goes before it meets the face's plane.
-fn distance_to(face: Face, start: Vec, camera: Camera) -> F64 {
-  eye = Vec(camera.eye_x * camera.tilt_cosine, camera.eye_y * camera.tilt_cosine, camera.tilt_sine)
-  (dot(face.normal, face.corners[0]) - dot(face.normal, start)) / dot(face.normal, eye)
+  painting_order(scene.solids, camera).flat_map(i => sheets_of(scene.solids[i], camera))
 }
 
 test "at each place, the face that's painted last is the one nearest the eye" {
@@ -114,8 +93,7 @@ fn column_seen_at(picture: Picture, spot: Spot) -> Column? {
 
 test "in the finished picture, the two tiles at a false joint are seen to meet" (design: Design) {
   tower = Tower.grow(Design { ..design, ornaments: OrnamentKind.all, abundance: 10 })
-  picture = Scene.of(tower)
-    .picture(Camera(0.0), Rect { left: 0.0, top: 0.0, right: 6000.0, bottom: 8000.0 })
+  picture = Scene.of(tower).picture(Camera(0.0), vast_frame)
   for circuit in tower.endless_staircases() {
     (first, last) = (circuit.tiles[0], circuit.tiles[circuit.tiles.size - 1])
     seam = Frame { at: first.entry().at, heading: first.enters }
@@ -123,6 +101,103 @@ test "in the finished picture, the two tiles at a false joint are seen to meet" 
       for (ahead, tile) in [(-0.05, last), (0.05, first)] {
         spot = picture.camera.project(seam.point(ahead, aside, 0.0))
         expect column_seen_at(picture, spot) == Column { x: tile.at.x, y: tile.at.y }
+      }
+    }
+  }
+}
+
+// The test of the painting order would miss a solid that's never painted, since it asks the
+// engraver what there is. This one goes from the tower's own parts to the finished marks.
+test "the picture shows the masonry that's nearest the eye, from the front and from the side" {
+  var rng = random.new(11)
+  tower = Tower.grow(Design { seed: "heron", height: 3, paradoxes: 2 })
+  solids = tower.storeys.flat_map(storey => walkways.model(storey.circuit.tiles))
+    + tower.storeys.flat_map(storey => storey.supports).flat_map(piers.model)
+  for from in [Camera(0.0), Camera(90.0, tilt: 12.0), Camera(-130.0)] {
+    picture = Scene.masonry_of(tower).picture(from, vast_frame, finish: :sketch)
+    sheets = solids.flat_map(solid => sheets_of(solid, picture.camera))
+    for solid in solids {
+      start = solid.middle.plus(Vec(rng.normal(), rng.normal(), rng.normal()).times(0.2))
+      spot = picture.camera.project(start)
+      nearest = sheets
+        .filter(sheet => encloses(sheet.outline, spot))
+        .max_by(sheet => distance_to(sheet.face, start, picture.camera))
+      expect column_seen_at(picture, spot) == nearest?.column
+    }
+  }
+}
+
+// Where a point is in the view from the front, in thousandths of a unit.
+fn on_paper(at: Vec) -> (Int, Int) {
+  (
+    ((at.x - at.z) * 1000.0).round().to_int_clamped(),
+    ((at.y - at.z) * 1000.0).round().to_int_clamped(),
+  )
+}
+
+test "on every storey, a handrail runs unbroken along each side, and over the false joint" (
+  design: Design,
+) {
+  tower = Tower.grow(Design { ..design, abundance: 0 })
+  var ends = List<Vec>()
+  for shape in Scene.of(tower).solids.flat_map(solid => solid.shapes) {
+    if shape is :drawn(rails, :line) { ends.append(rails.flat_map(rail => rail.corners)) }
+  }
+
+  // A loose end would have no partner.
+  var counts = Map<(Int, Int), Int>()
+  for end in ends { counts.get_or_insert(on_paper(end), 0) += 1 }
+  expect counts.all((_, count) => count % 2 == 0)
+
+  for tile in tower.storeys.flat_map(storey => storey.circuit.tiles) {
+    for edge in [tile.entry(), tile.exit()] {
+      for aside in [-0.74, 0.74] {
+        hand = Frame { at: edge.at, heading: edge.heading }.point(0.0, aside, 0.62)
+        expect ends.any(end => end.z.is_near(hand.z, 0.001) and on_paper(end) == on_paper(hand))
+      }
+    }
+  }
+}
+
+test "a scene has all of the masonry and of the ornaments that were kept, and no others" {
+  tower = Tower.grow(Design { seed: "heron", height: 3, paradoxes: 3, abundance: 10 })
+  solids = Scene.of(tower).solids
+  expect Scene.masonry_of(tower).solids.all(solid => solids.has(solid))
+  expect tower.ornaments.flat_map(carvings.model).all(solid => solids.has(solid))
+  expect not tower.left_out.is_empty()
+  expect not tower.left_out.flat_map(carvings.model).any(solid => solids.has(solid))
+}
+
+test "every pier and corbel reaches from its foot to its landing, with no gap" (design: Design) {
+  for support in grow_storeys(design).flat_map(storey => storey.supports) {
+    var reached = F64(support.block().bottom)
+    for solid in piers.model(support).sorted_by(solid => solid.bottom.ordered_bits()) {
+      expect solid.bottom <= reached + 0.000001
+      reached = max(reached, solid.top)
+    }
+
+    expect reached.is_near(F64(support.landing.z - 3), 0.000001)
+  }
+}
+
+// Shape.points is the model's own account of a round thing. This reads back what's printed.
+test "every ornament is printed, and within the picture of its block" {
+  camera = Camera { ..Camera(0.0), scale: 1000.0 }
+  for form in Form.all {
+    for facing in Heading.all {
+      ornament = Ornament { form, at: Point { x: 0, y: 0, z: 0 }, facing }
+      marks = carvings.model(ornament).flat_map(solid => engrave(solid.shapes, camera))
+
+      // A drape is flat against its wall, so it can't be seen from behind.
+      expect marks.is_empty() == (form == :drape and facing.leads_away_from_viewer())
+      for spot in marks.flat_map(mark => outlines(mark.path)).flat_map(outline => outline) {
+        // The block's picture is a hexagon, whose top and bottom slope at 30°.
+        (right, up) = (spot.x.abs() / 1000.0, -spot.y / 1000.0)
+        peak = (2.0.sqrt() - right) / 3.0.sqrt() + 0.001
+        expect right < 2.0.sqrt() + 0.001
+        expect F64(form.bottom) * camera.tilt_cosine - peak
+          < up
+          < F64(form.top) * camera.tilt_cosine + peak
       }
     }
   }
