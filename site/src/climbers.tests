@@ -1,6 +1,6 @@
 import ./design { Design }
 import ./grid { Point }
-import ./helpers { encloses, outlines }
+import ./helpers { distance_to, encloses, outlines, sheets_of, vast_frame }
 import ./ornaments { Ornament }
 import ./routes { Bay, lay }
 import ./scene { Scene }
@@ -80,4 +80,45 @@ test "two of a pavilion's four walls cover the climber inside it" {
   at = penrose().tiles[6].at
   picture = picture_with([Ornament { form: :spire, at, facing: :east }])
   expect cover(picture, penrose(), 6).count(mark => mark.pen == :unlit) == 2
+}
+
+// These are on the hem, the chest and the head, as how far to the right and how far up.
+const points_of_a_figure: List<(F64, F64)> = [
+  (-0.31, 0.43), (0.29, 0.41), (0.01, 0.97), (0.13, 1.63),
+]
+
+// A figure is flat, and keeps one mask for a whole tile. So at a tile's edge, where it may be half
+// through a doorway, the stone that's this close to it can come out on either side.
+const arms_length = 1.5
+
+test "a climber is masked just where a ray to the eye meets stone" {
+  turn = each(0.0, 20.0, 45.0, 60.0, -60.0, -135.0, 170.0)
+  tower = Tower.grow(Design { seed: each("ada", "bo"), height: 3, paradoxes: 2, abundance: 0 })
+  scene = Scene.of(tower)
+  picture = scene.picture(Camera(turn), vast_frame, finish: :sketch)
+  camera = picture.camera
+  sheets = scene.solids.flat_map(solid => sheets_of(solid, camera))
+  var hidden = 0
+  for storey in tower.storeys {
+    for index in 0..storey.circuit.tiles.size {
+      stone = cover(picture, storey.circuit, index).filter(mark => mark.pen.is_filled)
+      mask = stone.flat_map(mark => outlines(mark.path))
+      for (part, doubt) in [(0.07, arms_length), (0.48, 0.0), (0.93, arms_length)] {
+        feet = stance(storey.circuit, F64(index) + part).feet
+        for (right, up) in points_of_a_figure {
+          point = feet.plus(camera.sideways(right, 0.0)).raised(up)
+          spot = camera.project(point)
+          distances = sheets
+            .filter(sheet => encloses(sheet.outline, spot))
+            .map(sheet => distance_to(sheet.face, point, camera))
+          is_masked = mask.any(outline => encloses(outline, spot))
+          if is_masked { hidden += 1 }
+          if distances.any(distance => distance > doubt) { expect is_masked }
+          if distances.all(distance => distance < -doubt) { expect not is_masked }
+        }
+      }
+    }
+  }
+
+  expect hidden > 30
 }
