@@ -1,4 +1,5 @@
-import test_tabs { open_tab, wait }
+import test_tabs { css, open_blank_tab, open_tab, wait }
+import ./climbers
 import ./design { OrnamentKind }
 import ./helpers { expect_paths, printed }
 
@@ -32,4 +33,66 @@ test "a turned tower is engraved in full, once it has come to rest" {
     ".tower",
     engraving_of(Design { seed: "ada", height: 1, paradoxes: 1 }, turn: -110.0),
   )
+}
+
+test "every storey has its climbers, each under its own mask of what's in front of it now" {
+  tab = open_tab("/?seed=ada&height=3&paradoxes=2&ornament=10")
+  tab.set_frame_rate(4)
+  tower = Tower.grow(Design { seed: "ada", height: 3, paradoxes: 2, abundance: 10 })
+  picture = Scene.of(tower).picture(Camera(0.0), tower_frame)
+
+  // They all start in the middle of a tile, and this takes them to about the middle of another.
+  tiles_on = each(0, 4)
+  wait(1s * (tiles_on * 100) / 55)
+  tab.click("Rest the climbers")
+  var count = 0, stones = 0
+  for floor, storey in tower.storeys {
+    expect climbers.starts(storey.circuit).size >= 3
+    for i, start in climbers.starts(storey.circuit) {
+      count += 1
+      id = "cover-{floor * 10 + i}"
+      expect tab.count(css("mask#{id}")) == 1
+      expect tab.count(css("#overlay > g:nth-of-type({count})[mask='url(#{id})'] > .climber")) == 1
+      tile = climbers.stance(storey.circuit, start + F64(tiles_on)).tile
+      marks = climbers.cover(picture, storey.circuit, tile)
+      stones += marks.count(mark => mark.pen.is_filled)
+      expect tab.attribute(css("#{id} > rect:first-child"), "fill") == "white"
+      expect_paths(tab, "#{id}", marks.map(mark => {
+        class = if mark.pen.is_filled { "solid-cover" } else { "thin-cover" }
+        "path[class='{class}'][d='{mark.path}']"
+      }))
+    }
+  }
+
+  expect tab.count(css(".climber")) == count and stones > 0
+}
+
+test "the climbers' sheet lies exactly on the engraving, however it's zoomed" {
+  tab = open_tab("/?height=1")
+  expect tab.attribute(css("#overlay"), "viewBox") == tab.attribute(css("#engraving"), "viewBox")
+  expect tab.bounding_box(css("#overlay")) == tab.bounding_box(css("#engraving"))
+  tab.click("Zoom in")
+  wait(1s)
+  expect tab.bounding_box(css("#overlay")) == tab.bounding_box(css("#engraving"))
+}
+
+// The rules keep two units of headroom in view at a joint, and one unit to each side.
+test "a climber stands on the route, and fits the space that's kept in view for one" {
+  tab = open_blank_tab()
+  tab.set_reduced_motion(true)
+  tab.visit("/?seed=ada&height=1&ornament=0")
+  tower = Tower.grow(Design { seed: "ada", height: 1, paradoxes: 1, abundance: 0 })
+  camera = Scene.of(tower).picture(Camera(0.0), tower_frame).camera
+  circuit = tower.storeys[0].circuit
+  plate = tab.bounding_box(css("#engraving"))
+  zoom = plate.width / F64(width)
+  (across, upright) = (zoom * camera.scale, zoom * camera.scale * camera.tilt_cosine)
+  figures = tab.bounding_boxes(css(".climber"))
+  for i, start in climbers.starts(circuit) {
+    feet = camera.project(climbers.stance(circuit, start).feet)
+    (x, y, figure) = (plate.x + zoom * feet.x, plate.y + zoom * feet.y, figures[i])
+    expect (figure.y + figure.height).is_near(y, 0.2 * upright)
+    expect 1.5 * upright < y - figure.y < 2.0 * upright
+    expect x - across < figure.x < x < figure.x + figure.width < x + across
+  }
 }
