@@ -1,9 +1,7 @@
 import test_tabs { css, open_blank_tab, open_tab, wait }
 import ./climbers
 import ./design { OrnamentKind }
-import ./helpers { expect_paths, printed }
-
-with test_tabs
+import ./helpers { expect_paths, outlines, printed }
 
 fn engraving_of(design: Design, turn: F64 = 0.0) -> List<Text> {
   Scene.of(Tower.grow(design)).picture(Camera(turn), tower_frame).marks.map(printed)
@@ -11,19 +9,19 @@ fn engraving_of(design: Design, turn: F64 = 0.0) -> List<Text> {
 
 // A link leaves out what's at its default, so the defaults can't change either. The page runs as
 // JavaScript, and the towers that it's compared with are grown natively, as in links.tests.
-test "an address with no design is engraved as the first tower, stroke for stroke" {
+test "an address with no design is engraved as the first tower, stroke for stroke" with test_tabs {
   design = Design { seed: "restless pilgrims", height: 3, paradoxes: 3, abundance: 7 }
   expect_paths(open_tab("/"), ".tower", engraving_of(design))
 }
 
-test "every part of an address reaches the engraving" {
+test "every part of an address reaches the engraving" with test_tabs {
   tab = open_tab("/?seed=%E5%A1%94+%C3%A9lan&height=2&paradoxes=1&ornament=9&without=domes-trees")
   ornaments: List<OrnamentKind> = [:banners, :lanterns, :statues]
   design = Design { seed: "塔 élan", height: 2, paradoxes: 1, ornaments, abundance: 9 }
   expect_paths(tab, ".tower", engraving_of(design))
 }
 
-test "a turned tower is engraved in full, once it has come to rest" {
+test "a turned tower is engraved in full, once it has come to rest" with test_tabs {
   tab = open_tab("/?seed=ada&height=1&ornament=6")
   tab.set_frame_rate(5)
   tab.type("Walk round", "-110")
@@ -35,7 +33,8 @@ test "a turned tower is engraved in full, once it has come to rest" {
   )
 }
 
-test "every storey has its climbers, each under its own mask of what's in front of it now" {
+test "every storey has its climbers, each under its own mask of what's in front of it now"
+    with test_tabs {
   tab = open_tab("/?seed=ada&height=3&paradoxes=2&ornament=10")
   tab.set_frame_rate(4)
   tower = Tower.grow(Design { seed: "ada", height: 3, paradoxes: 2, abundance: 10 })
@@ -67,7 +66,7 @@ test "every storey has its climbers, each under its own mask of what's in front 
   expect tab.count(css(".climber")) == count and stones > 0
 }
 
-test "the climbers' sheet lies exactly on the engraving, however it's zoomed" {
+test "the climbers' sheet lies exactly on the engraving, however it's zoomed" with test_tabs {
   tab = open_tab("/?height=1")
   expect tab.attribute(css("#overlay"), "viewBox") == tab.attribute(css("#engraving"), "viewBox")
   expect tab.bounding_box(css("#overlay")) == tab.bounding_box(css("#engraving"))
@@ -77,7 +76,8 @@ test "the climbers' sheet lies exactly on the engraving, however it's zoomed" {
 }
 
 // The rules keep two units of headroom in view at a joint, and one unit to each side.
-test "a climber stands on the route, and fits the space that's kept in view for one" {
+test "a climber stands on the route, and fits the space that's kept in view for one"
+    with test_tabs {
   tab = open_blank_tab()
   tab.set_reduced_motion(true)
   tab.visit("/?seed=ada&height=1&ornament=0")
@@ -94,5 +94,14 @@ test "a climber stands on the route, and fits the space that's kept in view for 
     expect (figure.y + figure.height).is_near(y, 0.2 * upright)
     expect 1.5 * upright < y - figure.y < 2.0 * upright
     expect x - across < figure.x < x < figure.x + figure.width < x + across
+  }
+}
+
+test "no tower runs over the border, from any side" (design: Design, turn: i16) {
+  picture = Scene.of(Tower.grow(design)).picture(Camera(F64(turn)), tower_frame, finish: :sketch)
+  for outline in picture.marks.flat_map(mark => outlines(mark.path)) {
+    expect outline.all(
+      spot => border.left < spot.x < border.right and border.top < spot.y < border.bottom
+    )
   }
 }

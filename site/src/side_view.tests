@@ -1,0 +1,58 @@
+import test_tabs { BrowserTab, css, open_tab }
+import ./camera { Spot }
+import ./design { Design }
+import ./engraver { Mark }
+import ./helpers { expect_paths, outlines, printed }
+import ./scene { Picture }
+
+fn picture_of(design: Design) -> Picture {
+  Scene.masonry_of(Tower.grow(design)).picture(from_the_side, tower_frame, finish: :sketch)
+}
+
+const ada = Design { seed: "ada", height: 3, paradoxes: 2 }
+
+test "the side view draws the whole tower, and follows the dials" with test_tabs {
+  tab = open_tab("/?seed=ada&paradoxes=2")
+  expect_paths(tab, ".side-view svg", picture_of(ada).marks.map(printed))
+  tab.type("Height", "2")
+  expect_paths(tab, ".side-view svg", picture_of(Design { ..ada, height: 2 }).marks.map(printed))
+
+  // The red lines go on top.
+  expect tab.count(css(".side-view .gap ~ path")) == 0
+}
+
+fn spot_of(tab: BrowserTab, selector: Str, x: Str, y: Str) -> Spot {
+  [some(right), some(down)] =
+    [x, y].map(name => tab.attribute(css(selector), name)?.to_float()) else panic("no {selector}")
+  Spot { x: right, y: down }
+}
+
+// Whether the spot is halfway along an edge of one of the marks, whose numbers are rounded.
+fn halves_an_edge(spot: Spot, marks: [Mark]) -> Bool {
+  marks.flat_map(mark => outlines(mark.path)).any(outline => outline.any(a => outline.any(b => {
+    a != b and ((a.x + b.x) / 2.0 - spot.x).hypot((a.y + b.y) / 2.0 - spot.y) < 0.1
+  })))
+}
+
+test "each red line runs from the cut end of a route to its start" with test_tabs {
+  tab = open_tab("/?seed=ada&paradoxes=2")
+  picture = picture_of(ada)
+  for i, circuit in Tower.grow(ada).endless_staircases() {
+    gap = ".side-view .gap:nth-of-type({i + 1})"
+    (last, first) = (circuit.tiles[circuit.tiles.size - 1], circuit.tiles[0])
+    for (end, tile) in [(1, last), (2, first)] {
+      spot = spot_of(tab, "{gap} .dotted", "x{end}", "y{end}")
+      expect spot_of(tab, "{gap} circle:nth-of-type({end})", "cx", "cy") == spot
+      marks = picture.layers
+        .filter(layer => (layer.column.x, layer.column.y) == (tile.at.x, tile.at.y))
+        .flat_map(layer => picture.marks[layer.first_mark..layer.end_mark].list())
+      expect halves_an_edge(spot, marks)
+    }
+  }
+}
+
+test "no tower runs off the side view's paper" (design: Design) {
+  for outline in picture_of(design).marks.flat_map(mark => outlines(mark.path)) {
+    expect outline.all(spot => 0.0 < spot.x < F64(width) and 0.0 < spot.y < F64(height))
+  }
+}
