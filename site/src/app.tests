@@ -338,6 +338,15 @@ test "the saved file has the whole engraving, its climbers and its inks" {
   expect svg.contains(".cloak \{ fill: #27588c }") and not svg.contains("var(--")
 }
 
+test "a control character in the seed stays out of the saved file, which XML would refuse" {
+  tab = open_tab("/?seed=ada%0Bbo%01%EF%BF%BF&height=1")
+  tab.click("Save as SVG")
+  wait(100ms)
+  [file] = tab.downloads() else panic("there should be one download")
+  expect not ["\u{b}", "\u{1}", "\u{ffff}"].any(letter => file.text().contains(letter))
+  expect file.text().contains(">The Tower of Ada Bo</text>")
+}
+
 test "saving during a turn waits for the finished engraving" {
   tab = open_tab("/?height=1")
   tab.set_frame_rate(5)

@@ -25,8 +25,20 @@ fn seed_number(number: Size) -> Text {
 }
 
 pub fn title(seed: Str) -> Text {
-  words = seed.split(' ').list().filter(word => not word.is_blank()).map(capitalized)
+  spaced = printable(seed)
+  words = spaced.split(' ').list().filter(word => not word.is_blank()).map(capitalized)
   if words.is_empty() { "The Nameless Tower" } else { "The Tower of {words.join(" ")}" }
+}
+
+// A paste or an address can hold characters that XML forbids, and a saved file with one in its
+// caption wouldn't open. They become spaces.
+fn printable(seed: Str) -> Text {
+  var kept = ""
+  for letter in seed.chars {
+    kept.push_char(if letter is '\u{0}'..='\u{1f}' | '\u{fffe}' | '\u{ffff}' { ' ' } else { letter })
+  }
+
+  kept
 }
 
 fn capitalized(word: Str) -> Text {
