@@ -150,6 +150,16 @@ test "giving away the trick opens the joints, and restoring it brings back the s
   expect sample(tab) == front and tab.count(css(".print .gap")) == 0
 }
 
+test "with less motion, the trick is given away at once" {
+  tab = open_blank_tab()
+  tab.set_reduced_motion(true)
+  tab.visit("/?height=1")
+  tab.click("Give away the trick")
+  expect tab.value("Walk round") == "60" and tab.count(css(".print .gap")) == 1
+  tab.click("Restore the illusion")
+  expect tab.value("Walk round") == "0" and tab.count(css(".print .gap")) == 0
+}
+
 test "changing one's mind halfway through the turn ends up at the front" {
   tab = open_tab("/?height=1")
   tab.set_frame_rate(10)
@@ -336,6 +346,9 @@ test "the saved file has the whole engraving, its climbers and its inks" {
   expect svg.contains(">The Tower of Ada &lt;&amp;&gt; Bo</text>")
   expect svg.split_text("<path ").list().size - 1 == tab.count(css(".sheets path"))
   expect svg.contains(".cloak \{ fill: #27588c }") and not svg.contains("var(--")
+
+  // The climbers' sheet goes on top.
+  expect svg.cut_text(`id="engraving"`).1?.contains(`id="overlay"`) == true
 }
 
 test "a control character in the seed stays out of the saved file, which XML would refuse" {

@@ -122,3 +122,14 @@ test "a climber is masked just where a ray to the eye meets stone" {
 
   expect hidden > 30
 }
+
+// Whatever is outside a mask's area is cut off.
+test "a climber keeps inside the area of their mask, from any side" (turn: i16, hundredths: u16) {
+  camera = Camera(F64(turn))
+  now = stance(penrose(), F64(hundredths) / 100.0)
+  area = reach(penrose().tiles[now.tile], camera)
+  for (right, up) in [(-0.49, 0.0), (0.49, 0.0), (-0.49, 1.9), (0.49, 1.9)] {
+    spot = camera.project(now.feet.plus(camera.sideways(right, 0.0)).raised(up))
+    expect area.left < spot.x < area.right and area.top < spot.y < area.bottom
+  }
+}

@@ -66,3 +66,13 @@ test "each hatching is on the plate, and those for stone are ruled on a solid wa
     expect is_paint(fill) == (pen != :hatch)
   }
 }
+
+test "the lines that give the trick away are red" {
+  for class in ["dotted", "thread", "ring", "phantom"] {
+    expect values_of("stroke", class) == ["var(--red)"]
+  }
+}
+
+test "the styles can go in a saved file as they are, with nothing that XML would take for markup" {
+  expect not styles.has('<') and not styles.has('&')
+}

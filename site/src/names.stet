@@ -35,7 +35,9 @@ pub fn title(seed: Str) -> Text {
 fn printable(seed: Str) -> Text {
   var kept = ""
   for letter in seed.chars {
-    kept.push_char(if letter is '\u{0}'..='\u{1f}' | '\u{fffe}' | '\u{ffff}' { ' ' } else { letter })
+    kept.push_char(
+      if letter is '\u{0}'..='\u{1f}' | '\u{fffe}' | '\u{ffff}' { ' ' } else { letter }
+    )
   }
 
   kept

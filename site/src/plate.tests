@@ -1,7 +1,9 @@
 import test_tabs { css, open_blank_tab, open_tab, wait }
+import ./carvings
 import ./climbers
 import ./design { OrnamentKind }
-import ./helpers { expect_paths, outlines, printed }
+import ./engraver { engrave }
+import ./helpers { expect_paths, outlines, printed, spot_of }
 
 fn engraving_of(design: Design, turn: F64 = 0.0) -> List<Text> {
   Scene.of(Tower.grow(design)).picture(Camera(turn), tower_frame).marks.map(printed)
@@ -56,6 +58,13 @@ test "every storey has its climbers, each under its own mask of what's in front 
       marks = climbers.cover(picture, storey.circuit, tile)
       stones += marks.count(mark => mark.pen.is_filled)
       expect tab.attribute(css("#{id} > rect:first-child"), "fill") == "white"
+      area = climbers.reach(storey.circuit.tiles[tile], picture.camera)
+      for part in ["#{id}", "#{id} > rect"] {
+        (corner, size) = (spot_of(tab, part, "x", "y"), spot_of(tab, part, "width", "height"))
+        expect (corner.x, corner.y) == (area.left, area.top)
+        expect (size.x, size.y) == (area.right - area.left, area.bottom - area.top)
+      }
+
       expect_paths(tab, "#{id}", marks.map(mark => {
         class = if mark.pen.is_filled { "solid-cover" } else { "thin-cover" }
         "path[class='{class}'][d='{mark.path}']"
@@ -104,4 +113,28 @@ test "no tower runs over the border, from any side" (design: Design, turn: i16) 
       spot => border.left < spot.x < border.right and border.top < spot.y < border.bottom
     )
   }
+}
+
+test "nothing on the plate is printed over the tower" with test_tabs {
+  expect open_tab("/?height=1").count(css("#engraving > .tower:last-child")) == 1
+}
+
+test "the red lines and outlines fall on the joints and the ornaments that they point out"
+    with test_tabs {
+  tab = open_tab("/?seed=heron&ornament=10")
+  tab.click(css(".left-out input"))
+  tab.type("Walk round", "35")
+  tower = Tower.grow(Design { seed: "heron", height: 3, paradoxes: 3, abundance: 10 })
+  camera = Scene.of(tower).picture(Camera(35.0), tower_frame).camera
+  for i, circuit in tower.endless_staircases() {
+    line = "#overlay > :nth-last-child({3 - i}).gap > .dotted"
+    (last, first) = (circuit.tiles[circuit.tiles.size - 1], circuit.tiles[0])
+    expect spot_of(tab, line, "x1", "y1") == camera.project(Vec.of(last.exit().at))
+    expect spot_of(tab, line, "x2", "y2") == camera.project(Vec.of(first.entry().at))
+  }
+
+  expect_paths(tab, "#overlay", tower.left_out.map(ornament => {
+    shapes = carvings.model(ornament).flat_map(solid => solid.shapes)
+    ".phantom[d='{engrave(shapes, camera, finish: :sketch).map(mark => mark.path).join("")}']"
+  }))
 }

@@ -202,3 +202,13 @@ test "every ornament is printed, and within the picture of its block" {
     }
   }
 }
+
+test "the paving is printed under the foot of every pier, before the tower is" {
+  tower = Tower.grow(Design { seed: "heron", height: 3, paradoxes: 2 })
+  picture = Scene.of(tower).picture(Camera(0.0), vast_frame)
+  paving = picture.marks[..picture.layers[0].first_mark].last_where(mark => mark.pen == :paving)
+  top_step = outlines(paving?.path else panic("there's no paving"))[0]
+  for support in tower.storeys[0].supports {
+    expect encloses(top_step, picture.camera.project(Vec.of(Point { ..support.landing, z: 0 })))
+  }
+}

@@ -1,8 +1,8 @@
-import test_tabs { BrowserTab, css, open_tab }
+import test_tabs { css, open_tab }
 import ./camera { Spot }
 import ./design { Design }
 import ./engraver { Mark }
-import ./helpers { expect_paths, outlines, printed }
+import ./helpers { expect_paths, outlines, printed, spot_of }
 import ./scene { Picture }
 
 fn picture_of(design: Design) -> Picture {
@@ -14,17 +14,12 @@ const ada = Design { seed: "ada", height: 3, paradoxes: 2 }
 test "the side view draws the whole tower, and follows the dials" with test_tabs {
   tab = open_tab("/?seed=ada&paradoxes=2")
   expect_paths(tab, ".side-view svg", picture_of(ada).marks.map(printed))
+  expect tab.name_of(css(".side-view svg")) == "The tower from the side, with 2 gaps"
   tab.type("Height", "2")
   expect_paths(tab, ".side-view svg", picture_of(Design { ..ada, height: 2 }).marks.map(printed))
 
   // The red lines go on top.
   expect tab.count(css(".side-view .gap ~ path")) == 0
-}
-
-fn spot_of(tab: BrowserTab, selector: Str, x: Str, y: Str) -> Spot {
-  [some(right), some(down)] =
-    [x, y].map(name => tab.attribute(css(selector), name)?.to_float()) else panic("no {selector}")
-  Spot { x: right, y: down }
 }
 
 // Whether the spot is halfway along an edge of one of the marks, whose numbers are rounded.
