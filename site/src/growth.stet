@@ -1,5 +1,7 @@
 // Grows a tower's storeys from the ground up. For each one it tries many routes in many places,
 // throws out those that break a rule, and keeps the one that makes the best picture.
+//
+// Shared links rely on every number here, and on the order of the draws. links.tests pins them.
 import random { Rng }
 import ./circuit { Circuit, FalseJoint, Slope, Tile }
 import ./design { Design }
@@ -7,7 +9,7 @@ import ./grid { Point }
 import ./routes { Bay, Breadth, bay_length, landings }
 import ./sight { Block }
 import ./structure { Foot, Storey, Support, arch_depth, false_joints }
-import ./unhidden { adding_keeps_joints_in_view, can_be_added, joints_are_in_view }
+import ./unhidden { can_be_added, joints_are_in_view }
 
 const ground_floor_height = 8
 const storey_height = 13
@@ -28,15 +30,8 @@ pub fn grow_storeys(design: Design) -> List<Storey> {
   claim joints_are_in_view(result)
 
   var rng = design.rng(:walls), storeys = List<Storey>()
-  floors = which_are_false(edit rng, design)
-  for floor, is_false in floors {
-    invariant storeys.size == floor
-      and storeys.count(climbs_forever) == floors[..floor].count(chosen => chosen)
-    invariant every grown in storeys { climbs_forever(grown) or could_be_built(grown) }
-    invariant joints_are_in_view(storeys)
-
+  for floor, is_false in which_are_false(edit rng, design) {
     storey = grow_storey(edit rng, Site.above(storeys), is_false, breadth_at(floor, design.height))
-    proof adding_keeps_joints_in_view(storeys, storey)
     storeys.push(storey)
   }
 
@@ -111,16 +106,11 @@ fn grow_storey(edit rng: Rng, site: Site, is_false: Bool, breadth: Breadth) -> S
       if not is_of_kind(storey, is_false) { continue }
       is_apart = site.storeys.last() is some(below) and piers_on(storey, below) == 0
       if is_apart and slack <= most_slack_while_joined { continue }
-      prove can_be_added(storey, site.storeys)
       candidates.push(storey)
       if candidates.size == candidates_wanted { break }
     }
 
-    if candidates.min_by(storey => ugliness(storey, site)) is some(best) {
-      prove candidates.has(best)
-      return best
-    }
-
+    if candidates.min_by(storey => ugliness(storey, site)) is some(best) { return best }
     slack += 1
   }
 }

@@ -3,10 +3,7 @@ import ./circuit { Circuit, FalseJoint, Tile, is_joint_of }
 import ./grid { Point }
 import ./routes { tiles_per_bay }
 import ./sight { Block }
-import ./unhidden {
-  can_be_added, is_room_of_support, is_room_of_tile, rest_spares, spares, spares_joint_of,
-  spares_own_joint,
-}
+import ./unhidden { can_be_added, is_room_of_support, is_room_of_tile, rest_spares, spares }
 
 // An arch springs from this far below its landing.
 pub const arch_depth = 3

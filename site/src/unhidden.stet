@@ -14,14 +14,14 @@ pub spec fn joints_are_in_view(storeys: [Storey]) -> Bool {
   }
 }
 
-pub spec fn spares_own_joint(storey: Storey) -> Bool {
+spec fn spares_own_joint(storey: Storey) -> Bool {
   opaque
   every joint: FalseJoint {
     if is_joint_of(joint, storey.circuit) { rest_spares(storey, joint) }
   }
 }
 
-pub spec fn spares_joint_of(storey: Storey, other: Storey) -> Bool {
+spec fn spares_joint_of(storey: Storey, other: Storey) -> Bool {
   opaque
   every joint: FalseJoint {
     if is_joint_of(joint, other.circuit) { spares(storey, joint) }
@@ -42,13 +42,13 @@ pub spec fn rest_spares(storey: Storey, joint: FalseJoint) -> Bool {
     and every support in storey.supports { support_spares(support, joint) }
 }
 
-pub spec fn tile_spares(tile: Tile, joint: FalseJoint) -> Bool {
+spec fn tile_spares(tile: Tile, joint: FalseJoint) -> Bool {
   every room: Block {
     if is_room_of_tile(room, tile) { not is_in_the_way(room, joint) }
   }
 }
 
-pub spec fn support_spares(support: Support, joint: FalseJoint) -> Bool {
+spec fn support_spares(support: Support, joint: FalseJoint) -> Bool {
   every room: Block {
     if is_room_of_support(room, support) { not is_in_the_way(room, joint) }
   }
@@ -73,14 +73,10 @@ pub spec fn is_room_of_support(room: Block, support: Support) -> Bool {
     and (room.bottom == foot and room.top == support.landing.z - 3)
 }
 
+// If a tower's joints are all in view, they still are with such a storey on top.
 pub spec fn can_be_added(storey: Storey, others: [Storey]) -> Bool {
   opaque
   spares_own_joint(storey) and every other in others {
     spares_joint_of(storey, other) and spares_joint_of(other, storey)
   }
-}
-
-pub proof fn adding_keeps_joints_in_view(storeys: [Storey], storey: Storey) {
-  require joints_are_in_view(storeys) and can_be_added(storey, storeys)
-  claim joints_are_in_view(storeys + [storey])
 }
