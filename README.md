@@ -7,6 +7,7 @@ Chromium. This one has been tried only there.
     stet run --watch    # serves it at http://127.0.0.1:8080, and needs Node 22.15 or later
     stet prove
     stet test           # some of the tests need Chromium
+    stet test --scripts # also photographs the built page, in the chromium on PATH or at CHROME_PATH
 
 ## Using it
 
@@ -31,7 +32,8 @@ found by proposing many such routes, and keeping the best of those that pass the
 ## The rules
 
 The proofs are about the grid's whole numbers, and hold for calls that return. What's drawn from
-those numbers is only tested.
+those numbers is only tested. So is that the search for a tower ends: the checks that it makes are
+proved to pass nothing bad, but not to pass anything at all.
 
 **Ends are joined only when their projected positions match exactly and their directions agree.**
 It's proved that two ends can be joined just when they're on one line of sight and have the same
@@ -41,32 +43,57 @@ that the camera agrees with the grid, and that the two tiles are seen to meet in
 
 **Every advertised endless staircase is a closed route with more steps up than down.** It's proved
 that a route counts as endless just when it has more steps up than down, that it has a false joint
-just when the two counts differ, and that the joint's drop is the difference (`circuit.stet`,
-`tower.stet`). Tests check that the caption, the list of storeys and the steps that are drawn say
-the same. That a tower has as many paradoxes as were asked for, and that the search for one ends,
-is only tested.
+just when the two counts differ, and that the joint's drop is the difference (`circuit.stet`).
+It's proved that a tower has as many storeys and endless staircases as its design asks for, and
+that its other storeys have no false joint (`tower.stet`). Tests check that the caption, the list
+of storeys and the steps that are drawn say the same.
 
-**Ornaments that would hide a false joint are left out.** Each ornament has a box round it. It's
-proved that no tower keeps an ornament whose box is in front of the space round a false joint, and
-that `Tower.adorned` leaves out no others (`tower.stet`). It's also proved that no line from the
-eye to the seam then passes through that box (`sight.stet`). That ornaments are drawn inside their
-boxes is only tested, and so is that a box which is said to be in front really is. A box is larger
-than its ornament, so one that only comes close is left out too. The rule is about the view from
-the front. Railings aren't ornaments, and run over the joints.
-Masonry is kept from hiding a joint by a check on each new storey, which is tested and not proved.
+**Ornaments that would hide a false joint are left out.** Each ornament has a box round it. The
+space round a joint reaches half a tile each way from either end, one unit below it and two above.
+It's proved that no line from the eye to that space passes through the box of an ornament that a
+tower keeps, and that one does pass through the box of each that `Tower.adorned` leaves out
+(`sight.stet`, `tower.stet`). It's only tested that ornaments are drawn inside their boxes, that
+just the kept ones are drawn, and that a climber is under two units tall. A box is larger than its
+ornament, so one that only comes close is left out too. The rule is about the view from the front.
+
+**Masonry doesn't hide a false joint either.** It's proved that no line from the eye to that space
+passes through the box of a pier, a corbel or a tile with its headroom, on any storey
+(`unhidden.stet`, `tower.stet`). That leaves out the five tiles that make up the joint itself,
+which only the test of the picture covers. It's only tested that masonry is drawn inside its boxes,
+and that none of it runs through other masonry.
 
 **What's in front covers what's behind.** It's proved that whatever is in front of something in
-another column of the grid belongs to a column that's sorted later (`depth.stet`). The order within
-a column is tested against a slow model that follows rays, for flat faces but not for round things
-such as domes. What covers a climber is tested on examples.
+another column of the grid belongs to a column that's sorted later (`depth.stet`). That the picture
+is painted in that order, with nothing missing, is tested against a slow model that follows rays,
+and so is the order within a column. The model knows flat faces, but not round things such as
+domes. Tests read plate.css to check that the inks are opaque.
+
+**Stone hides the climbers who are behind it.** This is only tested. Their masks are compared with
+rays from seven sides, and test/masks.mjs checks the pixels of the built page. A figure is flat and
+keeps one mask for a whole tile, so near a tile's edge, stone within a unit and a half of it may
+come out on the wrong side. What ornaments hide of a climber is tested on examples.
+
+**A link always grows the same tower.** This is only tested. `links.tests` records the walls and
+ornaments of about 250 designs, and `plate.tests` checks that the page engraves the design in its
+address, with the same defaults. So a change to the search, or to Stet's random numbers, fails a
+test unless it spares all of those towers. The drawing's style and the backdrop aren't pinned. It's
+proved that a number in an address is kept if it's in range, and otherwise goes to the nearer end,
+and that the height and paradox dials push each other no farther than they must (`design.stet`).
+
+**Every storey has its railings, and the side view shows the whole tower's masonry.** This is only
+tested: a handrail runs unbroken along each side of every route, and each red line runs from the
+cut end of a route to its start. Railings aren't ornaments, and run over the joints.
+
+Indexes and sums that the compiler can't prove safe are checked as the page runs, and a slip there
+is a panic. So is that each part stands in a column whose middle is on even numbers.
 
 ## The code
 
-It's all in site/src.
+It's all in site/src, apart from the script in test/.
 
 | | |
 |-|-|
-| The rules | `grid`, `circuit`, `sight`, `depth`, `structure`, `tower` |
+| The rules | `grid`, `circuit`, `sight`, `depth`, `structure`, `unhidden`, `tower` |
 | Growing a tower | `design`, `names`, `routes`, `growth`, `ornaments` |
 | Modeling it | `shapes`, `walkways`, `piers`, `railings`, `carvings`, `terrace`, `scene` |
 | Drawing it | `camera`, `engraver`, `scenery`, `climbers`, `keepsake` |
