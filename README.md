@@ -32,8 +32,8 @@ found by proposing many such routes, and keeping the best of those that pass the
 ## The rules
 
 The proofs are about the grid's whole numbers, and hold for calls that return. What's drawn from
-those numbers is only tested. So is that the search for a tower ends: the checks that it makes are
-proved to pass nothing bad, but not to pass anything at all.
+those numbers is only tested. So is that the search for a tower ends: a search that turned down
+every storey would keep all of these claims.
 
 **Ends are joined only when their projected positions match exactly and their directions agree.**
 It's proved that two ends can be joined just when they're on one line of sight and have the same
