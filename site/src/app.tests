@@ -311,6 +311,12 @@ test "the ornaments that were left out are counted, and can be outlined" {
   expect tab.count(css(".left-out, .phantom")) == 0
 }
 
+test "a drape that was left out from behind its landing is outlined too" {
+  tab = open_tab("/?seed=p112&height=1")
+  tab.click("Outline the 1 ornament left out to keep the false joints in view")
+  expect not outlines(tab.attribute(css(".phantom"), "d") else panic("no outline")).is_empty()
+}
+
 test "the tally counts every climber's steps, holds while they rest, and starts over for a new tower" {
   tab = open_tab("/?height=1")
   tab.set_frame_rate(5)
