@@ -119,6 +119,27 @@ test "nothing on the plate is printed over the tower" with test_tabs {
   expect open_tab("/?height=1").count(css("#engraving > .tower:last-child")) == 1
 }
 
+test "every ornament that's counted as left out has an outline in its own place, from any side"
+    with test_tabs {
+  seed = each("heron", "ada", "bo")
+  tab = open_tab("/?seed={seed}&height=2&ornament=10")
+  tab.click(css(".left-out input"))
+  tower = Tower.grow(Design { seed, height: 2, paradoxes: 2, abundance: 10 })
+  scene = Scene.of(tower)
+  for turn in [0, 45, 120, 180, -90] {
+    tab.type("Walk round", "{turn}")
+    camera = Camera(F64(turn)).fitted(scene.extent, tower_frame)
+    for i, ornament in tower.left_out {
+      block = ornament.block()
+      area = camera.column_bounds(Vec.of(ornament.at), F64(block.bottom), F64(block.top))
+      path = tab.attribute(css(".phantom:nth-of-type({i + 1})"), "d") else panic("no outline")
+      spots = outlines(path).flat_map(outline => outline)
+      expect spots.size >= 3
+      expect spots.all(spot => area.left < spot.x < area.right and area.top < spot.y < area.bottom)
+    }
+  }
+}
+
 test "the red lines and outlines fall on the joints and the ornaments that they point out"
     with test_tabs {
   tab = open_tab("/?seed=heron&ornament=10")
