@@ -3,7 +3,9 @@ import ./camera { Camera, Spot, Vec }
 import ./carvings
 import ./circuit { Circuit, steps_per_flight }
 import ./engraver { engrave }
+import ./ornaments { Ornament }
 import ./routes { tiles_per_bay }
+import ./shapes { Shape, wire }
 import ./structure { false_joints }
 import ./tower { Tower }
 
@@ -19,12 +21,19 @@ pub view Annotations(tower: Tower, camera: Camera, pointers: Pointers) {
 
 view LeftOut(tower: Tower, camera: Camera) {
   for i, ornament in tower.left_out key i {
-    shapes = carvings.model(ornament).flat_map(solid => solid.shapes)
-    <path
-      class="phantom"
-      d={engrave(shapes, camera, finish: :sketch).map(mark => mark.path).join("")}
-    />
+    <path class="phantom" d={phantom(ornament, camera)}/>
   }
+}
+
+// An outline shows through the tower, so a drape needs one even when its wall is turned away.
+pub fn phantom(ornament: Ornament, camera: Camera) -> Text {
+  shapes = carvings.model(ornament).flat_map(solid => solid.shapes).map(shape => match shape {
+    :drawn(faces, pen) if ornament.form == :drape =>
+      Shape.drawn(faces.map(face => wire(face.corners)), pen)
+    else => shape
+  })
+
+  engrave(shapes, camera, finish: :sketch).map(mark => mark.path).join("")
 }
 
 // A line along a route, with the steps of each span, and a ring round its false joint.

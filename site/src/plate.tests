@@ -1,4 +1,5 @@
 import test_tabs { css, open_blank_tab, open_tab, wait }
+import ./annotations { phantom }
 import ./carvings
 import ./climbers
 import ./design { OrnamentKind }
@@ -154,8 +155,16 @@ test "the red lines and outlines fall on the joints and the ornaments that they 
     expect spot_of(tab, line, "x2", "y2") == camera.project(Vec.of(first.entry().at))
   }
 
-  expect_paths(tab, "#overlay", tower.left_out.map(ornament => {
+  expect_paths(
+    tab,
+    "#overlay",
+    tower.left_out.map(ornament => ".phantom[d='{phantom(ornament, camera)}']"),
+  )
+
+  // An outline has the strokes that its ornament would have had, if that has any from here.
+  for ornament in tower.left_out {
     shapes = carvings.model(ornament).flat_map(solid => solid.shapes)
-    ".phantom[d='{engrave(shapes, camera, finish: :sketch).map(mark => mark.path).join("")}']"
-  }))
+    strokes = engrave(shapes, camera, finish: :sketch).map(mark => mark.path).join("")
+    if not strokes.is_empty() { expect phantom(ornament, camera) == strokes }
+  }
 }
