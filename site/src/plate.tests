@@ -116,6 +116,17 @@ test "no tower runs over the border, from any side" (design: Design, turn: i16) 
   }
 }
 
+test "seen from behind, the island is still in the sea" with test_tabs {
+  tab = open_tab("/?seed=p1")
+  tab.type("Walk round", "180")
+
+  // The last hills start on the horizon, and only their shading and the sea are printed after them.
+  hills = tab.attribute(css("#engraving > .mist:nth-last-of-type(5)"), "d") else panic("no hills")
+  horizon = outlines(hills)[0][0].y
+  paving = tab.attribute(css(".tower > .paving:nth-child(6)"), "d") else panic("no paving")
+  expect outlines(paving)[0].all(spot => spot.y > horizon)
+}
+
 test "nothing on the plate is printed over the tower" with test_tabs {
   expect open_tab("/?height=1").count(css("#engraving > .tower:last-child")) == 1
 }
