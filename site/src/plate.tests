@@ -127,6 +127,19 @@ test "seen from behind, the island is still in the sea" with test_tabs {
   expect outlines(paving)[0].all(spot => spot.y > horizon)
 }
 
+test "there's sea behind every tower's island, from any side" (design: Design, start: i16) {
+  scene = Scene.of(Tower.grow(design))
+  horizon = horizon_behind(scene)
+  island = scene.terrace.model().flat_map(shape => shape.points())
+  for turn in 0..360 by 40 {
+    camera = Camera(F64(start) + F64(turn)).fitted(scene.extent, tower_frame)
+    expect island.all(point => camera.project(point).y > horizon)
+  }
+
+  // There has to be room for the sky as well.
+  expect horizon > border.top + 200.0
+}
+
 test "nothing on the plate is printed over the tower" with test_tabs {
   expect open_tab("/?height=1").count(css("#engraving > .tower:last-child")) == 1
 }
