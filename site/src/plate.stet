@@ -1,6 +1,6 @@
 // The engraving itself. Its inks are in plate.css.
 import ./annotations { Annotations, Gaps, Pointers }
-import ./camera { Camera, Rect, Vec }
+import ./camera { Camera, Rect }
 import ./design { Design }
 import ./engraver { Finish, Mark }
 import ./figures { Figures }
@@ -50,11 +50,17 @@ pub view Plate(
   </svg>
 }
 
-// The sea has to reach a little way past the island, or the island would float in the sky.
+// The sea has to reach a little way past the island, or the island would float in the sky. The
+// island moves up and down the plate as it's turned, so this allows for every side.
 fn horizon_behind(scene: Scene) -> F64 {
-  camera = Camera(0.0).fitted(scene.extent, tower_frame)
-  shore = scene.terrace.middle.plus(Vec(-1.0, -1.0, 0.0).times(scene.terrace.radius * 0.8))
-  min(camera.project(shore).y - 30.0, 600.0)
+  var horizon = 600.0
+  for turn in 0..360 by 15 {
+    camera = Camera(F64(turn)).fitted(scene.extent, tower_frame)
+    shore = scene.terrace.middle.plus(camera.sideways(0.0, -scene.terrace.radius))
+    horizon = min(horizon, camera.project(shore).y - 30.0)
+  }
+
+  horizon
 }
 
 pub view Marks(marks: [Mark]) {

@@ -1,5 +1,6 @@
 import test_tabs { css, open_blank_tab, open_tab, wait }
 import ./annotations { phantom }
+import ./camera { Vec }
 import ./carvings
 import ./climbers
 import ./design { OrnamentKind }
