@@ -201,6 +201,16 @@ test "dragging turns the tower, and a drag that ends near the front snaps to it"
   expect tab.value("Walk round") == "0"
 }
 
+test "selecting the seed with the mouse doesn't turn the tower, even if it runs onto the print" {
+  tab = open_tab("/?height=1")
+  tab.point_at("Seed", 10.0, 10.0)
+  tab.pointer_down()
+  tab.point_at(css(".print"), 20.0, 200.0)
+  tab.point_at(css(".print"), 120.0, 200.0)
+  tab.pointer_up()
+  expect tab.value("Walk round") == "0"
+}
+
 test "zooming in on a joint that's just ajar doesn't shut it" {
   tab = open_tab("/?height=1")
   tab.type("Walk round", "2")
