@@ -211,6 +211,25 @@ test "selecting the seed with the mouse doesn't turn the tower, even if it runs 
   expect tab.value("Walk round") == "0"
 }
 
+test "a drag turns the tower just when it began on the paper, whatever came before it" {
+  start = each(".sheets", "h1", ".seed", ".side-view", ".tally p", "[aria-label='Zoom in']")
+  tab = open_tab("/?height=1&ornament=0")
+
+  // This turns it by 20°, and lets go outside the print.
+  tab.point_at(css(".print"), 30.0, 200.0)
+  tab.pointer_down()
+  tab.point_at(css(".print"), -20.0, 200.0)
+  tab.pointer_up()
+  expect tab.value("Walk round") == "20"
+
+  tab.point_at(css(start), 10.0, 10.0)
+  tab.pointer_down()
+  tab.point_at(css(".print"), 60.0, 200.0)
+  tab.point_at(css(".print"), 110.0, 200.0)
+  tab.pointer_up()
+  expect tab.value("Walk round") == (if start == ".sheets" { "-20" } else { "20" })
+}
+
 test "zooming in on a joint that's just ajar doesn't shut it" {
   tab = open_tab("/?height=1")
   tab.type("Walk round", "2")
