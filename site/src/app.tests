@@ -230,6 +230,14 @@ test "a drag turns the tower just when it began on the paper, whatever came befo
   expect tab.value("Walk round") == (if start == ".sheets" { "-20" } else { "20" })
 }
 
+test "a finger on the print doesn't turn the tower, since it may be scrolling or pinching" {
+  tab = open_tab("/?height=1")
+  tab.finger_down(css(".print"), 300.0, 200.0)
+  tab.finger_move(css(".print"), 100.0, 200.0)
+  tab.finger_up()
+  expect tab.value("Walk round") == "0"
+}
+
 test "zooming in on a joint that's just ajar doesn't shut it" {
   tab = open_tab("/?height=1")
   tab.type("Walk round", "2")

@@ -43,15 +43,12 @@ view Print(design: Design, tower: Tower, pointers: Pointers) {
   <div
     class="print"
     class.turnable={@zoom.scale == 1.0}
-    on.pointermove={
-      if event.pressure > 0.0 and not event.touch and @zoom.scale == 1.0 {
-        turntable.drag(event.dx)
-      }
-    }
+    on.pointermove={if event.pressure > 0.0 and @zoom.scale == 1.0 { turntable.drag(event.dx) }}
     on.pointerup={turntable.let_go()}
+    on.pointercancel={turntable.let_go()}
   >
     <Zoomable label="The engraving" zoom={edit @zoom}>
-      <div class="sheets">
+      <div class="sheets" on.pointerdown={if not event.touch { turntable.take_hold() }}>
         <Plate
           design={design}
           tower={tower}

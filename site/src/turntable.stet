@@ -12,7 +12,9 @@ pub var turn = 0.0
 // Where the tower is, or where it's on its way to.
 var goal = 0.0
 
-var is_dragged = false
+type Grip = loose | held | dragged
+
+var grip = Grip.loose
 
 pub live is_revealing = @goal != 0.0
 
@@ -32,14 +34,18 @@ pub fn set(degrees: F64) {
   settle()
 }
 
+pub fn take_hold() { @grip = :held }
+
+// A drag that began somewhere else, as in selecting text, does nothing.
 pub fn drag(pixels: F64) {
+  if @grip == :loose { return }
   set((@turn - pixels * degrees_per_pixel + 180.0).floor_mod(360.0) - 180.0)
-  @is_dragged = true
+  @grip = :dragged
 }
 
 pub fn let_go() {
-  if @is_dragged and @turn.abs() < snap_degrees { set(0.0) }
-  @is_dragged = false
+  if @grip == :dragged and @turn.abs() < snap_degrees { set(0.0) }
+  @grip = :loose
 }
 
 pub fn reveal_or_restore(revealing_turn: F64) {
