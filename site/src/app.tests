@@ -78,6 +78,16 @@ test "growing another keeps the dials, and Back returns to the last tower" {
   expect caption(tab) == ["The Tower of Ada", "2 storeys, with 1 endless staircase"]
 }
 
+test "on a phone, Grow another stays under the finger" {
+  tab = open_tab("/?height=1")
+  tab.resize(390, 600)
+  tab.hover("Grow another")
+  before = tab.bounding_box("Grow another")
+  tab.click("Grow another")
+  wait(500ms)
+  expect tab.bounding_box("Grow another") == before
+}
+
 test "an address that asks for too much gets the nearest tower" {
   tab = open_tab("/?height=-4&paradoxes=99&ornament=1000&without=dragons&seed={"x".repeat(500)}")
   expect caption(tab)[1] == "1 storey, with 1 endless staircase"
