@@ -27,7 +27,7 @@ view Home(
   // This adds to the browser's history, so Back returns to a tower that was passed too quickly.
   fn shuffle() {
     fresh = names.another_seed(@seed, Random.below(names.seed_count))
-    router.push(router.with_current_query("/?seed={fresh}"))
+    router.step(router.with_current_query("/?seed={fresh}"))
   }
 
   <title>"{names.title(@design.seed)} · The Impossible Tower"</title>

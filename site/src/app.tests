@@ -78,6 +78,22 @@ test "growing another keeps the dials, and Back returns to the last tower" {
   expect caption(tab) == ["The Tower of Ada", "2 storeys, with 1 endless staircase"]
 }
 
+test "each press of Grow another is one step for Back, from the keyboard too" {
+  tab = open_tab("/?height=1")
+  tab.focus("Grow another")
+  var seeds = List<Text>()
+  for _ in 0..3 {
+    seeds.push(tab.value("Seed"))
+    tab.press("enter")
+  }
+
+  expect Set.of(seeds).size > 1
+  for seed in reverse seeds {
+    tab.back()
+    expect tab.value("Seed") == seed
+  }
+}
+
 test "on a phone, Grow another stays under the finger" {
   tab = open_tab("/?height=1")
   tab.resize(390, 600)
