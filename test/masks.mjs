@@ -3,17 +3,9 @@
 // stone. The Stet tests check a mask's shapes, but can't read an SVG's pixels, so only this sees
 // what all the styles and attributes come to.
 import assert from "node:assert/strict";
-import { spawn } from "node:child_process";
-import { once } from "node:events";
-import { mkdtempSync, readFileSync } from "node:fs";
-import { rm } from "node:fs/promises";
-import { createServer } from "node:http";
-import { tmpdir } from "node:os";
-import { extname, join } from "node:path";
-import { setTimeout as sleep } from "node:timers/promises";
+import { withSite } from "./support/chromium.mjs";
 
 const addresses = ["/", "/?seed=ada&height=4&ornament=10", "/?seed=heron&height=5&paradoxes=2"];
-const types = { ".html": "text/html", ".js": "text/javascript", ".css": "text/css" };
 
 // This runs in the page. It sorts the pixels of the cloaks by whether stone should hide them,
 // leaving out any that are near an edge or a railing, and counts the blue ones of each sort.
@@ -55,71 +47,12 @@ async function countPixels(screenshot) {
   return counts;
 }
 
-function serve(request, response) {
-  const { pathname } = new URL(request.url, "http://127.0.0.1");
-  const file = join(process.env.SITE, pathname === "/" ? "index.html" : pathname);
-  try {
-    const body = readFileSync(file);
-    response.writeHead(200, { "content-type": types[extname(file)] ?? "image/svg+xml" }).end(body);
-  } catch {
-    response.writeHead(404).end();
-  }
-}
-
-// Chromium's debugging pipe carries JSON messages, each ended by a zero byte.
-function connect(browser) {
-  const waiting = new Map();
-  let unread = "", lastId = 0;
-  browser.stdio[4].setEncoding("utf8").on("data", (chunk) => {
-    const messages = (unread + chunk).split("\0");
-    unread = messages.pop();
-    for (const message of messages.map((text) => JSON.parse(text))) waiting.get(message.id)?.(message);
-  });
-
-  return (method, params, sessionId) => new Promise((resolve, reject) => {
-    waiting.set(++lastId, ({ result, error }) => (error ? reject(new Error(error.message)) : resolve(result)));
-    browser.stdio[3].write(JSON.stringify({ id: lastId, method, params, sessionId }) + "\0");
-  });
-}
-
-async function photograph(send, url) {
-  const { targetId } = await send("Target.createTarget", { url: "about:blank" });
-  const { sessionId } = await send("Target.attachToTarget", { targetId, flatten: true });
-  const ask = (method, params) => send(method, params, sessionId);
-  const evaluate = async (expression) => {
-    const { result, exceptionDetails } = await ask("Runtime.evaluate", { expression, awaitPromise: true, returnByValue: true });
-    if (exceptionDetails) throw new Error(result.description);
-    return result.value;
-  };
-
-  // With less motion, the climbers stand still for their picture.
-  await ask("Emulation.setEmulatedMedia", { features: [{ name: "prefers-reduced-motion", value: "reduce" }] });
-  await ask("Emulation.setDeviceMetricsOverride", { width: 2600, height: 2400, deviceScaleFactor: 1, mobile: false });
-  await ask("Page.navigate", { url });
-  while (!(await evaluate(`document.querySelector(".climber") !== null`))) await sleep(100);
-  const { data } = await ask("Page.captureScreenshot");
-  return evaluate(`(${countPixels})("${data}")`);
-}
-
-const server = createServer(serve).listen(0, "127.0.0.1");
-await once(server, "listening");
-const origin = `http://127.0.0.1:${server.address().port}`;
-const profile = mkdtempSync(join(tmpdir(), "masks-"));
-const flags = ["--headless", "--remote-debugging-pipe", `--user-data-dir=${profile}`];
-
-// Chromium has no sandbox for root, and it only opens this site.
-if (process.getuid() === 0) flags.push("--no-sandbox");
-const browser = spawn(process.env.CHROME_PATH ?? "chromium", flags, {
-  stdio: ["ignore", "ignore", "ignore", "pipe", "pipe"],
-  timeout: 180_000,
-});
-const closed = once(browser, "exit");
-const send = connect(browser);
-const stopped = closed.then(() => Promise.reject(new Error("Chromium stopped before it was done")));
-try {
+await withSite(async (visit) => {
   let hidden = 0, open = 0;
   for (const address of addresses) {
-    const counts = await Promise.race([photograph(send, origin + address), stopped]);
+    const { ask, evaluate } = await visit(address);
+    const { data } = await ask("Page.captureScreenshot");
+    const counts = await evaluate(`(${countPixels})("${data}")`);
     console.log(address, counts);
     assert.equal(counts.hiddenButBlue, 0, `a climber shows through stone at ${address}`);
     assert.equal(counts.openButNotBlue, 0, `a climber in the open can't be seen at ${address}`);
@@ -128,9 +61,4 @@ try {
   }
 
   assert.ok(hidden >= 50 && open >= 50, "too few pixels of one sort were found to tell anything");
-} finally {
-  send("Browser.close");
-  await closed;
-  server.close();
-  await rm(profile, { recursive: true, force: true, maxRetries: 10 });
-}
+});
