@@ -1,6 +1,7 @@
 // The buttons for taking a tower away.
 import browser
 import icons { Icon }
+import router
 import widgets/toasts
 import ./keepsake
 import ./plate
@@ -24,8 +25,9 @@ fn save(seed: Str) {
   Files.download(Files.from_bytes(keepsake.file_name(seed), "image/svg+xml", svg.bytes))
 }
 
+// This asks the router, since the address bar lags behind a quick run of changes.
 fn copy_link() {
-  if await Clipboard.write(window.location.href) {
+  if await Clipboard.write("{window.origin}{router.url}") {
     toasts.show("Link copied. It grows this very tower.", kind: :success)
   } else {
     toasts.show("This browser wouldn't copy it. The link is in the address bar.", kind: :error)
