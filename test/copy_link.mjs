@@ -21,6 +21,18 @@ async function copyAfterTyping(seeds) {
   return links;
 }
 
+// This runs in the page too, and gives all that the page says once it has answered.
+async function copyAndBeRefused() {
+  navigator.clipboard.writeText = () => Promise.reject(new DOMException("No", "NotAllowedError"));
+  const before = document.body.innerText;
+  document.querySelector(".sharing button:last-child").click();
+  for (let tries = 0; tries < 100 && document.body.innerText === before; tries++) {
+    await new Promise((resolve) => setTimeout(resolve, 100));
+  }
+
+  return document.body.innerText;
+}
+
 await withSite(async (visit) => {
   const { ask, evaluate } = await visit("/?height=1&paradoxes=1&ornament=0");
 
@@ -34,4 +46,9 @@ await withSite(async (visit) => {
     assert.equal(origin + pathname, home);
     assert.deepEqual(Object.fromEntries(searchParams), { seed, height: "1", paradoxes: "1", ornament: "0" });
   }
+
+  const refusing = await visit("/?height=1");
+  const said = await refusing.evaluate(`(${copyAndBeRefused})()`);
+  assert.match(said, /This browser wouldn't copy it/);
+  assert.doesNotMatch(said, /Link copied/);
 });
