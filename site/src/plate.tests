@@ -1,4 +1,4 @@
-import test_tabs { css, open_blank_tab, open_tab, wait }
+import test_tabs { BrowserTab, css, open_blank_tab, open_tab, wait }
 import ./annotations { phantom }
 import ./camera { Vec }
 import ./carvings
@@ -75,6 +75,36 @@ test "every storey has its climbers, each under its own mask of what's in front 
   }
 
   expect tab.count(css(".climber")) == count and stones > 0
+}
+
+// Where the climbers' feet are once they've gone this far, from the first printed to the last.
+fn feet_as_printed(tab: BrowserTab, tower: Tower, distance: F64) -> List<Vec> {
+  List.filled_by(tab.count(css(".climber")), i => {
+    mask = tab.attribute(css("#overlay > g:nth-of-type({i + 1})"), "mask") else panic("no mask")
+    number = mask.strip_prefix("url(#cover-")?.strip_suffix(")")?.to_int() else panic("no number")
+    circuit = tower.storeys[number / 10].circuit
+    climbers.stance(circuit, climbers.starts(circuit)[number % 10] + distance).feet
+  })
+}
+
+test "where two climbers overlap, the nearer one is on top" with test_tabs {
+  tab = open_tab("/?seed=p18&ornament=0")
+  tab.set_frame_rate(4)
+  tab.type("Walk round", "-60")
+  wait(1s * 1510 / 55)
+  feet = feet_as_printed(tab, Tower.grow(Design { seed: "p18", height: 3, paradoxes: 3 }), 15.1)
+  camera = Camera(-60.0)
+  var overlaps = 0
+  for i, over in feet {
+    for under in feet[..i] {
+      (a, b) = (camera.project(over), camera.project(under))
+      if (a.x - b.x).abs() > 0.3 or (a.y - b.y).abs() > 0.8 { continue }
+      overlaps += 1
+      expect camera.nearness(over) > camera.nearness(under)
+    }
+  }
+
+  expect overlaps > 0
 }
 
 test "the climbers' sheet lies exactly on the engraving, however it's zoomed" with test_tabs {
