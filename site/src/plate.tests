@@ -107,6 +107,23 @@ test "where two climbers overlap, the nearer one is on top" with test_tabs {
   expect overlaps > 0
 }
 
+test "as they walk, the climbers are printed from the farthest to the nearest, from any side"
+    with test_tabs {
+  turn = each(0, 60, -110, 180)
+  tab = open_tab("/?seed=ada&height=2&paradoxes=1&ornament=0")
+  tab.set_frame_rate(4)
+  tab.type("Walk round", "{turn}")
+  tower = Tower.grow(Design { seed: "ada", height: 2, paradoxes: 1 })
+  for tiles_on in 0..12 by 3 {
+    nearness =
+      feet_as_printed(tab, tower, F64(tiles_on)).map(feet => Camera(F64(turn)).nearness(feet))
+
+    // The page may be two frames behind, in which two climbers close on each other by 1.1 units.
+    for i in 1..nearness.size { expect nearness[i] > nearness[i - 1] - 1.1 }
+    wait(1s * 300 / 55)
+  }
+}
+
 test "the climbers' sheet lies exactly on the engraving, however it's zoomed" with test_tabs {
   tab = open_tab("/?height=1")
   expect tab.attribute(css("#overlay"), "viewBox") == tab.attribute(css("#engraving"), "viewBox")
