@@ -119,7 +119,7 @@ test "an address with no tower leads back to one" {
 }
 
 fn first_climber(tab: BrowserTab) -> Text? {
-  tab.attribute(css(".overlay > g:first-of-type > .climber"), "transform")
+  tab.attribute(css(".overlay > g[mask='url(#cover-0)'] > .climber"), "transform")
 }
 
 test "the climbers walk, unless the device asks for less motion" {
@@ -348,7 +348,7 @@ test "a climber goes forward along the route, under a mask of what's in front" {
   feet = outlines(position.replace("translate(", ""))[0][0]
   goal = thread(tab)[9]
   expect (feet.x - goal.x).hypot(feet.y - goal.y) < 2.0
-  expect tab.attribute(css(".overlay > g:first-of-type"), "mask") == "url(#cover-0)"
+  expect tab.attribute(css("#cover-0 + g"), "mask") == "url(#cover-0)"
 }
 
 test "a tracing outlasts new ornaments, but not a second click or new walls" {

@@ -5,6 +5,7 @@ import ./depth { Column }
 import ./engraver { Mark, quarter_of }
 import ./grid { End, Heading }
 import ./scene { Layer, Picture }
+import ./structure { Storey }
 
 const tiles_per_climber = 6
 
@@ -31,6 +32,27 @@ pub fn stance(circuit: Circuit, distance: F64) -> Stance {
   ahead = 2.0 * part - 1.0
   offset = Vec(F64(heading.dx) * ahead, F64(heading.dy) * ahead, F64(tile.slope.rise) * part)
   Stance { tile: index, feet: Vec.of(tile.at).plus(offset), heading }
+}
+
+// `number` tells a tower's climbers apart, and `distance` is in tiles from the start of the route.
+pub data Walker { key number: Int, floor: Int, distance: F64, stance: Stance }
+
+// All of a tower's climbers once each has gone this many tiles, from the farthest to the nearest.
+pub fn crowd(storeys: [Storey], tiles_gone: F64, camera: Camera) -> List<Walker> {
+  var walkers = List<Walker>()
+  for floor, storey in storeys {
+    for i, start in starts(storey.circuit) {
+      distance = start + tiles_gone
+      walkers.push(Walker {
+        number: floor * 10 + i,
+        floor,
+        distance,
+        stance: stance(storey.circuit, distance),
+      })
+    }
+  }
+
+  walkers.sorted_by(walker => camera.nearness(walker.stance.feet).ordered_bits())
 }
 
 // How many steps up all of a route's climbers have taken, once each has gone this many tiles.

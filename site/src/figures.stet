@@ -2,7 +2,7 @@
 // as they move, and each is masked by whatever is in front of it.
 import ./camera { Camera, Vec }
 import ./circuit { Circuit }
-import ./climbers { Stance }
+import ./climbers { Stance, Walker }
 import ./scene { Picture }
 import ./stroll
 import ./tower { Tower }
@@ -11,24 +11,19 @@ import ./tower { Tower }
 const pace = 10.0
 
 pub view Figures(tower: Tower, picture: Picture) {
-  for floor, storey in tower.storeys key floor {
-    for i, start in climbers.starts(storey.circuit) key i {
-      <Climber number={floor * 10 + i} circuit={storey.circuit} start={start} picture={picture}/>
-    }
+  for walker in climbers.crowd(tower.storeys, stroll.distance, picture.camera) {
+    <Climber walker={walker} circuit={tower.storeys[walker.floor].circuit} picture={picture}/>
   }
 }
 
-view Climber(number: Int, circuit: Circuit, start: F64, picture: Picture) {
-  live distance = start + stroll.distance
-  live stance = climbers.stance(circuit, @distance)
-  live tile = @stance.tile
-  live swing = 0.24 * (@distance * pace).sin()
+view Climber(walker: Walker, circuit: Circuit, picture: Picture) {
+  live swing = 0.24 * (walker.distance * pace).sin()
 
-  <Cover number={number} circuit={circuit} tile={@tile} picture={picture}/>
-  <g mask="url(#cover-{number})">
-    <g class="climber" transform={placement(@stance, picture.camera)}>
+  <Cover number={walker.number} circuit={circuit} tile={walker.stance.tile} picture={picture}/>
+  <g mask="url(#cover-{walker.number})">
+    <g class="climber" transform={placement(walker.stance, picture.camera)}>
       <path class="legs" d="M{@swing.to_fixed(2)} 0L0-.7L{(-@swing).to_fixed(2)} 0"/>
-      if number % 2 == 0 {
+      if walker.number % 2 == 0 {
         <path class="staff" d="M.42-1.55L{(0.46 + @swing * 0.6).to_fixed(2)} 0"/>
       }
       <path

@@ -55,7 +55,7 @@ test "every storey has its climbers, each under its own mask of what's in front 
       count += 1
       id = "cover-{floor * 10 + i}"
       expect tab.count(css("mask#{id}")) == 1
-      expect tab.count(css("#overlay > g:nth-of-type({count})[mask='url(#{id})'] > .climber")) == 1
+      expect tab.count(css("#overlay > g[mask='url(#{id})'] > .climber")) == 1
       tile = climbers.stance(storey.circuit, start + F64(tiles_on)).tile
       marks = climbers.cover(picture, storey.circuit, tile)
       stones += marks.count(mark => mark.pen.is_filled)
@@ -145,10 +145,10 @@ test "a climber stands on the route, and fits the space that's kept in view for 
   plate = tab.bounding_box(css("#engraving"))
   zoom = plate.width / F64(width)
   (across, upright) = (zoom * camera.scale, zoom * camera.scale * camera.tilt_cosine)
-  figures = tab.bounding_boxes(css(".climber"))
   for i, start in climbers.starts(circuit) {
     feet = camera.project(climbers.stance(circuit, start).feet)
-    (x, y, figure) = (plate.x + zoom * feet.x, plate.y + zoom * feet.y, figures[i])
+    (x, y) = (plate.x + zoom * feet.x, plate.y + zoom * feet.y)
+    figure = tab.bounding_box(css("#cover-{i} + g > .climber"))
     expect (figure.y + figure.height).is_near(y, 0.2 * upright)
     expect 1.5 * upright < y - figure.y < 2.0 * upright
     expect x - across < figure.x < x < figure.x + figure.width < x + across
