@@ -5,7 +5,7 @@ import ./growth { grow_storeys }
 import ./grid { Heading, Point }
 import ./helpers { Sheet, distance_to, encloses, outlines, sheets_of, vast_frame }
 import ./ornaments { Form, Ornament }
-import ./shapes { Frame }
+import ./shapes { Frame, Shape }
 import ./sight { Block }
 import ./structure { block_of }
 
@@ -70,6 +70,45 @@ test "at each place, the face that's painted last is the one nearest the eye" {
 
     expect overlaps > 2000
   }
+}
+
+// Some points on the side of a round thing or a cutout that's turned toward the viewer.
+fn points_on(shape: Shape, camera: Camera) -> List<Vec> {
+  match shape {
+    :turned(turning, _) => turning.profile.flat_map(
+      ((radius, up)) => [-1.5, 0.01, 1.5].map(angle => {
+        turning.base.plus(camera.sideways(radius * angle.sin(), radius * angle.cos())).raised(up)
+      })
+    )
+    :cutout(at, outline, _) =>
+      outline.map(((right, up)) => at.plus(camera.sideways(right, 0.0)).raised(up))
+    else => []
+  }
+}
+
+test "a dome, a tree or a statue is painted over the faces behind it, and under those in front" {
+  turn = each(0.0, 20.0, 60.0, -60.0, 130.0)
+  scene = Scene.of(Tower.grow(Design { seed: "{turn}", height: 2, paradoxes: 1, abundance: 10 }))
+  camera = Camera(turn)
+  solids = painting_order(scene.solids, camera).map(i => scene.solids[i])
+  layers = solids.map(solid => sheets_of(solid, camera))
+  var over = 0, under = 0
+  for rank, solid in solids {
+    for point in solid.shapes.flat_map(shape => points_on(shape, camera)) {
+      spot = camera.project(point)
+      for other_rank, sheets in layers {
+        for sheet in sheets {
+          if other_rank == rank or not encloses(sheet.outline, spot) { continue }
+          distance = distance_to(sheet.face, point, camera)
+          if distance.abs() < 0.000001 { continue }
+          expect (other_rank > rank) == (distance > 0.0)
+          if distance > 0.0 { under += 1 } else { over += 1 }
+        }
+      }
+    }
+  }
+
+  expect over > 30 and under > 30
 }
 
 test "every pier that reaches the ground stands on the paving" (design: Design) {
