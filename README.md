@@ -7,7 +7,18 @@ Chromium. This one has been tried only there.
     stet run --watch    # serves it at http://127.0.0.1:8080, and needs Node 22.15 or later
     stet prove
     stet test           # some of the tests need Chromium
-    stet test --scripts # also photographs the built page, in the chromium on PATH or at CHROME_PATH
+    stet test --scripts # also tries the built page, in the chromium on PATH or at CHROME_PATH
+
+## Questions for the owner
+
+- **Should an ornament that only comes close to a joint be kept?** It's judged by its box, so about
+  three in ten of those that are left out would have covered nothing. Judging by its shape would
+  keep them, but would change the towers of links that have been shared.
+- **Must doorways be exact?** A climber who's passing through one can be clipped for a moment by a
+  post that's just behind them, and the end of a rail can show through a post. Mending those
+  means cutting the walls and rails into smaller pieces, and masking by more than the tile.
+- **Should a very wide title be squeezed to fit?** It has two sizes, chosen by its count of letters.
+  32 Ws fit, but an address with 32 emoji runs off the paper.
 
 ## Using it
 
@@ -46,7 +57,8 @@ that a route counts as endless just when it has more steps up than down, that it
 just when the two counts differ, and that the joint's drop is the difference (`circuit.stet`).
 It's proved that a tower has as many storeys and endless staircases as its design asks for, and
 that its other storeys have no false joint (`tower.stet`). Tests check that the caption, the list
-of storeys and the steps that are drawn say the same.
+of storeys and the steps that are drawn say the same. The claims would allow stairs on a landing,
+which wouldn't be drawn, or a cut end that faces the viewer. Only tests rule those out.
 
 **Ornaments that would hide a false joint are left out.** Each ornament has a box round it. The
 space round a joint reaches half a tile each way from either end, one unit below it and two above.
@@ -65,13 +77,16 @@ and that none of it runs through other masonry.
 **What's in front covers what's behind.** It's proved that whatever is in front of something in
 another column of the grid belongs to a column that's sorted later (`depth.stet`). That the picture
 is painted in that order, with nothing missing, is tested against a slow model that follows rays,
-and so is the order within a column. The model knows flat faces, but not round things such as
-domes. Tests read plate.css to check that the inks are opaque.
+and so is the order within a column. Round things such as domes are compared with the flat faces
+of other solids, but not with each other. Railings aren't compared at all. Tests check that nearer
+climbers are printed over farther ones, that the island stays below the horizon as it turns, and
+that the inks in plate.css are opaque.
 
 **Stone hides the climbers who are behind it.** This is only tested. Their masks are compared with
 rays from seven sides, and test/masks.mjs checks the pixels of the built page. A figure is flat and
 keeps one mask for a whole tile, so near a tile's edge, stone within a unit and a half of it may
-come out on the wrong side. What ornaments hide of a climber is tested on examples.
+come out on the wrong side. A climber is never hidden by the tile underfoot or the two that it
+meets, even across a joint that's just ajar. What ornaments hide is tested on examples.
 
 **A link always grows the same tower.** This is only tested. `links.tests` records the walls and
 ornaments of about 250 designs, and `plate.tests` checks that the page engraves the design in its
@@ -79,6 +94,9 @@ address, with the same defaults. So a change to the search, or to Stet's random 
 test unless it spares all of those towers. The drawing's style and the backdrop aren't pinned. It's
 proved that a number in an address is kept if it's in range, and otherwise goes to the nearer end,
 and that the height and paradox dials push each other no farther than they must (`design.stet`).
+Reading the address is only tested: a setting that isn't a 64-bit whole number gets its default.
+test/copy_link.mjs checks that a copied link keeps up with quick changes, and that a refusal to
+copy is reported.
 
 **Every storey has its railings, and the side view shows the whole tower's masonry.** This is only
 tested: a handrail runs unbroken along each side of every route, and each red line runs from the
@@ -89,7 +107,7 @@ is a panic. So is that each part stands in a column whose middle is on even numb
 
 ## The code
 
-It's all in site/src, apart from the script in test/.
+It's all in site/src, apart from the scripts in test/.
 
 | | |
 |-|-|

@@ -115,7 +115,7 @@ fn grow_storey(edit rng: Rng, site: Site, is_false: Bool, breadth: Breadth) -> S
   }
 }
 
-// Routes are meant to be proposed of the right kind, but nothing in routes.stet is trusted.
+// Routes are meant to be proposed of the right kind, but nothing in routes.stet is proved.
 fn is_of_kind(storey: Storey, is_false: Bool) -> Bool {
   claim result == is_as_asked(storey, is_false)
 
