@@ -46,6 +46,13 @@ test "each red line runs from the cut end of a route to its start" with test_tab
   }
 }
 
+test "a low tower that overhangs its island keeps clear of the paper's edge" {
+  design = Design { seed: "y is a numbercthaolumn from the stackscb", height: 2, paradoxes: 2 }
+  for outline in picture_of(design).marks.flat_map(mark => outlines(mark.path)) {
+    expect outline.all(spot => 0.0 < spot.x < F64(width))
+  }
+}
+
 test "no tower runs off the side view's paper" (design: Design) {
   for outline in picture_of(design).marks.flat_map(mark => outlines(mark.path)) {
     expect outline.all(spot => 0.0 < spot.x < F64(width) and 0.0 < spot.y < F64(height))
