@@ -120,6 +120,22 @@ test "every pier that reaches the ground stands on the paving" (design: Design) 
   }
 }
 
+test "a picture keeps inside the frame that it's given, whatever its shape and from any side" (
+  design: Design,
+  turn: i16,
+) {
+  scene = Scene.of(Tower.grow(design))
+  for (right, bottom, tilt) in [(300.0, 3000.0, 12.0), (3000.0, 300.0, 35.0)] {
+    frame = Rect { left: 0.0, top: 0.0, right, bottom }
+    picture = scene.picture(Camera(F64(turn), tilt: tilt), frame, finish: :sketch)
+
+    // A path's numbers are rounded to a tenth.
+    for outline in picture.marks.flat_map(mark => outlines(mark.path)) {
+      expect outline.all(spot => -0.1 < spot.x < right + 0.1 and -0.1 < spot.y < bottom + 0.1)
+    }
+  }
+}
+
 // The column of the solid whose stone or paint is uppermost at a spot.
 fn column_seen_at(picture: Picture, spot: Spot) -> Column? {
   picture.layers.last_where(layer => {
