@@ -1,5 +1,5 @@
-// Proposes the route of one storey. Circuit.close has the last word on whether it joins up. That its
-// landings are level, and that its cut end faces away, is only tested.
+// Proposes the route of one storey. Circuit.close has the last word on whether it joins up. That
+// its landings are level, and that its cut end faces away, is only tested.
 //
 // A route is a ring of bays. Each bay is a landing and then a span of two tiles, so landings fall
 // on a lattice, and those of different storeys can stand on each other.

@@ -44,11 +44,27 @@ fn masonry(tower: Tower) -> List<Solid> {
 
 fn Scene.on_island(take solids: List<Solid>, tower: Tower) -> Scene {
   terrace = Terrace.under(tower.storeys)
-  Scene { extent: terrace.waterline() + solids.flat_map(ends_of), terrace, solids }
+  Scene { extent: terrace.waterline() + corners_of_columns(solids), terrace, solids }
 }
 
-fn ends_of(solid: Solid) -> List<Vec> {
-  [solid.axis().raised(solid.bottom - 1.0), solid.axis().raised(solid.top + 1.0)]
+// The corners of a box round all that's in each column.
+fn corners_of_columns(solids: [Solid]) -> List<Vec> {
+  var spans = Map<Column, (F64, F64)>()
+  for solid in solids {
+    (bottom, top) = spans.get(solid.column) else (solid.bottom, solid.top)
+    spans[solid.column] = (min(bottom, solid.bottom), max(top, solid.top))
+  }
+
+  var corners = List<Vec>()
+  for column, span in spans {
+    for x in [column.x - 1, column.x + 1] {
+      for y in [column.y - 1, column.y + 1] {
+        corners.extend([Vec(F64(x), F64(y), span.0), Vec(F64(x), F64(y), span.1)])
+      }
+    }
+  }
+
+  corners
 }
 
 pub fn Scene.picture(self, from: Camera, frame: Rect, finish: Finish = :engraving) -> Picture {
