@@ -9,29 +9,21 @@ Chromium. This one has been tried only there.
     stet test           # some of the tests need Chromium
     stet test --scripts # also tries the built page, in the chromium on PATH or at CHROME_PATH
 
-## Questions for the owner
-
-- **Should an ornament that only comes close to a joint be kept?** It's judged by its box, so about
-  three in ten of those that are left out would have covered nothing. Judging by its shape would
-  keep them, but would change the towers of links that have been shared.
-- **Must doorways be exact?** A climber who's passing through one can be clipped for a moment by a
-  post that's just behind them, and the end of a rail can show through a post. Mending those
-  means cutting the walls and rails into smaller pieces, and masking by more than the tile.
-- **Should a very wide title be squeezed to fit?** It has two sizes, chosen by its count of letters.
-  32 Ws fit, but an address with 32 emoji runs off the paper.
-
 ## Using it
 
-- **Type any seed,** or press *Grow another*. Back returns to the tower before.
-- **Set the dials** for height, paradoxes and ornament. A paradox is an endless staircase, and
-  takes up a whole storey, so those two dials push each other along.
+- **Type any seed,** or press *Grow another*, which keeps the dials and returns to the front. Back
+  returns to the tower before.
+- **Set the dials** for height, paradoxes, waterfalls and ornament. A paradox takes up a whole
+  storey, and is an endless staircase or an endless waterfall, so the first three dials push each
+  other along. The waterfalls are the highest of the paradoxes.
 - **Give away the trick** turns the engraving until its joints come apart. So does the slider, or
   dragging with a mouse. The small side view shows the gaps all the time.
 - **Pick a storey** to trace its route, count its steps and ring its false joint. You can also
   outline the ornaments that were left out.
 - **Save it** as an SVG file, or copy a link. The address holds the whole design.
 
-The climbers start at rest if the device asks for less motion.
+One button rests the climbers, the water and the wheels. They start at rest if the device asks for
+less motion.
 
 ## The trick
 
@@ -39,6 +31,10 @@ The tower is a real arrangement in space, seen from the direction (1, 1, 1). A m
 amount along all three axes leaves no trace in that view. So a walkway that ends six units east,
 six south and six up from its start seems to close, though it has climbed 18 steps. Each storey is
 found by proposing many such routes, and keeping the best of those that pass the rules.
+
+A waterfall is the same trick run backward. Its channel is level, but the false joint in it leads
+to an end that's nearer the eye, and so higher. From there the water really falls, past a mill
+wheel and into the start of its own channel.
 
 ## The rules
 
@@ -59,6 +55,12 @@ It's proved that a tower has as many storeys and endless staircases as its desig
 that its other storeys have no false joint (`tower.stet`). Tests check that the caption, the list
 of storeys and the steps that are drawn say the same. The claims would allow stairs on a landing,
 which wouldn't be drawn, or a cut end that faces the viewer. Only tests rule those out.
+
+**Water never runs uphill.** Every advertised waterfall is a closed route, level but for one fall of
+at least 18 steps, whose ends are joined by the same rule as a staircase's.
+
+**A fall touches nothing but its wheel, and its lip and wheel are in view from the front.** No
+ornament stands in the water, the fall or the wheel. No wheel or falling water hides a false joint.
 
 **Ornaments that would hide a false joint are left out.** Each ornament has a box round it. The
 space round a joint reaches half a tile each way from either end, one unit below it and two above.
@@ -104,6 +106,15 @@ cut end of a route to its start. Railings aren't ornaments, and run over the joi
 
 Indexes and sums that the compiler can't prove safe are checked as the page runs, and a slip there
 is a panic. So is that each part stands in a column whose middle is on even numbers.
+
+## Limits
+
+- **Ornaments are judged by their boxes,** so about three in ten of those that are left out would
+  have covered nothing.
+- **Doorways aren't exact.** A climber who's passing through one can be clipped for a moment by a
+  post that's just behind them, and the end of a rail can show through a post.
+- **Very wide titles aren't squeezed.** A title has two sizes, chosen by its count of letters. 32 Ws
+  fit, but an address with 32 emoji runs off the paper.
 
 ## The code
 
