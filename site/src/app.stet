@@ -5,6 +5,7 @@ import ./dials { Dials }
 import ./names
 import ./sharing { Sharing }
 import ./studio { Studio }
+import ./turntable
 
 // The design lives in the address, so a link or a reload brings the same tower back.
 view Home(
@@ -27,6 +28,7 @@ view Home(
   // This adds to the browser's history, so Back returns to a tower that was passed too quickly.
   fn shuffle() {
     fresh = names.another_seed(@seed, Random.below(names.seed_count))
+    turntable.face_front()
     router.step(router.with_current_query("/?seed={fresh}"))
   }
 

@@ -198,6 +198,20 @@ test "changing one's mind halfway through the turn ends up at the front" {
   expect sample(tab) == front and tab.is_visible("Give away the trick")
 }
 
+test "a new tower is seen from the front, even if the last was still turning" {
+  tab = open_tab("/?height=1")
+  tab.set_frame_rate(5)
+  tab.click("Give away the trick")
+  wait(each(800ms, 3s))
+  expect tab.count(css(".print .gap")) == 1
+  tab.click("Grow another")
+  for _ in 0..2 {
+    expect tab.value("Walk round") == "0" and tab.is_visible("Give away the trick")
+    expect tab.count(css(".print .gap, .print .sketch")) == 0
+    wait(2s)
+  }
+}
+
 test "the slider takes over from a turn that's under way" {
   tab = open_tab("/?height=1")
   tab.set_frame_rate(10)

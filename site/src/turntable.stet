@@ -34,6 +34,13 @@ pub fn set(degrees: F64) {
   settle()
 }
 
+// This is a jump and not a turn, so there's nothing to sketch.
+pub fn face_front() {
+  sweep.stop()
+  @turn = 0.0
+  @goal = 0.0
+}
+
 pub fn take_hold() { @grip = :held }
 
 // A drag that began somewhere else, as in selecting text, does nothing.
