@@ -52,3 +52,37 @@ test "a route with a tile missing, or with no tiles, isn't closed" {
   expect Circuit.close(tiles) is none
   expect Circuit.close([]) is none
 }
+
+// Runs west and north for `length` tiles each, and falls onto the tile at `foot`. It closes on
+// paper if it falls twice its length.
+fn race(length: Int, fall: Int, foot: Int = 1) -> List<Tile> {
+  var tiles = lay(List.filled_by(2 * length, i => {
+    (if i < length { Heading.west } else { Heading.north }, Slope.level)
+  }))
+
+  tiles[foot].fall = fall
+  for edit tile in tiles[foot..] { tile.at.z -= fall }
+  tiles
+}
+
+test "a level route that ends behind its start, after a fall, is a waterfall" {
+  circuit = Circuit.close(race(3, 6)) else panic("it should close")
+  expect (circuit.steps_up(), circuit.steps_down()) == (0, 18)
+  expect circuit.is_waterfall() and not circuit.is_endless()
+  expect circuit.false_joint()?.drop() == -18
+  expect circuit.falls() == [circuit.tiles[1]]
+}
+
+test "a route that falls too far or not far enough isn't closed" {
+  expect Circuit.close(race(3, 5)) is none and Circuit.close(race(3, 7)) is none
+}
+
+test "a closed route isn't a waterfall if its fall is short, is at the joint, or has help" {
+  var with_stairs = race(4, 7), with_two_falls = race(6, 6)
+  with_stairs[7].slope = :down
+  with_two_falls[11].fall = 6
+  with_two_falls[11].at.z -= 6
+  for tiles in [race(2, 4), race(3, 6, foot: 0), with_stairs, with_two_falls] {
+    expect Circuit.close(tiles)?.is_waterfall() == false
+  }
+}
