@@ -1,5 +1,5 @@
 // Proposes the route of one storey. Circuit.close has the last word on whether it joins up. That
-// its landings are level, and that its cut end faces away, is only tested.
+// its landings are level, and that its cut end can't be seen, is only tested.
 //
 // A route is a ring of bays. Each bay is a landing and then a span of two tiles, so landings fall
 // on a lattice, and those of different storeys can stand on each other.
@@ -15,7 +15,8 @@ pub type Breadth = small | middling | grand
 // A span climbs by one flight for each of its tiles at most.
 type Rise = Int where -2 <= it <= 2
 
-pub data Bay { heading: Heading, slopes: (Slope, Slope) }
+// `fall` is how far water drops onto the bay's landing.
+pub data Bay { heading: Heading, slopes: (Slope, Slope), fall: Size = 0 }
 
 // Each letter is a bay, named for its heading. A false plan ends one bay east and one bay south
 // of its start, so it closes on paper if it has also climbed the length of a bay.
@@ -26,6 +27,17 @@ table plans(is_false: Bool, breadth: Breadth) -> Str {
   false | :small    => "eeswwn esswnn"
   false | :middling => "eeswwn esswnn eesswwnn eeswswnn eseswwnn"
   false | :grand    => "eesswwnn eeesswwwnn eessswwnnn eeeswswwnn"
+}
+
+// A waterfall's plan starts at its joint, and falls at the slash. It ends as far west as north of
+// its start, so it closes on paper if it also falls that far.
+//
+// The bay before the fall leads toward the viewer, so that the lip can be seen. So does the last,
+// and the landing that it meets then covers its cut end just as a real neighbor would.
+table waterfall_plans(breadth: Breadth) -> Str {
+  :small    => "wwnne/s wnwne/s e/nnwws wnwne/nws e/nnwnwws wnwnwne/s"
+  :middling => "wwnne/s wnwne/s e/nnwws e/nnwnwss wnwnne/ss wwnwne/es e/enwnwws"
+  :grand    => "wwwnne/es wwnnne/ss wwwnene/s e/nenwwws e/nnnwsws se/nnnwws ee/nnwwws wwnne/nws"
 }
 
 // A mirrored plan runs the other way round.
@@ -56,10 +68,27 @@ pub fn propose(edit rng: Rng, is_false: Bool, breadth: Breadth) -> List<Bay> {
   bays
 }
 
+pub fn propose_waterfall(edit rng: Rng, breadth: Breadth) -> List<Bay> {
+  plan = pick_plan(edit rng, waterfall_plans(breadth))
+  is_mirrored = rng.chance(0.5)
+  var bays = List<Bay>()
+  for letter in plan.replace("/", "").chars {
+    bays.push(Bay { heading: heading_for(letter, is_mirrored), slopes: (:level, :level) })
+  }
+
+  foot = plan.find('/') else panic("every plan has a fall")
+  bays[foot].fall = -bays.sum(bay => bay.heading.dx) * bay_length
+  bays
+}
+
+fn pick_plan(edit rng: Rng, choices: Str) -> Text {
+  rng.choice(choices.split(' ').list()) else panic("every row has a plan")
+}
+
 // The last bay always leads away from the viewer. Its cut end then faces away, and it covers the
 // landing that it meets just as a real neighbor would.
 fn pick_headings(edit rng: Rng, choices: Str) -> List<Heading> {
-  plan = rng.choice(choices.split(' ').list()) else panic("every row has a plan")
+  plan = pick_plan(edit rng, choices)
   is_mirrored = rng.chance(0.5)
   var ring = List<Heading>()
   for letter in plan.chars { ring.push(heading_for(letter, is_mirrored)) }
@@ -108,8 +137,9 @@ pub fn lay(bays: [Bay], start: Point) -> List<Tile> {
   var tiles = List<Tile>(), at = start
   var enters = (bays.last() else return tiles).heading
   for bay in bays {
-    for slope in [Slope.level, bay.slopes.0, bay.slopes.1] {
-      tiles.push(Tile { at, enters, leaves: bay.heading, slope })
+    for (slope, fall) in [(Slope.level, bay.fall), (bay.slopes.0, 0), (bay.slopes.1, 0)] {
+      at = at.raised(-fall)
+      tiles.push(Tile { at, enters, leaves: bay.heading, slope, fall })
       at = at.moved(bay.heading, 2).raised(slope.rise)
       enters = bay.heading
     }

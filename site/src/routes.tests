@@ -24,3 +24,18 @@ test "landings are level, and fall on the lattice" (seed: u32, is_false: Bool, b
     expect landing.slope == :level and landing.at.x % 6 == 0 and landing.at.y % 6 == 0
   }
 }
+
+test "a waterfall's route closes, and shows its lip but not its cut end" (
+  seed: u32,
+  breadth: Breadth,
+) {
+  var rng = random.new(seed)
+  tiles = lay(propose_waterfall(edit rng, breadth), origin)
+  circuit = Circuit.close(tiles) else panic("it should close")
+  expect circuit.is_waterfall()
+  expect circuit.false_joint()?.exit.heading.leads_away_from_viewer() == false
+
+  [foot] = circuit.falls() else panic("there should be one fall")
+  expect landings(tiles).has(foot) and not foot.enters.leads_away_from_viewer()
+  expect landings(tiles).all(landing => landing.at.x % 6 == 0 and landing.at.y % 6 == 0)
+}
