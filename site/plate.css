@@ -11,6 +11,7 @@
   --leaf: #6f8757;
   --blue: #27588c;
   --gold: #eebc4e;
+  --water: #7db4d2;
   fill: none;
   stroke: var(--ink);
   stroke-width: 0.8;
@@ -39,6 +40,9 @@
 .heavy_line { stroke-width: 1.6 }
 .hairline { stroke-width: 0.45 }
 .faint_line { stroke: var(--faint-ink); stroke-width: 0.55 }
+
+/* Water is edged in its own color, so that no seam shows between one tile's and the next's. */
+.water { fill: var(--water); stroke: var(--water); stroke-width: 1 }
 
 /* A sketch has flat washes in place of hatching. */
 .sketch .half_lit { fill: #dbcaa7 }

@@ -28,7 +28,7 @@ pub fn Tile.exit(self) -> End {
 
 // Whether no walkway meets this side of the tile.
 pub fn Tile.is_open_on(self, side: Heading) -> Bool {
-  side != @leaves and side != @enters.opposite()
+  side != @leaves and (side != @enters.opposite() or @fall > 0)
 }
 
 // Two ends that are apart in space and meet in the drawing.

@@ -1,8 +1,12 @@
 // Reading drawings back, for tests.
+import random
 import test_tabs { BrowserTab, css }
 import ./camera { Camera, Rect, Spot, Vec }
+import ./circuit { Circuit }
 import ./depth { Column }
 import ./engraver { Mark }
+import ./grid { Point }
+import ./routes { Breadth }
 import ./shapes { Face, Solid }
 
 // A path's numbers are rounded to a tenth, which hardly matters in a picture of this size.
@@ -76,4 +80,11 @@ fn dot(a: Vec, b: Vec) -> F64 { a.x * b.x + a.y * b.y + a.z * b.z }
 pub fn distance_to(face: Face, start: Vec, camera: Camera) -> F64 {
   eye = Vec(camera.eye_x * camera.tilt_cosine, camera.eye_y * camera.tilt_cosine, camera.tilt_sine)
   (dot(face.normal, face.corners[0]) - dot(face.normal, start)) / dot(face.normal, eye)
+}
+
+// A waterfall with no piers. Each seed gives one of the plans.
+pub fn lone_waterfall(seed: u32, breadth: Breadth) -> Circuit {
+  var rng = random.new(seed)
+  tiles = routes.lay(routes.propose_waterfall(edit rng, breadth), Point { x: 0, y: 0, z: 20 })
+  Circuit.close(tiles) else panic("it should close")
 }

@@ -1,6 +1,8 @@
 // A whole tower as solids, and a picture of it from some direction.
 import ./camera { Camera, Rect, Vec }
 import ./carvings
+import ./channels
+import ./circuit { Circuit }
 import ./depth { Column }
 import ./engraver { Finish, Mark, engrave, painting_order }
 import ./piers
@@ -28,7 +30,10 @@ pub data Layer {
 
 pub fn Scene.of(tower: Tower) -> Scene {
   var solids = masonry(tower)
-  for storey in tower.storeys { solids.append(railings.model(storey.circuit.tiles)) }
+  for storey in tower.storeys {
+    if not storey.circuit.is_waterfall() { solids.append(railings.model(storey.circuit.tiles)) }
+  }
+
   solids.append(tower.ornaments.flat_map(carvings.model))
   Scene.on_island(solids, tower)
 }
@@ -37,9 +42,11 @@ pub fn Scene.of(tower: Tower) -> Scene {
 pub fn Scene.masonry_of(tower: Tower) -> Scene { Scene.on_island(masonry(tower), tower) }
 
 fn masonry(tower: Tower) -> List<Solid> {
-  tower.storeys.flat_map(
-    storey => walkways.model(storey.circuit.tiles) + storey.supports.flat_map(piers.model)
-  )
+  tower.storeys.flat_map(storey => route(storey.circuit) + storey.supports.flat_map(piers.model))
+}
+
+fn route(circuit: Circuit) -> List<Solid> {
+  if circuit.is_waterfall() { channels.model(circuit.tiles) } else { walkways.model(circuit.tiles) }
 }
 
 fn Scene.on_island(take solids: List<Solid>, tower: Tower) -> Scene {

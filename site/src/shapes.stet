@@ -17,6 +17,7 @@ pub table Pen | is_filled: Bool {
   gold        | true
   paving      | true
   mist        | true
+  water       | true
   heavy_line  | false
   line        | false
   hairline    | false
@@ -94,6 +95,14 @@ pub fn Frame.flank(self, aside: F64, outline: [Flat]) -> Face {
     normal: @direction(0.0, aside.sign(), 0.0),
   }
 }
+
+// A level outline, whose points are how far ahead and how far aside.
+pub fn Frame.floor(self, up: F64, outline: [Flat]) -> Face {
+  Face { corners: outline.map(((ahead, aside)) => @point(ahead, aside, up)), normal: upward }
+}
+
+// The back of a face.
+pub fn Face.flipped(self) -> Face { Face { ..self, normal: @normal.times(-1.0) } }
 
 pub fn Frame.solid(self, take shapes: List<Shape>) -> Solid {
   points = shapes.flat_map(shape => shape.points())

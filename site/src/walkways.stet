@@ -5,12 +5,12 @@ import ./shapes { Face, Flat, Frame, Shape, Solid, all_round, arc, cuboid, round
 import ./structure { arch_depth }
 
 // A span is a little narrower than a landing.
-const half_width = 0.84
+pub const half_width = 0.84
 const spring = 0.25 - F64(arch_depth)
 const arch_height = 1.65
 const arch_ring = 0.36
 const arch_segments = 12
-const coping = 0.22
+pub const coping = 0.22
 
 pub fn model(tiles: [Tile]) -> List<Solid> {
   var solids = List<Solid>()
@@ -27,7 +27,11 @@ pub fn model(tiles: [Tile]) -> List<Solid> {
 pub fn frame_of(tile: Tile) -> Frame { Frame { at: tile.at, heading: tile.leaves } }
 
 fn landing(tile: Tile) -> Solid {
-  var shapes = cuboid(tile.at, 1.0, -F64(arch_depth), 0.0)
+  frame_of(tile).solid(cuboid(tile.at, 1.0, -F64(arch_depth), 0.0) + dressings(tile))
+}
+
+// The coping and the windows on a landing's walls.
+pub fn dressings(tile: Tile) -> List<Shape> {
   var lines = List<Face>(), windows = List<Face>()
   for side in all_round(tile.at) {
     lines.push(side.front(1.0, [(-1.0, -coping), (1.0, -coping)]))
@@ -38,17 +42,15 @@ fn landing(tile: Tile) -> Solid {
     }
   }
 
-  shapes.push(:drawn(lines, :hairline))
-  shapes.push(:drawn(windows, :ink))
-  frame_of(tile).solid(shapes)
+  [:drawn(lines, :hairline), :drawn(windows, :ink)]
 }
 
 // The underside of half of an arch, and the outer edge of its ring of stones.
-data HalfArch { underside: List<Flat>, ring: List<Flat> }
+pub data HalfArch { underside: List<Flat>, ring: List<Flat> }
 
 // An arch is two tiles long, and leans to follow the stairs on it. Its crown is at the edge of
 // the tile that `crown` gives. `start` is how high the span starts, measured from this tile.
-fn arch_over(crown: F64, start: Int, rise: Int) -> HalfArch {
+pub fn arch_over(crown: F64, start: Int, rise: Int) -> HalfArch {
   half = if crown > 0.0 { 0 } else { arch_segments / 2 }
   HalfArch {
     underside: leaning_arc(0.0, crown, start, rise)[half..=half + arch_segments / 2],
@@ -83,13 +85,18 @@ fn treads(slope: Slope) -> List<Flat> {
 fn half_span(tile: Tile, arch: HalfArch) -> Solid {
   frame = frame_of(tile)
   top = treads(tile.slope).reversed()
-  (back, front) = (arch.underside[0], arch.underside[arch.underside.size - 1])
 
   // A step can only be covered by a higher one, or by the cut end of the tile.
   var steps = across(frame, top)
   if tile.slope == :up { steps.reverse() }
+  frame.solid(spandrel(frame, arch, top, steps))
+}
+
+// The stone between an arch and the outline `top`, which runs backward. It's paved with `steps`.
+pub fn spandrel(frame: Frame, arch: HalfArch, top: [Flat], steps: [Face]) -> List<Shape> {
+  (back, front) = (arch.underside[0], arch.underside[arch.underside.size - 1])
   var shapes: List<Shape> = [:drawn(across(frame, arch.underside), :unlit)]
-  for face in steps + across(frame, [front, top[0]]) + across(frame, [(-1.0, 0.0), back]) {
+  for face in steps + across(frame, [front, top[0]]) + across(frame, [top[top.size - 1], back]) {
     shapes.push(:stone(face))
   }
 
@@ -102,7 +109,7 @@ fn half_span(tile: Tile, arch: HalfArch) -> Solid {
   }
 
   shapes.push(:drawn(joints, :hairline))
-  frame.solid(shapes)
+  shapes
 }
 
 fn across(frame: Frame, outline: [Flat]) -> List<Face> {
