@@ -12,6 +12,9 @@
   --blue: #27588c;
   --gold: #eebc4e;
   --water: #7db4d2;
+  --white-water: #b7dbea;
+  --timber: #c98f4a;
+  --recess: #4a3423;
   fill: none;
   stroke: var(--ink);
   stroke-width: 0.8;
@@ -43,6 +46,12 @@
 
 /* Water is edged in its own color, so that no seam shows between one tile's and the next's. */
 .water { fill: var(--water); stroke: var(--water); stroke-width: 1 }
+.cascade { fill: var(--white-water); stroke: var(--white-water) }
+.foam { fill: var(--highlight); stroke: var(--blue); stroke-width: 0.6 }
+
+/* So is a wheel, which is drawn in two slices. */
+.timber { fill: var(--timber); stroke: var(--timber) }
+.recess { fill: var(--recess); stroke: var(--recess) }
 
 /* A sketch has flat washes in place of hatching. */
 .sketch .half_lit { fill: #dbcaa7 }

@@ -1,8 +1,9 @@
 // Models a waterfall's channel. It's sunk into the deck, so that a gateway or a pavilion can stand
 // on its sides as it would on a walkway.
 import ./circuit { Tile }
+import ./mills
 import ./routes { tiles_per_bay }
-import ./shapes { Face, Frame, Shape, Solid, all_round, rectangle }
+import ./shapes { Face, Flat, Frame, Shape, Solid, all_round, rectangle }
 import ./structure { arch_depth }
 import ./walkways { HalfArch, arch_over, coping, dressings, frame_of, half_width, spandrel }
 
@@ -10,17 +11,31 @@ import ./walkways { HalfArch, arch_over, coping, dressings, frame_of, half_width
 pub const bank = 0.6
 pub const water_level = -coping
 
+// The arch before a fall stops at its crown, and juts out from there, to leave room for the wheel.
+const overhang = HalfArch {
+  underside: [(-1.0, -1.1), (1.0, -0.8)],
+  ring: [(-1.0, -0.74), (1.0, -0.8)],
+}
+
 // There's one solid for each tile.
 pub fn model(tiles: [Tile]) -> List<Solid> {
   var solids = List<Solid>()
-  for bay in tiles.chunks(tiles_per_bay) {
+  for i, bay in tiles.chunks(tiles_per_bay) {
     solids.push(basin(bay[0]))
-    for (tile, arch) in [(bay[1], arch_over(1.0, 0, 0)), (bay[2], arch_over(-1.0, 0, 0))] {
+    is_lip = tiles[(i + 1) * tiles_per_bay % tiles.size].fall > 0
+    last_arch = if is_lip { overhang } else { arch_over(-1.0, 0, 0) }
+    for (tile, arch) in [(bay[1], arch_over(1.0, 0, 0)), (bay[2], last_arch)] {
       solids.push(frame_of(tile).solid(trough(frame_of(tile), arch)))
     }
   }
 
   solids
+}
+
+// The last of the channel, which carries the overhang on into the next column, as far as `lip`.
+pub fn spout(frame: Frame, lip: F64) -> List<Shape> {
+  underside: List<Flat> = [(-1.0, overhang.underside[1].1), (lip, -0.5)]
+  trough(frame, HalfArch { underside, ring: underside })
 }
 
 // A straight piece, as long as the arch under it. The water is painted after the stone below it, or
@@ -69,6 +84,7 @@ fn basin(tile: Tile) -> Solid {
 
   var shapes = walls.map(face => Shape.stone(face)) + dressings(tile)
   shapes.push(:drawn(water, :water))
+  if tile.fall > 0 { shapes.append(mills.plunge(tile)) }
   shapes.append((inner + outer + tops).map(face => Shape.stone(face)))
   frame_of(tile).solid(shapes)
 }

@@ -35,7 +35,10 @@ test "from the front, water is seen on both sides of every edge between two tile
     pair = [solids[(i - 1).floor_mod(tiles.size)], solids[i]]
     marks = painting_order(pair, camera).flat_map(which => engrave(pair[which].shapes, camera))
     edge = Frame { at: tile.entry().at, heading: tile.enters }
-    for ahead in [-0.5, -0.01, 0.01, 0.5] {
+
+    // Half a unit back from the edge of a fall's basin is where the fall itself lands.
+    back = if tiles[(i - 1).floor_mod(tiles.size)].fall > 0 { -0.2 } else { -0.5 }
+    for ahead in [back, -0.01, 0.01, 0.5] {
       for aside in [-0.3, 0.0, 0.3] {
         spot = camera.project(edge.point(ahead, aside, water_level))
         seen = marks.last_where(

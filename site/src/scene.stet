@@ -5,6 +5,7 @@ import ./channels
 import ./circuit { Circuit }
 import ./depth { Column }
 import ./engraver { Finish, Mark, engrave, painting_order }
+import ./mills
 import ./piers
 import ./railings
 import ./shapes { Solid }
@@ -46,7 +47,8 @@ fn masonry(tower: Tower) -> List<Solid> {
 }
 
 fn route(circuit: Circuit) -> List<Solid> {
-  if circuit.is_waterfall() { channels.model(circuit.tiles) } else { walkways.model(circuit.tiles) }
+  if not circuit.is_waterfall() { return walkways.model(circuit.tiles) }
+  channels.model(circuit.tiles) + circuit.falls().flat_map(mills.model)
 }
 
 fn Scene.on_island(take solids: List<Solid>, tower: Tower) -> Scene {

@@ -18,6 +18,10 @@ pub table Pen | is_filled: Bool {
   paving      | true
   mist        | true
   water       | true
+  cascade     | true
+  foam        | true
+  timber      | true
+  recess      | true
   heavy_line  | false
   line        | false
   hairline    | false

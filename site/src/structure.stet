@@ -36,6 +36,12 @@ pub fn block_of(tile: Tile) -> Block {
   Block.around(tile.at, min(tile.slope.rise, 0) - arch_depth, max(tile.slope.rise, 0) + headroom)
 }
 
+// The room over the foot of a fall. It has the falling water, the lip, and the front of the wheel.
+pub fn fall_block(foot: Tile) -> Block { Block.around(foot.at, 0, foot.fall) }
+
+// The room for the rest of the wheel and its struts, under the end of the channel.
+pub fn wheel_block(foot: Tile) -> Block { Block.around(foot.at.moved(foot.enters, -2), -1, 4) }
+
 pub fn Storey.blocks(self) -> List<Block> {
   @circuit.tiles.map(block_of) + @supports.map(support => support.block())
 }

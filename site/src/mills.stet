@@ -1,0 +1,119 @@
+// Models a fall and its mill wheel. It's all measured from the middle of the tile at the fall's
+// foot, along the way that the water is going as it leaves the lip.
+//
+// The wheel is a closed drum, so its outline stays the same as it turns.
+import ./channels { bank, spout, water_level }
+import ./circuit { Tile }
+import ./shapes { Face, Flat, Frame, Shape, Solid, arc, rectangle, sweep, wire }
+
+// The water falls between `lip` and `brow`, and the wheel's rim just touches its back.
+pub const lip = 0.3
+pub const brow = 0.56
+pub const fall_half_width = 0.52
+pub const wheel_radius = 1.64
+pub const wheel_half_width = bank
+pub const inner_radius = 1.24
+pub const axle: Flat = (lip - wheel_radius, wheel_radius + 0.12)
+
+// How far the water has dropped by the time that it has curled over the lip.
+pub const curl = 0.4
+
+pub fn frame_at(foot: Tile) -> Frame { Frame { at: foot.at, heading: foot.enters } }
+
+pub fn model(foot: Tile) -> List<Solid> {
+  frame = frame_at(foot)
+  behind = Frame { ..frame, at: foot.at.moved(foot.enters, -2) }
+  over = Frame { ..frame, at: foot.at.raised(foot.fall) }
+
+  // The wheel is cut where it crosses from one column to the next.
+  (inside, outside) = struts(frame)
+  rear = behind.solid(inside + wheel_slice(frame, true) + outside)
+  front = frame.solid(wheel_slice(frame, false) + spout(over, lip))
+
+  // These two stand side by side, and are painted in order of nearness if their bottoms are equal.
+  fall = frame.solid(falling_water(frame, F64(foot.fall) + water_level) + foam(frame))
+  [rear, Solid { ..front, bottom: fall.bottom }, fall]
+}
+
+// The last of the fall, which is between the sides of its basin.
+pub fn plunge(foot: Tile) -> List<Shape> {
+  [
+    :drawn(
+      sheet(frame_at(foot), rectangle(lip, brow, water_level, 0.0)[1..] + [(lip, water_level)]),
+      :cascade,
+    ),
+  ]
+}
+
+fn falling_water(frame: Frame, height: F64) -> List<Shape> {
+  var profile: List<Flat> = [(brow, 0.0)]
+  for (ahead, up) in arc(lip - brow, height - curl, curl)[..=4] { profile.push((lip + ahead, up)) }
+  profile.push((lip, 0.0))
+  edges = [-fall_half_width, fall_half_width].map(aside => frame.flank(aside, profile))
+  faces = sheet(frame, profile)
+  sides = [faces[0], faces[profile.size - 2]].flat_map(face => [
+    Face { ..face, corners: [face.corners[0], face.corners[1]] },
+    Face { ..face, corners: [face.corners[2], face.corners[3]] },
+  ])
+
+  [:drawn(faces, :cascade), :drawn(edges + sides, :hairline)]
+}
+
+// The faces of a stream with this profile, which runs up its front and down its back.
+fn sheet(frame: Frame, profile: [Flat]) -> List<Face> {
+  across(frame, profile, fall_half_width)
+    + [-fall_half_width, fall_half_width].map(aside => frame.flank(aside, profile))
+}
+
+fn across(frame: Frame, outline: [Flat], half_width: F64) -> List<Face> {
+  sweep(
+    outline,
+    (point, is_far) => frame.point(point.0, if is_far { half_width } else { -half_width }, point.1),
+  )
+}
+
+// Three billows, where the water lands.
+fn foam(frame: Frame) -> List<Shape> {
+  billows = [(-0.3, 0.3), (0.0, 0.5), (0.3, 0.3)].flat_map(
+    ((middle, height)) => arc(0.2, 0.0, height).map(((right, up)) => (middle + right, up))
+  )
+
+  [:cutout(frame.point((lip + brow) / 2.0, 0.0, 0.0), billows, :foam)]
+}
+
+// A point on the wheel. The angle is in radians, upward from the side that meets the fall.
+pub fn on_wheel(radius: F64, angle: F64) -> Flat {
+  (axle.0 + radius * angle.cos(), axle.1 + radius * angle.sin())
+}
+
+// The part of a circle round the axle that's in the rear column, or in the front one.
+fn circle_slice(radius: F64, is_rear: Bool) -> List<Flat> {
+  cut = ((-1.0 - axle.0) / radius).acos()
+  (from, to) = if is_rear { (cut, 360.0.to_radians() - cut) } else { (-cut, cut) }
+  segments = 12
+  List.filled_by(segments + 1, i => on_wheel(radius, from + (to - from) * F64(i) / F64(segments)))
+}
+
+fn wheel_slice(frame: Frame, is_rear: Bool) -> List<Shape> {
+  (outer, inner) = (circle_slice(wheel_radius, is_rear), circle_slice(inner_radius, is_rear))
+  hands = [-wheel_half_width, wheel_half_width]
+  [
+    :drawn(across(frame, outer, wheel_half_width), :recess),
+    :drawn(hands.map(aside => frame.flank(aside, outer)), :timber),
+    :drawn(hands.map(aside => frame.flank(aside, inner)), :recess),
+    :drawn(hands.map(aside => frame.flank(aside, outer)), :line),
+  ]
+}
+
+// A strut on each side of the wheel holds its axle out from the basin's wall. It's seen from the
+// inside behind the wheel, and from the outside in front of it.
+fn struts(frame: Frame) -> (List<Shape>, List<Shape>) {
+  var outline: List<Flat> = [(-1.0, -0.9), (-1.0, 0.1)]
+  for step in -1..=5 {
+    outline.push(on_wheel(0.26, (45.0 * F64(step)).to_radians()))
+  }
+
+  outline.push((-1.3, -0.3))
+  faces = [-0.72, 0.72].map(aside => frame.flank(aside, outline))
+  (faces.map(face => Shape.stone(face.flipped())), faces.map(face => Shape.stone(face)))
+}
