@@ -17,6 +17,7 @@ pub data Stance { tile: Int, feet: Vec, heading: Heading }
 
 // How many tiles along the route each climber starts. They're spread out, but not too evenly.
 pub fn starts(circuit: Circuit) -> List<F64> {
+  if circuit.is_waterfall() { return [] }
   List.filled_by(
     circuit.tiles.size / tiles_per_climber,
     i => F64(i * tiles_per_climber + i % 2) + 1.5,

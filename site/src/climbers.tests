@@ -37,6 +37,8 @@ test "a climber follows the stairs up, and turns at the middle of a landing" {
 test "in the drawing a climber never jumps, even at a false joint" (design: Design) {
   camera = Camera(0.0)
   for storey in Tower.grow(design).storeys {
+    expect starts(storey.circuit).is_empty() == storey.circuit.is_waterfall()
+    if storey.circuit.is_waterfall() { continue }
     for seam in 1..=storey.circuit.tiles.size {
       before = camera.project(stance(storey.circuit, F64(seam) - 0.001).feet)
       after = camera.project(stance(storey.circuit, F64(seam) + 0.001).feet)
@@ -93,13 +95,14 @@ const arms_length = 1.5
 
 test "a climber is masked just where a ray to the eye meets stone" {
   turn = each(0.0, 20.0, 45.0, 60.0, -60.0, -135.0, 170.0)
-  tower = Tower.grow(Design { seed: each("ada", "bo"), height: 3, paradoxes: 2, abundance: 0 })
+  (seed, waterfalls) = each(("ada", 0), ("bo", 0), ("bo", 1))
+  tower = Tower.grow(Design { seed, height: 3, paradoxes: 2, waterfalls, abundance: 0 })
   scene = Scene.of(tower)
   picture = scene.picture(Camera(turn), vast_frame, finish: :sketch)
   camera = picture.camera
   sheets = scene.solids.flat_map(solid => sheets_of(solid, camera))
   var hidden = 0
-  for storey in tower.storeys {
+  for storey in tower.storeys.filter(storey => not storey.circuit.is_waterfall()) {
     for index in 0..storey.circuit.tiles.size {
       stone = cover(picture, storey.circuit, index).filter(mark => mark.pen.is_filled)
       mask = stone.flat_map(mark => outlines(mark.path))

@@ -7,6 +7,7 @@ pub const longest_seed = 32
 
 pub type Height = Int where 1 <= it <= most_storeys
 pub type Paradoxes = Int where 0 <= it <= most_storeys
+pub type Waterfalls = Int where 0 <= it <= most_storeys
 pub type Abundance = Int where 0 <= it <= most_abundance
 
 pub table OrnamentKind | label: Str {
@@ -17,14 +18,15 @@ pub table OrnamentKind | label: Str {
   trees                | "Trees"
 }
 
-// Each paradox is an endless staircase that takes up a whole storey.
+// Each paradox takes up a whole storey. Some are waterfalls, and the rest are endless staircases.
 pub data Design {
   seed: Text,
   height: Height,
   paradoxes: Paradoxes,
+  waterfalls: Waterfalls = 0,
   ornaments: List<OrnamentKind> = OrnamentKind.all,
   abundance: Abundance = 6,
-} where paradoxes <= height
+} where waterfalls <= paradoxes <= height
 
 // The design that's closest to what an address asks for, since anyone can edit one.
 pub fn Design.nearest(
@@ -33,18 +35,22 @@ pub fn Design.nearest(
   paradoxes: Int,
   abundance: Int,
   omitted_kinds: Str,
+  waterfalls: Int = 0,
 ) -> Design {
   // A setting that's in range is kept, and any other goes to the nearer end of its range.
   claim result.height == max(1, min(height, most_storeys))
   claim result.paradoxes == max(0, min(paradoxes, result.height))
+  claim result.waterfalls == max(0, min(waterfalls, result.paradoxes))
   claim result.abundance == max(0, min(abundance, most_abundance))
 
   storeys = height.clamp(1, most_storeys)
+  false_storeys = paradoxes.clamp(0, storeys)
   omitted = omitted_kinds.split('-').list()
   Design {
     seed: shortened(seed),
     height: storeys,
-    paradoxes: paradoxes.clamp(0, storeys),
+    paradoxes: false_storeys,
+    waterfalls: waterfalls.clamp(0, false_storeys),
     ornaments: OrnamentKind.all.filter(kind => not omitted.has(kind.name)),
     abundance: abundance.clamp(0, most_abundance),
   }
@@ -64,21 +70,42 @@ pub fn Design.omitted_kinds(self) -> Text {
   OrnamentKind.all.filter(kind => not @ornaments.has(kind)).map(kind => kind.name).join("-")
 }
 
-// The dial that's being moved always gets its way, and the other follows if it has to.
+// The dial that's being moved always gets its way, and the others follow if they have to.
 pub fn Design.with_height(self, height: Height) -> Design {
   claim result.height == height
     and result.paradoxes == if @paradoxes <= height { @paradoxes } else { height }
+  claim result.waterfalls == if @waterfalls <= height { @waterfalls } else { height }
   claim result.seed == @seed and result.ornaments == @ornaments and result.abundance == @abundance
 
-  Design { ..self, height, paradoxes: min(@paradoxes, height) }
+  Design {
+    ..self,
+    height,
+    paradoxes: min(@paradoxes, height),
+    waterfalls: min(@waterfalls, height),
+  }
 }
 
 pub fn Design.with_paradoxes(self, paradoxes: Paradoxes) -> Design {
   claim result.paradoxes == paradoxes
     and result.height == if paradoxes <= @height { @height } else { paradoxes }
+  claim result.waterfalls == if @waterfalls <= paradoxes { @waterfalls } else { paradoxes }
   claim result.seed == @seed and result.ornaments == @ornaments and result.abundance == @abundance
 
-  Design { ..self, height: max(@height, paradoxes), paradoxes }
+  Design {
+    ..self,
+    height: max(@height, paradoxes),
+    paradoxes,
+    waterfalls: min(@waterfalls, paradoxes),
+  }
+}
+
+pub fn Design.with_waterfalls(self, waterfalls: Waterfalls) -> Design {
+  claim result.waterfalls == waterfalls
+    and result.paradoxes == (if waterfalls <= @paradoxes { @paradoxes } else { waterfalls })
+    and result.height == if waterfalls <= @height { @height } else { waterfalls }
+  claim result.seed == @seed and result.ornaments == @ornaments and result.abundance == @abundance
+
+  Design { ..@with_paradoxes(max(@paradoxes, waterfalls)), waterfalls }
 }
 
 pub fn Design.with_ornament(self, kind: OrnamentKind, is_wanted: Bool) -> Design {

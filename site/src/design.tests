@@ -1,4 +1,8 @@
-type Turn = height(Height) | paradoxes(Paradoxes) | ornament(OrnamentKind, Bool)
+type Turn =
+  | height(Height)
+  | paradoxes(Paradoxes)
+  | waterfalls(Waterfalls)
+  | ornament(OrnamentKind, Bool)
 
 test "whatever the dials are turned to, the parts of its address give the same design" (
   seed: Text,
@@ -10,12 +14,19 @@ test "whatever the dials are turned to, the parts of its address give the same d
     design = match turn {
       :height(height) => design.with_height(height)
       :paradoxes(paradoxes) => design.with_paradoxes(paradoxes)
+      :waterfalls(waterfalls) => design.with_waterfalls(waterfalls)
       :ornament(kind, is_wanted) => design.with_ornament(kind, is_wanted)
     }
 
     omitted = design.omitted_kinds()
-    expect Design.nearest(design.seed, design.height, design.paradoxes, design.abundance, omitted)
-      == design
+    expect Design.nearest(
+      design.seed,
+      design.height,
+      design.paradoxes,
+      design.abundance,
+      omitted,
+      waterfalls: design.waterfalls,
+    ) == design
   }
 }
 

@@ -3,12 +3,12 @@
 //
 // Shared links rely on every number here, and on the order of the draws. links.tests pins them.
 import random { Rng }
-import ./circuit { Circuit, FalseJoint, Slope, Tile }
+import ./circuit { Circuit, FalseJoint, Slope, Tile, falls_forever }
 import ./design { Design }
 import ./grid { Point }
 import ./routes { Bay, Breadth, bay_length, landings }
 import ./sight { Block }
-import ./structure { Foot, Storey, Support, arch_depth, false_joints }
+import ./structure { Foot, Storey, Support, arch_depth, false_joints, mill_blocks, mills_of }
 import ./unhidden { can_be_added, joints_are_in_view }
 
 const ground_floor_height = 8
@@ -23,34 +23,48 @@ const most_slack_while_joined = 8
 // A gateway and an arch have to fit between a landing and the one that stands on it.
 const least_clearance = 8
 
+type Kind = honest | staircase | waterfall
+
 pub fn grow_storeys(design: Design) -> List<Storey> {
   claim result.size == design.height
-  claim result.count(climbs_forever) == design.paradoxes
-  claim every storey in result { climbs_forever(storey) or could_be_built(storey) }
+  claim result.count(climbs_forever) == design.paradoxes - design.waterfalls
+  claim result.count(flows_forever) == design.waterfalls
+  claim every storey in result {
+    climbs_forever(storey) or flows_forever(storey) or could_be_built(storey)
+  }
+
   claim joints_are_in_view(result)
 
   var rng = design.rng(:walls), storeys = List<Storey>()
-  for floor, is_false in which_are_false(edit rng, design) {
-    storey = grow_storey(edit rng, Site.above(storeys), is_false, breadth_at(floor, design.height))
+  for floor, kind in kinds_of(which_are_false(edit rng, design), design) {
+    storey = grow_storey(edit rng, Site.above(storeys), kind, breadth_at(floor, design.height))
     storeys.push(storey)
   }
 
   storeys
 }
 
-pub spec fn climbs_forever(storey: Storey) -> Bool { flights(storey, :up) > flights(storey, :down) }
+pub spec fn climbs_forever(storey: Storey) -> Bool { flights(storey, :up) > descent(storey) }
+
+pub spec fn flows_forever(storey: Storey) -> Bool { falls_forever(storey.circuit) }
 
 // Circuit.false_joint claims that such a route has none.
-pub spec fn could_be_built(storey: Storey) -> Bool {
-  flights(storey, :up) == flights(storey, :down)
+pub spec fn could_be_built(storey: Storey) -> Bool { flights(storey, :up) == descent(storey) }
+
+spec fn descent(storey: Storey) -> Int {
+  flights(storey, :down) + storey.circuit.tiles.sum(tile => tile.fall)
 }
 
 spec fn flights(storey: Storey, slope: Slope) -> Int {
   storey.circuit.tiles.count(tile => tile.slope == slope)
 }
 
-spec fn is_as_asked(storey: Storey, is_false: Bool) -> Bool {
-  if is_false { climbs_forever(storey) } else { could_be_built(storey) }
+spec fn is_as_asked(storey: Storey, kind: Kind) -> Bool {
+  match kind {
+    :honest => could_be_built(storey)
+    :staircase => climbs_forever(storey)
+    :waterfall => flows_forever(storey)
+  }
 }
 
 // The top storey is the easiest to see, so it gets the first paradox.
@@ -63,6 +77,22 @@ fn which_are_false(edit rng: Rng, design: Design) -> List<Bool> {
   floors
 }
 
+// The waterfalls take the highest of the false storeys, and draw nothing to do so. So the storeys
+// below them grow as they would have without them.
+fn kinds_of(are_false: [Bool], design: Design) -> List<Kind> {
+  var kinds = List<Kind>(), staircases_left = design.paradoxes - design.waterfalls
+  for is_false in are_false {
+    if is_false and staircases_left > 0 {
+      kinds.push(:staircase)
+      staircases_left -= 1
+    } else {
+      kinds.push(if is_false { :waterfall } else { :honest })
+    }
+  }
+
+  kinds
+}
+
 // The tower narrows as it rises.
 fn breadth_at(floor: Int, height: Int) -> Breadth {
   if floor * 3 < height { :grand } else if floor + 1 < height { :middling } else { :small }
@@ -70,7 +100,13 @@ fn breadth_at(floor: Int, height: Int) -> Breadth {
 
 // What a new storey has to respect. `decks` has the height of the highest walkway in each column,
 // and `height` is how far up the paper the middle of the storey should come.
-data Site { storeys: [Storey], decks: Map<(Int, Int), Int>, joints: List<FalseJoint>, height: Int }
+data Site {
+  storeys: [Storey],
+  decks: Map<(Int, Int), Int>,
+  joints: List<FalseJoint>,
+  mills: List<Block>,
+  height: Int,
+}
 
 fn Site.above(storeys: [Storey]) -> Site {
   claim identical(result.storeys, storeys)
@@ -83,27 +119,33 @@ fn Site.above(storeys: [Storey]) -> Site {
     none => ground_floor_height
   }
 
-  Site { storeys, decks, joints: false_joints(storeys), height }
+  Site { storeys, decks, joints: false_joints(storeys), mills: mills_of(storeys), height }
 }
 
 fn Site.deck_under(self, at: Point) -> Int? { @decks.get((at.x, at.y)) }
 
 // A storey that's far enough from the rest hides nothing, so one that won't fit is given more and
 // more slack until it does.
-fn grow_storey(edit rng: Rng, site: Site, is_false: Bool, breadth: Breadth) -> Storey {
-  claim can_be_added(result, site.storeys) and is_as_asked(result, is_false)
+fn grow_storey(edit rng: Rng, site: Site, kind: Kind, breadth: Breadth) -> Storey {
+  claim can_be_added(result, site.storeys) and is_as_asked(result, kind)
 
   var slack = 0
   loop {
-    var candidates = List<Storey>()
+    var candidates = List<Storey>(), bays = List<Bay>()
     for _ in 0..tries_per_round {
       invariant every candidate in candidates {
-        can_be_added(candidate, site.storeys) and is_as_asked(candidate, is_false)
+        can_be_added(candidate, site.storeys) and is_as_asked(candidate, kind)
       }
 
-      bays = routes.propose(edit rng, is_false, breadth)
+      // A waterfall keeps to the first plan that fits, or the plainest would nearly always win.
+      if kind != :waterfall {
+        bays = routes.propose(edit rng, kind == :staircase, breadth)
+      } else if candidates.is_empty() {
+        bays = routes.propose_waterfall(edit rng, breadth)
+      }
+
       storey = fit(place(edit rng, bays, site.height + slack, 1 + slack), site) else continue
-      if not is_of_kind(storey, is_false) { continue }
+      if not is_of_kind(storey, kind) { continue }
       is_apart = site.storeys.last() is some(below) and piers_on(storey, below) == 0
       if is_apart and slack <= most_slack_while_joined { continue }
       candidates.push(storey)
@@ -116,10 +158,14 @@ fn grow_storey(edit rng: Rng, site: Site, is_false: Bool, breadth: Breadth) -> S
 }
 
 // Routes are meant to be proposed of the right kind, but nothing in routes.stet is proved.
-fn is_of_kind(storey: Storey, is_false: Bool) -> Bool {
-  claim result == is_as_asked(storey, is_false)
+fn is_of_kind(storey: Storey, kind: Kind) -> Bool {
+  claim result == is_as_asked(storey, kind)
 
-  if is_false { storey.circuit.is_endless() } else { storey.circuit.false_joint() is none }
+  match kind {
+    :honest => storey.circuit.false_joint() is none
+    :staircase => storey.circuit.is_endless()
+    :waterfall => storey.circuit.is_waterfall()
+  }
 }
 
 // Lays the bays at about this height, with their landings on the lattice and their middle near
@@ -141,11 +187,22 @@ fn fit(tiles: [Tile], site: Site) -> Storey? {
   claim if result is some(storey) { can_be_added(storey, site.storeys) }
 
   if not has_room(tiles, site) { return none }
-  supports = landings(tiles).map(landing => support_for(landing, site))
+  circuit = try Circuit.close(tiles)
+  mills = site.mills + mill_blocks(circuit)
+  supports = landings(tiles).map(landing => support_for(landing, site, mills))
   if supports.count(support => support.foot != :corbel) < least_piers { return none }
 
-  storey = Storey { circuit: try Circuit.close(tiles), supports }
+  storey = Storey { circuit, supports }
+  if not is_held_up(storey) or not storey.keeps_mills_in_view(site.storeys) { return none }
   if storey.keeps_joints_in_view(site.storeys) { storey } else { none }
+}
+
+// A waterfall's channel is in two pieces, above and below the fall, and each needs a pier.
+fn is_held_up(storey: Storey) -> Bool {
+  piers = storey.supports.filter(support => support.foot != :corbel)
+  storey.circuit.falls().all(foot => {
+    piers.any(pier => pier.landing.z == foot.at.z) and piers.any(pier => pier.landing.z > foot.at.z)
+  })
 }
 
 fn has_room(tiles: [Tile], site: Site) -> Bool {
@@ -158,14 +215,16 @@ fn has_room(tiles: [Tile], site: Site) -> Bool {
   true
 }
 
-// A landing gets a pier, unless that would hide a joint or clutter the picture. Above the ground
-// floor, only corners get one, and a long one has to keep out of the way of the storey below.
-fn support_for(landing: Tile, site: Site) -> Support {
+// A landing gets a pier, unless that would hide a joint or a mill, or clutter the picture. Above
+// the ground floor, only corners get one, and a long one has to keep out of the way of the storey
+// below.
+fn support_for(landing: Tile, site: Site, mills: [Block]) -> Support {
   foot: Foot = if site.deck_under(landing.at) is some(z) { :landing(z) } else { :ground }
   pier = Support { landing: landing.at, foot }
+  block = pier.block()
+  if block.covers_any(mills) { return Support { ..pier, foot: :corbel } }
   below = site.storeys.last() else return pier
 
-  block = pier.block()
   is_unwanted = landing.enters == landing.leaves
     or site.joints.any(joint => block.hides(joint))
     or (not stands_on(pier, below) and decks_covered([block], below.circuit.tiles) > 1)

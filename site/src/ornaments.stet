@@ -5,7 +5,7 @@ import ./design { Design, OrnamentKind, most_abundance }
 import ./grid { Heading, Point }
 import ./routes { is_landing }
 import ./sight { Block }
-import ./structure { Storey, arch_depth, block_of, corbel_depth }
+import ./structure { Storey, arch_depth, block_of, corbel_depth, mills_of }
 import ./terrace { Terrace }
 
 // `bottom` and `top` are the room that it needs, measured from where it's fixed.
@@ -35,15 +35,17 @@ pub fn Ornament.block(self) -> Block {
 data Niche { ornament: Ornament, appeal: F64, host: Block? = none }
 
 // Every niche is decided on whatever the dials say. So turning one kind off leaves the others
-// where they were, and more abundance only ever adds.
+// where they were, and more abundance only ever adds. No niche is used that's in front of a mill.
 pub fn wishes(design: Design, storeys: [Storey]) -> List<Ornament> {
   var rng = design.rng(:ornaments), wished = List<Ornament>()
   var taken = storeys.flat_map(storey => storey.blocks())
+  mills = mills_of(storeys)
   generosity = F64(design.abundance) / F64(most_abundance)
   for niche in niches(edit rng, storeys) {
     block = niche.ornament.block()
     luck = rng.float() * F64(1 + obstruction(block, storeys)) / niche.appeal
     if luck >= 1.0 or taken.any(other => other != niche.host and other.overlaps(block)) { continue }
+    if block.covers_any(mills) { continue }
     taken.push(block)
     if luck < generosity and design.ornaments.has(niche.ornament.form.kind) {
       wished.push(niche.ornament)
@@ -68,7 +70,7 @@ fn niches(edit rng: Rng, storeys: [Storey]) -> List<Niche> {
     for i, tile in storey.circuit.tiles {
       if is_landing(i) {
         found.append(landing_niches(edit rng, tile, is_top: floor + 1 == storeys.size))
-      } else if tile.slope == :level {
+      } else if tile.slope == :level and not storey.circuit.is_waterfall() {
         lamp = Ornament { form: :lamp_post, at: tile.at, facing: tile.leaves }
         found.push(Niche { ornament: lamp, appeal: 0.35, host: block_of(tile) })
       }

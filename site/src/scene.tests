@@ -5,9 +5,9 @@ import ./growth { grow_storeys }
 import ./grid { Heading, Point }
 import ./helpers { Sheet, distance_to, encloses, outlines, sheets_of, vast_frame }
 import ./ornaments { Form, Ornament }
-import ./shapes { Frame, Shape }
+import ./shapes { Frame, Pen, Shape }
 import ./sight { Block }
-import ./structure { block_of }
+import ./structure { block_of, mill_blocks }
 
 fn keeps_inside(solid: Solid, block: Block) -> Bool {
   slack = 0.000001
@@ -25,7 +25,12 @@ fn keeps_inside(solid: Solid, block: Block) -> Bool {
 test "the masonry keeps inside the blocks that the rules reason about" (design: Design) {
   for storey in grow_storeys(design) {
     tiles = storey.circuit.tiles
-    for i, solid in walkways.model(tiles) { expect keeps_inside(solid, block_of(tiles[i])) }
+    solids = route(storey.circuit)
+    for i, tile in tiles { expect keeps_inside(solids[i], block_of(tile)) }
+    for solid in solids[tiles.size..] {
+      expect mill_blocks(storey.circuit).any(block => keeps_inside(solid, block))
+    }
+
     for solid in railings.model(tiles) {
       expect tiles.any(tile => keeps_inside(solid, block_of(tile)))
     }
@@ -51,8 +56,16 @@ fn sheets_in_painting_order(scene: Scene, camera: Camera) -> List<Sheet> {
 
 test "at each place, the face that's painted last is the one nearest the eye" {
   var rng = random.new(7)
+  waterfalls = each(0, 2)
   for turn in [0.0, 20.0, 45.0, 100.0, 170.0, -70.0, -135.0] {
-    scene = Scene.of(Tower.grow(Design { seed: "{turn}", height: 3, paradoxes: 2, abundance: 10 }))
+    scene = Scene.of(Tower.grow(Design {
+      seed: "{turn}",
+      height: 3,
+      paradoxes: 2,
+      waterfalls,
+      abundance: 10,
+    }))
+
     camera = Camera(turn)
     sheets = sheets_in_painting_order(scene, camera)
     var overlaps = 0
@@ -149,13 +162,81 @@ fn column_seen_at(picture: Picture, spot: Spot) -> Column? {
 test "in the finished picture, the two tiles at a false joint are seen to meet" (design: Design) {
   tower = Tower.grow(Design { ..design, ornaments: OrnamentKind.all, abundance: 10 })
   picture = Scene.of(tower).picture(Camera(0.0), vast_frame)
-  for circuit in tower.endless_staircases() {
+  for circuit in tower.endless_staircases() + tower.endless_waterfalls() {
     (first, last) = (circuit.tiles[0], circuit.tiles[circuit.tiles.size - 1])
     seam = Frame { at: first.entry().at, heading: first.enters }
     for aside in [-0.7, 0.0, 0.7] {
+      up = if circuit.is_waterfall() and aside == 0.0 { channels.water_level } else { 0.0 }
       for (ahead, tile) in [(-0.05, last), (0.05, first)] {
-        spot = picture.camera.project(seam.point(ahead, aside, 0.0))
+        spot = picture.camera.project(seam.point(ahead, aside, up))
         expect column_seen_at(picture, spot) == Column { x: tile.at.x, y: tile.at.y }
+      }
+    }
+  }
+}
+
+// The ink that's uppermost at a point, if that's in the picture of the column that the point is in.
+fn ink_seen_at(picture: Picture, point: Vec) -> Pen? {
+  spot = picture.camera.project(point)
+  column = try column_seen_at(picture, spot)
+  if max((F64(column.x) - point.x).abs(), (F64(column.y) - point.y).abs()) > 1.0 { return none }
+  marks = picture.layers
+    .filter(layer => layer.column == column)
+    .flat_map(layer => picture.marks[layer.first_mark..layer.end_mark].list())
+  marks.last_where(
+    mark => mark.pen.is_filled and outlines(mark.path).any(outline => encloses(outline, spot))
+  )?.pen
+}
+
+test "from the front, the water at a joint, the lip, the fall and the wheel can all be seen" (
+  design: Design,
+) {
+  tower = Tower.grow(Design { ..design, ornaments: OrnamentKind.all, abundance: 10 })
+  picture = Scene.of(tower).picture(Camera(0.0), vast_frame, finish: :sketch)
+  for circuit in tower.endless_waterfalls() {
+    joint = circuit.false_joint() else panic("a waterfall is false")
+    foot = circuit.falls()[0]
+    (frame, height) = (mills.frame_at(foot), F64(foot.fall) + channels.water_level)
+    for aside in [-0.3, 0.0, 0.3] {
+      for (end, ahead) in [(joint.exit, -0.05), (joint.entry, 0.05)] {
+        seam = Frame { at: end.at, heading: end.heading }
+        expect ink_seen_at(picture, seam.point(ahead, aside, channels.water_level)) == :water
+      }
+
+      expect ink_seen_at(picture, frame.point(mills.lip - 0.1, aside, height)) == :water
+      for up in 1..foot.fall {
+        expect ink_seen_at(picture, frame.point(mills.brow, aside, F64(up))) == :cascade
+      }
+    }
+
+    // This goes round the rim, from where it leaves the basin to where it meets its strut.
+    near_side = (if foot.enters == :east { 1.0 } else { -1.0 }) * mills.wheel_half_width
+    for degrees in -30..=240 by 30 {
+      (ahead, up) = mills.on_wheel(mills.wheel_radius - 0.2, F64(degrees).to_radians())
+      expect ink_seen_at(picture, frame.point(ahead, near_side, up)) == :timber
+    }
+  }
+}
+
+test "no ornament stands in a channel's water, a fall or a wheel" (design: Design) {
+  tower = Tower.grow(Design { ..design, ornaments: OrnamentKind.all, abundance: 10 })
+  points = tower.ornaments
+    .flat_map(carvings.model)
+    .flat_map(solid => solid.shapes)
+    .flat_map(shape => shape.points())
+  for circuit in tower.endless_waterfalls() {
+    for room in mill_blocks(circuit) {
+      expect not tower.ornaments.any(ornament => ornament.block().overlaps(room))
+    }
+
+    // The water runs from the middle of each tile to the middle of the edges that it crosses.
+    for tile in circuit.tiles {
+      for way in [tile.enters.opposite(), tile.leaves] {
+        middle = Frame { at: tile.at, heading: way }.point(0.4, 0.0, 0.0)
+        expect not points.any(point => {
+          max((point.x - middle.x).abs(), (point.y - middle.y).abs()) < channels.bank + 0.01
+            and channels.water_level - 0.01 < point.z - middle.z < 1.0
+        })
       }
     }
   }
@@ -190,12 +271,15 @@ fn on_paper(at: Vec) -> (Int, Int) {
   )
 }
 
-test "on every storey, a handrail runs unbroken along each side, and over the false joint" (
+test "on every storey but a waterfall, a handrail runs unbroken along each side, and over the false joint" (
   design: Design,
 ) {
   tower = Tower.grow(Design { ..design, abundance: 0 })
   var ends = List<Vec>()
-  for shape in Scene.of(tower).solids.flat_map(solid => solid.shapes) {
+  wheels = tower.storeys.flat_map(storey => storey.circuit.falls()).flat_map(mills.model)
+  for shape in Scene.of(tower).solids
+      .filter(solid => not wheels.has(solid))
+      .flat_map(solid => solid.shapes) {
     if shape is :drawn(rails, :line) { ends.append(rails.flat_map(rail => rail.corners)) }
   }
 
@@ -204,11 +288,12 @@ test "on every storey, a handrail runs unbroken along each side, and over the fa
   for end in ends { counts.get_or_insert(on_paper(end), 0) += 1 }
   expect counts.all((_, count) => count % 2 == 0)
 
-  for tile in tower.storeys.flat_map(storey => storey.circuit.tiles) {
-    for edge in [tile.entry(), tile.exit()] {
+  for storey in tower.storeys {
+    for edge in storey.circuit.tiles.flat_map(tile => [tile.entry(), tile.exit()]) {
       for aside in [-0.74, 0.74] {
         hand = Frame { at: edge.at, heading: edge.heading }.point(0.0, aside, 0.62)
-        expect ends.any(end => end.z.is_near(hand.z, 0.001) and on_paper(end) == on_paper(hand))
+        has_rail = ends.any(end => end.z.is_near(hand.z, 0.001) and on_paper(end) == on_paper(hand))
+        expect has_rail == not storey.circuit.is_waterfall()
       }
     }
   }

@@ -42,8 +42,13 @@ pub fn fall_block(foot: Tile) -> Block { Block.around(foot.at, 0, foot.fall) }
 // The room for the rest of the wheel and its struts, under the end of the channel.
 pub fn wheel_block(foot: Tile) -> Block { Block.around(foot.at.moved(foot.enters, -2), -1, 4) }
 
+// The room for a route's fall and its wheel, which are to stay in view. A staircase has none.
+pub fn mill_blocks(circuit: Circuit) -> List<Block> {
+  circuit.falls().map(fall_block) + circuit.falls().map(wheel_block)
+}
+
 pub fn Storey.blocks(self) -> List<Block> {
-  @circuit.tiles.map(block_of) + @supports.map(support => support.block())
+  @circuit.tiles.map(block_of) + @supports.map(support => support.block()) + mill_blocks(@circuit)
 }
 
 // The two spans and the landing that meet at a joint are a part of it, so they don't count.
@@ -56,6 +61,7 @@ fn Storey.hides_own(self, joint: FalseJoint) -> Bool {
   }
 
   @supports.any(support => support.block().hides(joint))
+    or mill_blocks(@circuit).any(block => block.hides(joint))
 }
 
 pub fn false_joints(storeys: [Storey]) -> List<FalseJoint> {
@@ -81,4 +87,18 @@ pub fn Storey.keeps_joints_in_view(self, others: [Storey]) -> Bool {
   if @hides_any(false_joints(others)) { return false }
   joint = @circuit.false_joint() else return true
   not @hides_own(joint) and not others.any(other => other.hides_any([joint]))
+}
+
+pub fn mills_of(storeys: [Storey]) -> List<Block> {
+  storeys.flat_map(storey => mill_blocks(storey.circuit))
+}
+
+// Whether this storey can join the others with nothing in front of a fall or a wheel, or in its
+// way. Its own channel is kept clear of them by its plan.
+pub fn Storey.keeps_mills_in_view(self, others: [Storey]) -> Bool {
+  (own, theirs) = (mill_blocks(@circuit), mills_of(others))
+  if not theirs.is_empty() and @blocks().any(block => block.covers_any(theirs)) { return false }
+  if own.is_empty() { return true }
+  rest = others.flat_map(other => other.blocks()) + @supports.map(support => support.block())
+  not rest.any(block => block.covers_any(own))
 }

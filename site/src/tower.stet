@@ -1,7 +1,7 @@
 // A finished tower, and what may be said about it.
-import ./circuit { Circuit }
+import ./circuit { Circuit, falls_forever }
 import ./design { Design }
-import ./growth { climbs_forever, could_be_built, grow_storeys }
+import ./growth { climbs_forever, could_be_built, flows_forever, grow_storeys }
 import ./ornaments { Ornament, wishes }
 import ./sight { is_in_the_way }
 import ./structure { Storey }
@@ -23,8 +23,11 @@ pub type Tower {
 
 pub fn Tower.grow(design: Design) -> Tower {
   claim result.storeys.size == design.height
-  claim result.storeys.count(climbs_forever) == design.paradoxes
-  claim every storey in result.storeys { climbs_forever(storey) or could_be_built(storey) }
+  claim result.storeys.count(climbs_forever) == design.paradoxes - design.waterfalls
+  claim result.storeys.count(flows_forever) == design.waterfalls
+  claim every storey in result.storeys {
+    climbs_forever(storey) or flows_forever(storey) or could_be_built(storey)
+  }
 
   storeys = grow_storeys(design)
   Tower.adorned(storeys, wishes(design, storeys))
@@ -63,4 +66,12 @@ pub fn Tower.endless_staircases(self) -> List<Circuit> {
   claim result == @storeys.filter(climbs_forever).map(storey => storey.circuit)
 
   @storeys.filter(storey => storey.circuit.is_endless()).map(storey => storey.circuit)
+}
+
+// The routes that the page advertises as waterfalls.
+pub fn Tower.endless_waterfalls(self) -> List<Circuit> {
+  claim every circuit in result { falls_forever(circuit) }
+  claim result == @storeys.filter(flows_forever).map(storey => storey.circuit)
+
+  @storeys.filter(storey => storey.circuit.is_waterfall()).map(storey => storey.circuit)
 }

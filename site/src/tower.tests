@@ -51,3 +51,12 @@ test "no ornament runs into a pier or another ornament" (design: Design) {
     taken.push(ornament.block())
   }
 }
+
+test "a waterfall takes ornaments, and loses some to its joint" {
+  tower = Tower.grow(Design { ..heron, waterfalls: 3 })
+  for kind in OrnamentKind.all {
+    expect tower.ornaments.any(ornament => ornament.form.kind == kind)
+  }
+
+  expect not tower.left_out.is_empty()
+}

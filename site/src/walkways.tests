@@ -15,6 +15,8 @@ fn count_risers(solid: Solid, tile: Tile, way: F64) -> Int {
 
 test "the steps that are carved are the steps that are advertised" (design: Design) {
   for storey in grow_storeys(design) {
+    // A waterfall's steps are the height of its fall, which mills.tests measures.
+    if storey.circuit.is_waterfall() { continue }
     tiles = storey.circuit.tiles
     var up = 0, down = 0
     for i, solid in model(tiles) {
