@@ -3,6 +3,7 @@ import ./camera { Camera, Spot, Vec }
 import ./carvings
 import ./circuit { Circuit, steps_per_flight }
 import ./engraver { engrave }
+import ./mills
 import ./ornaments { Ornament }
 import ./routes { tiles_per_bay }
 import ./shapes { Shape, wire }
@@ -36,7 +37,7 @@ pub fn phantom(ornament: Ornament, camera: Camera) -> Text {
   engrave(shapes, camera, finish: :sketch).map(mark => mark.path).join("")
 }
 
-// A line along a route, with the steps of each span, and a ring round its false joint.
+// A line along a route, with the steps of each span or fall, and a ring round its false joint.
 view Tracing(circuit: Circuit, camera: Camera) {
   live path = center_line(circuit, camera)
 
@@ -55,6 +56,11 @@ view Tracing(circuit: Circuit, camera: Camera) {
         <Count at={camera.project(Vec.of(bay[1].exit().at))} steps={steps}/>
       }
     }
+
+    for i, foot in circuit.falls() key i {
+      at = camera.project(mills.on_fall(foot, F64(foot.fall) / 2.0))
+      <Count at={at} steps={-foot.fall * steps_per_flight}/>
+    }
   </g>
 }
 
@@ -70,6 +76,10 @@ view Count(at: Spot, steps: Int) {
 fn center_line(circuit: Circuit, camera: Camera) -> Text {
   var path = "M{camera.project(Vec.of(circuit.tiles[0].entry().at)).text()}"
   for tile in circuit.tiles {
+    if tile.fall > 0 {
+      for up in [F64(tile.fall), 0.0] { path.add("L{camera.project(mills.on_fall(tile, up)).text()}") }
+    }
+
     middle = Vec.of(tile.at).raised(F64(tile.slope.rise) / 2.0)
     path.add("L{camera.project(middle).text()}L{camera.project(Vec.of(tile.exit().at)).text()}")
   }

@@ -12,15 +12,24 @@ view Home(
   edit seed: Text = "restless pilgrims",
   edit height: Int = 3,
   edit paradoxes: Int = 3,
+  edit waterfalls: F64 = 0.0,
   edit ornament: Int = 7,
   edit without: Text = "",
 ) at "/" {
-  live design = Design.nearest(@seed, @height, @paradoxes, @ornament, @without)
+  live design = Design.nearest(
+    @seed,
+    @height,
+    @paradoxes,
+    @ornament,
+    @without,
+    waterfalls: @waterfalls.round().to_int_clamped(),
+  )
 
   fn choose(chosen: Design) {
     @seed = chosen.seed
     @height = chosen.height
     @paradoxes = chosen.paradoxes
+    @waterfalls = F64(chosen.waterfalls)
     @ornament = chosen.abundance
     @without = chosen.omitted_kinds()
   }

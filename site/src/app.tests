@@ -497,3 +497,122 @@ test "no run of clicks and keys breaks the page" {
   set_time_limit(5m)
   open_tab("/?height=1").run_random_steps(40)
 }
+
+fn rows(tab: BrowserTab) -> List<Text> { tab.texts(css(".route")) }
+
+fn dials(tab: BrowserTab) -> Text {
+  ["Height", "Paradoxes", "Waterfalls"].map(dial => tab.value(dial)).join(" ")
+}
+
+// The storeys that have climbers, counting from 1.
+fn storeys_climbed(tab: BrowserTab) -> List<Int> {
+  [1, 2, 3, 4, 5, 6].filter(storey => tab.count(css("#cover-{(storey - 1) * 10}")) == 1)
+}
+
+test "a lone waterfall is explained, has no climbers, and can be traced" {
+  tab = open_tab("/?seed=ada&height=1&paradoxes=1&waterfalls=1")
+  expect caption(tab)[1] == "1 storey, with 1 endless waterfall"
+  expect rows(tab) == ["Storey 1 0 up, 18 down waterfall"]
+  expect tab.count(css(".side-view .gap")) == 1 and tab.count(css(".climber")) == 0
+  expect tab.count(css(".side-view .water")) > 0 and tab.count(css(".side-view .cascade")) > 0
+  expect tab.texts(css(".tally p")) == ["The water falls forever, and is never any lower."]
+  tab.click("Rest the water")
+  expect tab.is_visible("Send the water on")
+
+  trace_storey(tab, 1)
+  expect thread_is_closed(tab) and traced_steps(tab) == (0, 18) and tab.count(css(".ring")) == 1
+  spots = thread(tab)
+  expect number(tab, ".ring", "cx").is_near(spots[0].x, 0.06)
+
+  // Only the fall runs straight down the paper. The ring's radius is 1.3 units, and the fall's
+  // six are foreshortened.
+  drops = List
+    .filled_by(spots.size - 1, i => (spots[i], spots[i + 1]))
+    .filter(((from, to)) => from.x == to.x)
+    .map(((from, to)) => (to.y - from.y) * 1.3 / number(tab, ".ring", "r"))
+  expect drops.size == 1 and drops[0].is_near(6.0 * 0.8165, 0.01)
+
+  tab.type("Walk round", "5")
+  expect not thread_is_closed(tab) and tab.count(css(".print .gap")) == 1
+}
+
+test "one waterfall takes the first tower's top storey" {
+  tab = open_tab("/?waterfalls=1")
+  expect caption(tab)[1] == "3 storeys, with 2 endless staircases and 1 endless waterfall"
+  expect rows(tab) == [
+    "Storey 3 0 up, 18 down waterfall",
+    "Storey 2 18 up, 0 down endless",
+    "Storey 1 21 up, 3 down endless",
+  ]
+  expect storeys_climbed(tab) == [1, 2] and tab.count(css(".side-view .gap")) == 3
+  expect tab.is_visible("Rest the climbers") and tab.count(css(".tally b")) == 1
+}
+
+test "waterfalls pass over an honest storey" {
+  tab = open_tab("/?seed=ada&height=6&paradoxes=4&waterfalls=3")
+  expect caption(tab)[1] == "6 storeys, with 1 endless staircase and 3 endless waterfalls"
+  expect rows(tab).map(row => row.cut_last(' ').1 else "").join(" ")
+    == "waterfall waterfall honest waterfall endless honest"
+  expect rows(tab)[4..] == ["Storey 2 18 up, 0 down endless", "Storey 1 9 up, 9 down honest"]
+  expect storeys_climbed(tab) == [1, 2, 4] and tab.count(css(".side-view .gap")) == 4
+}
+
+test "waterfalls push the other dials up, and are pulled down by them" {
+  tab = open_tab("/?height=2&paradoxes=1&ornament=0")
+  expect dials(tab) == "2 1 0"
+  for (dial, setting, expected) in [
+    ("Waterfalls", "4", "4 4 4"), ("Height", "6", "6 4 4"), ("Paradoxes", "5", "6 5 4"),
+    ("Height", "2", "2 2 2"), ("Paradoxes", "0", "2 0 0"),
+  ] {
+    tab.type(dial, setting)
+    expect dials(tab) == expected
+  }
+
+  expect caption(tab)[1] == "2 storeys, honestly built"
+}
+
+test "an address's waterfalls go to the nearest that fit, or to none if they can't be read" {
+  (asked, got) = each(
+    ("9", 2),
+    ("99999999999999999999", 2),
+    ("1.7", 2),
+    ("1", 1),
+    ("0", 0),
+    ("-1", 0),
+    ("many", 0),
+    ("", 0),
+    ("NaN", 0),
+    ("inf", 0),
+  )
+  tab = open_tab("/?height=4&paradoxes=2&ornament=0&waterfalls={asked}")
+  expect dials(tab) == "4 2 {got}"
+  expect caption(tab)[1]
+    == [
+      "4 storeys, with 2 endless staircases",
+      "4 storeys, with 1 endless staircase and 1 endless waterfall",
+      "4 storeys, with 2 endless waterfalls",
+    ][got]
+}
+
+test "a tracing doesn't outlast a change of waterfalls" {
+  tab = open_tab("/?height=1")
+  trace_storey(tab, 1)
+  tab.type("Waterfalls", "1")
+  expect tab.count(css(".tracing")) == 0 and tab.address() == "/?height=1&paradoxes=1&waterfalls=1"
+}
+
+test "Grow another keeps the waterfalls, and so does a link to the new tower" {
+  tab = open_tab("/?seed=ada&waterfalls=2")
+  tab.set_frame_rate(2)
+  tab.click("Give away the trick")
+  wait(3s)
+  tab.click("Grow another")
+  expect tab.value("Walk round") == "0" and tab.is_visible("Give away the trick")
+  expect tab.value("Seed") != "ada" and dials(tab) == "3 3 2"
+  tab.click("Copy link")
+  (_, some(query)) =
+    (tab.copied() else panic("nothing was copied")).cut('?') else panic("no design")
+  friend = open_tab("/?{query}", browser: "friend")
+  expect caption(friend) == caption(tab) and sample(friend) == sample(tab)
+  expect caption(friend)[1] == "3 storeys, with 1 endless staircase and 2 endless waterfalls"
+}

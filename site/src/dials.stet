@@ -35,6 +35,14 @@ pub view Dials(design: Design, on.choose: Design, on.shuffle) {
     />
     <small class="muted">"Each paradox takes up a whole storey."</small>
     <Dial
+      name="Waterfalls"
+      reading={if design.waterfalls == 0 { "none" } else { "{design.waterfalls}" }}
+      most={most_storeys}
+      setting={design.waterfalls}
+      on.set={on.choose(design.with_waterfalls(value))}
+    />
+    <small class="muted">"The other paradoxes are staircases."</small>
+    <Dial
       name="Ornament"
       reading={describe_abundance(design.abundance)}
       most={most_abundance}

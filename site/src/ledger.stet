@@ -36,6 +36,8 @@ view Route(floor: Int, circuit: Circuit, is_traced: Bool, on.pick: Bool) {
     <span class="steps">"{circuit.steps_up()} up, {circuit.steps_down()} down "</span>
     if circuit.is_endless() {
       <span class="endless">"endless"</span>
+    } else if circuit.is_waterfall() {
+      <span class="endless">"waterfall"</span>
     } else {
       <span class="muted">"honest"</span>
     }
@@ -44,18 +46,24 @@ view Route(floor: Int, circuit: Circuit, is_traced: Bool, on.pick: Bool) {
 
 pub view Tally(tower: Tower) {
   live steps = tower.storeys.sum(storey => steps_climbed(storey.circuit, stroll.distance))
+  live has_climbers = not tower.storeys.all(storey => storey.circuit.is_waterfall())
+  live movers = if @has_climbers { "the climbers" } else { "the water" }
 
   <div class="tally">
     <button
       class="icon"
-      aria-label={if stroll.is_walking { "Rest the climbers" } else { "Send the climbers on" }}
+      aria-label={if stroll.is_walking { "Rest {@movers}" } else { "Send {@movers} on" }}
       on.click={stroll.toggle()}
     >
       <Icon name={if stroll.is_walking { icons.pause } else { icons.play }}/>
     </button>
     <p>
-      <b>{@steps.with_commas()}</b>
-      " {if @steps == 1 { "step" } else { "steps" }} climbed, and nobody is any nearer the top."
+      if @has_climbers {
+        <b>{@steps.with_commas()}</b>
+        " {if @steps == 1 { "step" } else { "steps" }} climbed, and nobody is any nearer the top."
+      } else {
+        "The water falls forever, and is never any lower."
+      }
     </p>
   </div>
 }

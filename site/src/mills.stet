@@ -2,6 +2,7 @@
 // foot, along the way that the water is going as it leaves the lip.
 //
 // The wheel is a closed drum, so its outline stays the same as it turns.
+import ./camera { Vec }
 import ./channels { bank, spout, water_level }
 import ./circuit { Tile }
 import ./shapes { Face, Flat, Frame, Shape, Solid, arc, rectangle, sweep, wire }
@@ -20,6 +21,9 @@ pub const curl = 0.4
 
 pub fn frame_at(foot: Tile) -> Frame { Frame { at: foot.at, heading: foot.enters } }
 
+// The middle of the falling water, at some height over its foot.
+pub fn on_fall(foot: Tile, up: F64) -> Vec { frame_at(foot).point((lip + brow) / 2.0, 0.0, up) }
+
 pub fn model(foot: Tile) -> List<Solid> {
   frame = frame_at(foot)
   behind = Frame { ..frame, at: foot.at.moved(foot.enters, -2) }
@@ -31,7 +35,7 @@ pub fn model(foot: Tile) -> List<Solid> {
   front = frame.solid(wheel_slice(frame, false) + spout(over, lip))
 
   // These two stand side by side, and are painted in order of nearness if their bottoms are equal.
-  fall = frame.solid(falling_water(frame, F64(foot.fall) + water_level) + foam(frame))
+  fall = frame.solid(falling_water(frame, F64(foot.fall) + water_level) + foam(foot))
   [rear, Solid { ..front, bottom: fall.bottom }, fall]
 }
 
@@ -73,12 +77,12 @@ fn across(frame: Frame, outline: [Flat], half_width: F64) -> List<Face> {
 }
 
 // Three billows, where the water lands.
-fn foam(frame: Frame) -> List<Shape> {
+fn foam(foot: Tile) -> List<Shape> {
   billows = [(-0.3, 0.3), (0.0, 0.5), (0.3, 0.3)].flat_map(
     ((middle, height)) => arc(0.2, 0.0, height).map(((right, up)) => (middle + right, up))
   )
 
-  [:cutout(frame.point((lip + brow) / 2.0, 0.0, 0.0), billows, :foam)]
+  [:cutout(on_fall(foot, 0.0), billows, :foam)]
 }
 
 // A point on the wheel. The angle is in radians, upward from the side that meets the fall.

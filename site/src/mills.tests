@@ -1,4 +1,3 @@
-import ./camera { Vec }
 import ./grid { Heading, Point }
 import ./shapes { Pen }
 

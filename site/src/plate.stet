@@ -69,9 +69,21 @@ pub view Marks(marks: [Mark]) {
 
 fn summary(tower: Tower) -> Text {
   storeys = tower.storeys.size.with_noun("storey", "storeys")
-  endless = tower.endless_staircases().size
-  if endless == 0 { return "{storeys}, honestly built" }
-  "{storeys}, with {endless.with_noun("endless staircase", "endless staircases")}"
+  (staircases, waterfalls) = (tower.endless_staircases().size, tower.endless_waterfalls().size)
+  var kinds = List<Text>()
+  if staircases > 0 {
+    kinds.push(staircases.with_noun("endless staircase", "endless staircases"))
+  }
+
+  if waterfalls > 0 {
+    kinds.push(waterfalls.with_noun("endless waterfall", "endless waterfalls"))
+  }
+
+  if kinds.is_empty() {
+    "{storeys}, honestly built"
+  } else {
+    "{storeys}, with {kinds.join(" and ")}"
+  }
 }
 
 view Caption(title: Str, summary: Str) {

@@ -25,6 +25,17 @@ test "every part of an address reaches the engraving" with test_tabs {
   expect_paths(tab, ".tower", engraving_of(design))
 }
 
+test "an address's waterfalls reach the engraving, and none leaves the tower as it was"
+    with test_tabs {
+  (asked, waterfalls) = each(("9", 2), ("0", 0), ("-1", 0), ("many", 0))
+  design = Design { seed: "restless pilgrims", height: 4, paradoxes: 2, waterfalls, abundance: 7 }
+  expect_paths(
+    open_tab("/?height=4&paradoxes=2&waterfalls={asked}"),
+    ".tower",
+    engraving_of(design),
+  )
+}
+
 test "a turned tower is engraved in full, once it has come to rest" with test_tabs {
   tab = open_tab("/?seed=ada&height=1&ornament=6")
   tab.set_frame_rate(5)

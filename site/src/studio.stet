@@ -16,7 +16,7 @@ import ./turntable
 pub view Studio(design: Design) {
   var pointers = Pointers {}
   live tower = Tower.grow(design)
-  live walls = (design.seed, design.height, design.paradoxes)
+  live walls = (design.seed, design.height, design.paradoxes, design.waterfalls)
 
   // New ornaments leave the routes as they were, but new walls don't.
   task forget_old_routes {
