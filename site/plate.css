@@ -47,7 +47,9 @@
 /* Water is edged in its own color, so that no seam shows between one tile's and the next's. */
 .water { fill: var(--water); stroke: var(--water); stroke-width: 1 }
 .cascade { fill: var(--white-water); stroke: var(--white-water) }
-.foam { fill: var(--highlight); stroke: var(--blue); stroke-width: 0.6 }
+.ripple { stroke: var(--blue); stroke-width: 0.65 }
+.glint { stroke: var(--highlight); stroke-width: 1.1 }
+.foam { fill: var(--highlight); stroke: var(--blue); stroke-width: 0.45 }
 
 /* So is a wheel, which is drawn in two slices. */
 .timber { fill: var(--timber); stroke: var(--timber) }
@@ -78,6 +80,7 @@
 .staff { stroke-width: 0.07 }
 
 /* These are in masks, where black hides. */
+.uncovered { fill: white; stroke: white }
 .solid-cover { fill: black; stroke: black }
 .thin-cover { stroke: black; stroke-width: 0.6 }
 

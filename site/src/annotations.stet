@@ -77,7 +77,9 @@ fn center_line(circuit: Circuit, camera: Camera) -> Text {
   var path = "M{camera.project(Vec.of(circuit.tiles[0].entry().at)).text()}"
   for tile in circuit.tiles {
     if tile.fall > 0 {
-      for up in [F64(tile.fall), 0.0] { path.add("L{camera.project(mills.on_fall(tile, up)).text()}") }
+      for up in [F64(tile.fall), 0.0] {
+        path.add("L{camera.project(mills.on_fall(tile, up)).text()}")
+      }
     }
 
     middle = Vec.of(tile.at).raised(F64(tile.slope.rise) / 2.0)

@@ -616,3 +616,46 @@ test "Grow another keeps the waterfalls, and so does a link to the new tower" {
   expect caption(friend) == caption(tab) and sample(friend) == sample(tab)
   expect caption(friend)[1] == "3 storeys, with 1 endless staircase and 2 endless waterfalls"
 }
+
+// What's drawn in the two reaches, the fall and the wheel of the lowest waterfall.
+fn currents(tab: BrowserTab) -> List<Text> {
+  [0, 1, 2, 3].map(
+    i => tab.attribute(css("#current-{i} + g > path:first-child"), "d") else panic("no current")
+  )
+}
+
+fn count_moving(tab: BrowserTab) -> Int {
+  before = currents(tab)
+  wait(1s)
+  after = currents(tab)
+  [0, 1, 2, 3].count(i => before[i] != after[i])
+}
+
+test "the water and the wheel move until they're rested, with the climbers if there are any" {
+  (height, movers) = each((1, "the water"), (2, "the climbers"))
+  tab = open_tab("/?height={height}&waterfalls=1&ornament=0")
+  tab.set_frame_rate(5)
+  expect count_moving(tab) == 4
+  tab.click("Rest {movers}")
+  expect count_moving(tab) == 0
+  tab.click("Send {movers} on")
+  expect count_moving(tab) == 4
+}
+
+test "the water is still on a device that asks for less motion" {
+  tab = open_blank_tab()
+  tab.set_reduced_motion(true)
+  tab.visit("/?height=1&waterfalls=1")
+  expect count_moving(tab) == 0 and tab.is_visible("Send the water on")
+}
+
+test "the tally counts the climbers' steps, and not the water's" {
+  tab = open_tab("/?height=2&waterfalls=1&ornament=0")
+  design = Design { seed: "restless pilgrims", height: 2, paradoxes: 2, waterfalls: 1 }
+  circuit = Tower.grow(design).storeys[0].circuit
+  tab.set_frame_rate(5)
+  wait(Duration.from_ms(circuit.tiles.size * 100_000 / 55))
+  climbers = tab.count(css(".climber"))
+  steps = tab.texts(css(".tally b"))[0].to_int() else panic("not a count")
+  expect 0 <= climbers * circuit.steps_up() - steps <= climbers
+}

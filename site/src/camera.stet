@@ -19,6 +19,32 @@ pub fn Rect.meets(self, other: Rect) -> Bool {
   @left < other.right and other.left < @right and @top < other.bottom and other.top < @bottom
 }
 
+// This meets nothing, and adds nothing to what it's joined with.
+pub const nowhere = Rect {
+  left: F64.infinity(),
+  top: F64.infinity(),
+  right: -F64.infinity(),
+  bottom: -F64.infinity(),
+}
+
+pub fn Rect.around(spot: Spot, margin: F64) -> Rect {
+  Rect {
+    left: spot.x - margin,
+    top: spot.y - margin,
+    right: spot.x + margin,
+    bottom: spot.y + margin,
+  }
+}
+
+pub fn Rect.joined(self, other: Rect) -> Rect {
+  Rect {
+    left: min(@left, other.left),
+    top: min(@top, other.top),
+    right: max(@right, other.right),
+    bottom: max(@bottom, other.bottom),
+  }
+}
+
 // At this tilt, in degrees, and with no turn, the eye is in the direction (1, 1, 1).
 pub const isometric_tilt = (1.0 / 3.0).sqrt().asin().to_degrees()
 
@@ -91,14 +117,7 @@ pub fn Camera.fitted(self, points: [Vec], frame: Rect) -> Camera {
 }
 
 fn bounds(spots: [Spot]) -> Rect {
-  far = F64.infinity()
-  var rect = Rect { left: far, top: far, right: -far, bottom: -far }
-  for spot in spots {
-    rect.left = min(rect.left, spot.x)
-    rect.top = min(rect.top, spot.y)
-    rect.right = max(rect.right, spot.x)
-    rect.bottom = max(rect.bottom, spot.y)
-  }
-
+  var rect = nowhere
+  for spot in spots { rect = rect.joined(Rect.around(spot, 0.0)) }
   rect
 }

@@ -1,10 +1,10 @@
 // Turns solids into the marks of an engraving, in the order that they have to be printed.
-import ./camera { Camera, Vec }
+import ./camera { Camera, Rect, Vec, nowhere }
 import ./depth { Column, Quarter, back_to_front }
 import ./shapes { Face, Flat, Pen, Shape, Solid, Turning, wire }
 
-// `path` is the data of an SVG path.
-pub data Mark { path: Text, pen: Pen }
+// `path` is the data of an SVG path. A solid's marks have `bounds`, which allow for their strokes.
+pub data Mark { path: Text, pen: Pen, bounds: Rect = nowhere }
 
 pub fn quarter_of(camera: Camera) -> Quarter {
   Quarter { is_east: camera.eye_x >= 0.0, is_south: camera.eye_y >= 0.0 }
@@ -53,18 +53,20 @@ fn shading(normal: Vec, camera: Camera) -> Pen {
 }
 
 fn trace_faces(faces: [Face], pen: Pen, camera: Camera) -> Mark {
-  var path = ""
+  var path = "", bounds = nowhere
   for face in faces {
     if not camera.faces(face.normal) { continue }
     for i, corner in face.corners {
       path.add(if i == 0 { "M" } else { "L" })
-      path.add(camera.project(corner).text())
+      spot = camera.project(corner)
+      path.add(spot.text())
+      bounds = bounds.joined(Rect.around(spot, 0.5))
     }
 
     if pen.is_filled { path.add("Z") }
   }
 
-  Mark { path, pen }
+  Mark { path, pen, bounds }
 }
 
 // A round thing is its outline, some ribs, and a patch of shade down its right side.

@@ -28,11 +28,12 @@ fn values_of(property: Str, class: Str) -> List<Text> {
   values
 }
 
-test "in a climber's mask, whatever is in front is black, which hides" {
+test "in a mask, whatever is in front is black, which hides" {
   expect values_of("fill", "solid-cover") == ["black"]
   expect values_of("stroke", "solid-cover") == ["black"]
   expect values_of("stroke", "thin-cover") == ["black"]
   expect values_of("fill", "thin-cover").is_empty()
+  expect values_of("fill", "uncovered") == ["white"]
 }
 
 fn is_paint(fill: Str) -> Bool {

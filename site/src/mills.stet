@@ -13,7 +13,9 @@ pub const brow = 0.56
 pub const fall_half_width = 0.52
 pub const wheel_radius = 1.64
 pub const wheel_half_width = bank
-pub const inner_radius = 1.24
+const inner_radius = 1.28
+const paddle_half_width = 0.46
+const paddle_count = 16
 pub const axle: Flat = (lip - wheel_radius, wheel_radius + 0.12)
 
 // How far the water has dropped by the time that it has curled over the lip.
@@ -35,7 +37,7 @@ pub fn model(foot: Tile) -> List<Solid> {
   front = frame.solid(wheel_slice(frame, false) + spout(over, lip))
 
   // These two stand side by side, and are painted in order of nearness if their bottoms are equal.
-  fall = frame.solid(falling_water(frame, F64(foot.fall) + water_level) + foam(foot))
+  fall = frame.solid(falling_water(frame, F64(foot.fall) + water_level) + foam(frame))
   [rear, Solid { ..front, bottom: fall.bottom }, fall]
 }
 
@@ -70,19 +72,24 @@ fn sheet(frame: Frame, profile: [Flat]) -> List<Face> {
 }
 
 fn across(frame: Frame, outline: [Flat], half_width: F64) -> List<Face> {
-  sweep(
-    outline,
-    (point, is_far) => frame.point(point.0, if is_far { half_width } else { -half_width }, point.1),
-  )
+  between(frame, outline, -half_width, half_width)
 }
 
-// Three billows, where the water lands.
-fn foam(foot: Tile) -> List<Shape> {
-  billows = [(-0.3, 0.3), (0.0, 0.5), (0.3, 0.3)].flat_map(
-    ((middle, height)) => arc(0.2, 0.0, height).map(((right, up)) => (middle + right, up))
-  )
+fn between(frame: Frame, outline: [Flat], from: F64, to: F64) -> List<Face> {
+  sweep(outline, (point, is_far) => frame.point(point.0, if is_far { to } else { from }, point.1))
+}
 
-  [:cutout(on_fall(foot, 0.0), billows, :foam)]
+// Billows heap up where the water lands. Each is how far ahead, aside and up, and how large.
+const billows: List<(F64, F64, F64, F64)> = [
+  (0.4, -0.3, 0.3, 0.22), (0.4, 0.26, 0.36, 0.2), (0.2, -0.56, 0.02, 0.2), (0.2, 0.56, 0.02, 0.2),
+  (0.5, -0.5, 0.02, 0.26), (0.5, 0.5, 0.02, 0.26), (0.6, -0.16, 0.02, 0.28), (0.6, 0.2, 0.02, 0.22),
+]
+
+fn foam(frame: Frame) -> List<Shape> {
+  billows.map(((ahead, aside, up, radius)) => {
+    outline = arc(radius, radius, radius, segments: 6) + arc(-radius, radius, -radius, segments: 6)
+    Shape.cutout(frame.point(ahead, aside, up), outline, :foam)
+  })
 }
 
 // A point on the wheel. The angle is in radians, upward from the side that meets the fall.
@@ -94,19 +101,44 @@ pub fn on_wheel(radius: F64, angle: F64) -> Flat {
 fn circle_slice(radius: F64, is_rear: Bool) -> List<Flat> {
   cut = ((-1.0 - axle.0) / radius).acos()
   (from, to) = if is_rear { (cut, 360.0.to_radians() - cut) } else { (-cut, cut) }
-  segments = 12
+  segments = 16
   List.filled_by(segments + 1, i => on_wheel(radius, from + (to - from) * F64(i) / F64(segments)))
 }
 
 fn wheel_slice(frame: Frame, is_rear: Bool) -> List<Shape> {
   (outer, inner) = (circle_slice(wheel_radius, is_rear), circle_slice(inner_radius, is_rear))
   hands = [-wheel_half_width, wheel_half_width]
+  rims = hands.flat_map(aside => between(frame, outer, aside, aside.sign() * paddle_half_width))
   [
-    :drawn(across(frame, outer, wheel_half_width), :recess),
-    :drawn(hands.map(aside => frame.flank(aside, outer)), :timber),
+    :drawn(across(frame, outer, paddle_half_width), :recess),
+    :drawn(rims + hands.map(aside => frame.flank(aside, outer)), :timber),
     :drawn(hands.map(aside => frame.flank(aside, inner)), :recess),
+    :drawn(rims.map(face => Face { ..face, corners: face.corners[..2] }), :line),
     :drawn(hands.map(aside => frame.flank(aside, outer)), :line),
   ]
+}
+
+// What's seen to move on the drum, once it has turned through some angle.
+pub fn spokes_and_paddles(foot: Tile, turned: F64) -> List<Shape> {
+  frame = frame_at(foot)
+  var boards = List<Face>(), joints = List<Face>()
+  for i in 0..paddle_count {
+    angle = turned + (360.0 * F64(i) / F64(paddle_count)).to_radians()
+    edge = [angle - 0.05, angle + 0.05].map(side => on_wheel(wheel_radius, side))
+    boards.append(across(frame, edge, paddle_half_width))
+    spoke = [(0.2, -0.45), (inner_radius, -0.06), (inner_radius, 0.06), (0.2, 0.45)].map(
+      ((radius, spread)) => on_wheel(radius, angle + spread)
+    )
+    for aside in [-wheel_half_width, wheel_half_width] {
+      if i % 2 == 0 { boards.push(frame.flank(aside, spoke)) }
+      joints.push(frame.flank(aside, [
+        on_wheel(inner_radius, angle),
+        on_wheel(wheel_radius, angle),
+      ]))
+    }
+  }
+
+  [:drawn(boards, :timber), :drawn(joints, :hairline)]
 }
 
 // A strut on each side of the wheel holds its axle out from the basin's wall. It's seen from the

@@ -9,6 +9,7 @@ import ./names
 import ./scene { Scene }
 import ./scenery { backdrop }
 import ./tower { Tower }
+import ./waters { Waters }
 
 pub const width = 720
 pub const height = 960
@@ -42,6 +43,7 @@ pub view Plate(
     <g class="tower"><Marks marks={@picture.marks}/></g>
   </svg>
   <svg id="overlay" class="engraving overlay" viewBox="0 0 {width} {height}" aria-hidden="true">
+    <Waters tower={tower} picture={@picture}/>
     <Figures tower={tower} picture={@picture}/>
     <Annotations tower={tower} camera={@picture.camera} pointers={pointers}/>
     if turn != 0.0 {

@@ -3,6 +3,7 @@ import ./annotations { phantom }
 import ./camera { Vec }
 import ./carvings
 import ./climbers
+import ./currents { currents_of }
 import ./design { OrnamentKind }
 import ./engraver { engrave }
 import ./helpers { expect_paths, outlines, printed, spot_of }
@@ -249,5 +250,27 @@ test "the red lines and outlines fall on the joints and the ornaments that they 
     shapes = carvings.model(ornament).flat_map(solid => solid.shapes)
     strokes = engrave(shapes, camera, finish: :sketch).map(mark => mark.path).join("")
     if not strokes.is_empty() { expect phantom(ornament, camera) == strokes }
+  }
+}
+
+test "each current is printed under the climbers, through its own mask, from any side"
+    with test_tabs {
+  turn = each(0, 130)
+  tab = open_blank_tab()
+  tab.set_reduced_motion(true)
+  tab.visit("/?seed=ada&paradoxes=2&waterfalls=2&ornament=10")
+  tab.type("Walk round", "{turn}")
+  wait(1s)
+  tower = Tower.grow(Design { seed: "ada", height: 3, paradoxes: 2, waterfalls: 2, abundance: 10 })
+  picture = Scene.of(tower).picture(Camera(F64(turn)), tower_frame)
+  expect tab.count(css(".current")) == 8 and tab.count(css(".climber")) > 0
+  expect tab.count(css("[id^='cover-'] ~ .current")) == 0
+  for i, current in currents_of(tower.storeys) {
+    marks = engrave(current.shapes(0.0), picture.camera)
+    expect_paths(tab, "#overlay > g[mask='url(#current-{i})']", marks.map(printed))
+    expect_paths(tab, "mask#current-{i}", current.patches(picture).map(patch => {
+      cover = if patch.mark.pen.is_filled { "solid-cover" } else { "thin-cover" }
+      "path[class='{if patch.is_surface { "uncovered" } else { cover }}'][d='{patch.mark.path}']"
+    }))
   }
 }

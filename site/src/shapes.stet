@@ -26,6 +26,8 @@ pub table Pen | is_filled: Bool {
   line        | false
   hairline    | false
   faint_line  | false
+  ripple      | false
+  glint       | false
 }
 
 // A flat outline, which is only drawn while its normal is turned toward the viewer.

@@ -5,6 +5,7 @@ import ./plate { Marks }
 import ./scene { Scene }
 import ./structure { false_joints }
 import ./tower { Tower }
+import ./waters { StillWheels }
 
 const width = 360
 const height = 400
@@ -26,6 +27,7 @@ pub view SideView(tower: Tower) {
     >
       <rect class="paper" width={width} height={height}/>
       <Marks marks={@picture.marks}/>
+      <StillWheels tower={tower} picture={@picture}/>
       <Gaps tower={tower} camera={@picture.camera} radius={3.0}/>
     </svg>
     <figcaption>

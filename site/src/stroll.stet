@@ -1,4 +1,4 @@
-// The clock that the climbers keep to.
+// The clock that the climbers, the water and the wheels keep to.
 
 const tiles_per_second = 0.55
 
