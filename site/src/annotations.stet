@@ -66,7 +66,7 @@ view Tracing(circuit: Circuit, camera: Camera) {
 
 view Count(at: Spot, steps: Int) {
   <g class="count" transform="translate({at.text()})">
-    <circle cy="-19" r="11"/>
+    <circle cy="-19" r={if steps.abs() < 10 { 11 } else { 14 }}/>
     <text y="-14.5">
       if steps > 0 { "+{steps}" } else { "−{-steps}" }
     </text>

@@ -536,6 +536,15 @@ test "a lone waterfall is explained, has no climbers, and can be traced" {
   expect not thread_is_closed(tab) and tab.count(css(".print .gap")) == 1
 }
 
+test "giving away a waterfall's trick swings its gap clear of its channel, whichever way it runs" {
+  (seed, degrees) = each(("a", "-60"), ("ada", "60"))
+  tab = open_tab("/?seed={seed}&height=1&waterfalls=1&ornament=0")
+  tab.set_frame_rate(2)
+  tab.click("Give away the trick")
+  wait(3s)
+  expect tab.value("Walk round") == degrees and tab.count(css(".print .gap")) == 1
+}
+
 test "one waterfall takes the first tower's top storey" {
   tab = open_tab("/?waterfalls=1")
   expect caption(tab)[1] == "3 storeys, with 2 endless staircases and 1 endless waterfall"

@@ -65,7 +65,11 @@ view Print(design: Design, tower: Tower, pointers: Pointers) {
 // Turning this way swings the highest joint's cut end out into the open, and not over its own
 // route.
 fn revealing_turn(tower: Tower) -> F64 {
-  if false_joints(tower.storeys).last()?.exit.heading == :north { -60.0 } else { 60.0 }
+  if false_joints(tower.storeys).last()?.exit.heading is some(:north | :south) {
+    -60.0
+  } else {
+    60.0
+  }
 }
 
 view TurnControls(tower: Tower) {
