@@ -62,6 +62,7 @@
 
 .miniature { --ink: #4d3f31; stroke-width: 0.45 }
 .miniature .shaded { fill: var(--deep-wash) }
+.miniature .cascade { fill: var(--water); stroke: var(--water) }
 
 .engraving text {
   fill: var(--ink);

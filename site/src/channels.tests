@@ -1,6 +1,6 @@
 import ./camera { Camera }
 import ./engraver { engrave, painting_order }
-import ./helpers { encloses, lone_waterfall, outlines }
+import ./helpers { lone_waterfall, paints }
 import ./routes { Breadth }
 
 fn water_of(solid: Solid) -> List<Face> {
@@ -41,9 +41,7 @@ test "from the front, water is seen on both sides of every edge between two tile
     for ahead in [back, -0.01, 0.01, 0.5] {
       for aside in [-0.3, 0.0, 0.3] {
         spot = camera.project(edge.point(ahead, aside, water_level))
-        seen = marks.last_where(
-          mark => mark.pen.is_filled and outlines(mark.path).any(outline => encloses(outline, spot))
-        )
+        seen = marks.last_where(mark => paints(mark, spot))
         expect seen?.pen == :water
       }
     }

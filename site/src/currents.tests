@@ -1,7 +1,7 @@
-import ./camera { Camera, Spot }
+import ./camera { Camera }
 import ./circuit { Circuit }
 import ./design { Design }
-import ./helpers { distance_to, encloses, lone_waterfall, outlines, sheets_of, vast_frame }
+import ./helpers { distance_to, encloses, lone_waterfall, outlines, paints, sheets_of, vast_frame }
 import ./routes { Breadth }
 import ./scene { Scene }
 import ./tower { Tower }
@@ -153,21 +153,19 @@ test "a current is masked just where a ray to the eye meets something" {
 
 test "ornaments are in a current's mask, if they're in front of it" {
   tower = Tower.grow(Design { seed: "ada", height: 3, paradoxes: 3, waterfalls: 3, abundance: 10 })
-  picture = Scene.of(tower).picture(Camera(each(100.0, -140.0)), vast_frame)
   var covered = 0
-  for current in currents_of(tower.storeys) {
-    patches = current.patches(picture)
-    for point in points_on(current, picture.camera) {
-      spot = picture.camera.project(point)
-      seen = picture.marks.last_where(mark => paints(mark, spot)) else panic("nothing is there")
-      expect patches.last_where(patch => paints(patch.mark, spot))?.mark == seen
-      if seen.pen is :red | :green | :leaf | :gold { covered += 1 }
+  for turn in [0.0, 100.0, -140.0] {
+    picture = Scene.of(tower).picture(Camera(turn), vast_frame)
+    for current in currents_of(tower.storeys) {
+      patches = current.patches(picture)
+      for point in points_on(current, picture.camera) {
+        spot = picture.camera.project(point)
+        seen = picture.marks.last_where(mark => paints(mark, spot)) else panic("nothing is there")
+        expect patches.last_where(patch => paints(patch.mark, spot))?.mark == seen
+        if seen.pen is :red | :green | :leaf | :gold { covered += 1 }
+      }
     }
   }
 
   expect covered > 0
-}
-
-fn paints(mark: Mark, spot: Spot) -> Bool {
-  mark.pen.is_filled and outlines(mark.path).any(outline => encloses(outline, spot))
 }

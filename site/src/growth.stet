@@ -8,7 +8,7 @@ import ./design { Design }
 import ./grid { Point }
 import ./routes { Bay, Breadth, bay_length, landings }
 import ./sight { Block }
-import ./structure { Foot, Storey, Support, arch_depth, false_joints, mill_blocks, mills_of }
+import ./structure { Foot, Storey, Support, arch_depth, falls_of, false_joints, hides_any_fall }
 import ./unhidden { can_be_added, joints_are_in_view }
 
 const ground_floor_height = 8
@@ -104,7 +104,7 @@ data Site {
   storeys: [Storey],
   decks: Map<(Int, Int), Int>,
   joints: List<FalseJoint>,
-  mills: List<Block>,
+  falls: List<Tile>,
   height: Int,
 }
 
@@ -119,7 +119,7 @@ fn Site.above(storeys: [Storey]) -> Site {
     none => ground_floor_height
   }
 
-  Site { storeys, decks, joints: false_joints(storeys), mills: mills_of(storeys), height }
+  Site { storeys, decks, joints: false_joints(storeys), falls: falls_of(storeys), height }
 }
 
 fn Site.deck_under(self, at: Point) -> Int? { @decks.get((at.x, at.y)) }
@@ -188,12 +188,12 @@ fn fit(tiles: [Tile], site: Site) -> Storey? {
 
   if not has_room(tiles, site) { return none }
   circuit = try Circuit.close(tiles)
-  mills = site.mills + mill_blocks(circuit)
-  supports = landings(tiles).map(landing => support_for(landing, site, mills))
+  falls = site.falls + circuit.falls()
+  supports = landings(tiles).map(landing => support_for(landing, site, falls))
   if supports.count(support => support.foot != :corbel) < least_piers { return none }
 
   storey = Storey { circuit, supports }
-  if not is_held_up(storey) or not storey.keeps_mills_in_view(site.storeys) { return none }
+  if not is_held_up(storey) or not storey.keeps_falls_in_view(site.storeys) { return none }
   if storey.keeps_joints_in_view(site.storeys) { storey } else { none }
 }
 
@@ -215,14 +215,14 @@ fn has_room(tiles: [Tile], site: Site) -> Bool {
   true
 }
 
-// A landing gets a pier, unless that would hide a joint or a mill, or clutter the picture. Above
+// A landing gets a pier, unless that would hide a joint or a fall, or clutter the picture. Above
 // the ground floor, only corners get one, and a long one has to keep out of the way of the storey
 // below.
-fn support_for(landing: Tile, site: Site, mills: [Block]) -> Support {
+fn support_for(landing: Tile, site: Site, falls: [Tile]) -> Support {
   foot: Foot = if site.deck_under(landing.at) is some(z) { :landing(z) } else { :ground }
   pier = Support { landing: landing.at, foot }
   block = pier.block()
-  if block.covers_any(mills) { return Support { ..pier, foot: :corbel } }
+  if hides_any_fall(block, falls) { return Support { ..pier, foot: :corbel } }
   below = site.storeys.last() else return pier
 
   is_unwanted = landing.enters == landing.leaves

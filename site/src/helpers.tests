@@ -31,6 +31,11 @@ pub fn outlines(path: Str) -> List<List<Spot>> {
   parts.map(part => part.split('L').list().map(spot_from))
 }
 
+// Whether a mark's fill covers a spot.
+pub fn paints(mark: Mark, spot: Spot) -> Bool {
+  mark.pen.is_filled and outlines(mark.path).any(outline => encloses(outline, spot))
+}
+
 fn spot_from(text: Str) -> Spot {
   (x, some(y)) = text.cut(' ') else panic("a spot has two numbers")
   Spot { x: x.to_float() else panic("x is a number"), y: y.to_float() else panic("y is a number") }

@@ -5,7 +5,7 @@ import ./design { Design, OrnamentKind, most_abundance }
 import ./grid { Heading, Point }
 import ./routes { is_landing }
 import ./sight { Block }
-import ./structure { Storey, arch_depth, block_of, corbel_depth, mills_of }
+import ./structure { Storey, arch_depth, block_of, corbel_depth, falls_of, hides_mill }
 import ./terrace { Terrace }
 
 // `bottom` and `top` are the room that it needs, measured from where it's fixed.
@@ -35,17 +35,18 @@ pub fn Ornament.block(self) -> Block {
 data Niche { ornament: Ornament, appeal: F64, host: Block? = none }
 
 // Every niche is decided on whatever the dials say. So turning one kind off leaves the others
-// where they were, and more abundance only ever adds. No niche is used that's in front of a mill.
+// where they were, and more abundance only ever adds. No niche is used that's in front of a fall or
+// its wheel.
 pub fn wishes(design: Design, storeys: [Storey]) -> List<Ornament> {
   var rng = design.rng(:ornaments), wished = List<Ornament>()
   var taken = storeys.flat_map(storey => storey.blocks())
-  mills = mills_of(storeys)
+  falls = falls_of(storeys)
   generosity = F64(design.abundance) / F64(most_abundance)
   for niche in niches(edit rng, storeys) {
     block = niche.ornament.block()
     luck = rng.float() * F64(1 + obstruction(block, storeys)) / niche.appeal
     if luck >= 1.0 or taken.any(other => other != niche.host and other.overlaps(block)) { continue }
-    if block.covers_any(mills) { continue }
+    if falls.any(foot => hides_mill(block, foot)) { continue }
     taken.push(block)
     if luck < generosity and design.ornaments.has(niche.ornament.form.kind) {
       wished.push(niche.ornament)

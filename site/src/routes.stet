@@ -35,7 +35,7 @@ table plans(is_false: Bool, breadth: Breadth) -> Str {
 // The bay before the fall leads toward the viewer, so that the lip can be seen. So does the last,
 // and the landing that it meets then covers its cut end just as a real neighbor would.
 table waterfall_plans(breadth: Breadth) -> Str {
-  :small    => "wwnne/s e/nnwws wwnwne/es e/nnwnwws wwnwnne/s e/nwnnwws"
+  :small    => "wwnne/s e/nnwws wwnwne/es e/nnwnwws wwnwnne/s e/nwnnwws e/nnwnwss e/enwnwws"
   :middling => "wwnne/s e/nnwws wwnwne/es e/nnwnwss e/enwnwws"
   :grand    => "wwwnne/es wwnnne/ss wwwnene/s e/nenwwws e/nnnwsws se/nnnwws ee/nnwwws"
 }

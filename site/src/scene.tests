@@ -3,7 +3,7 @@ import ./camera { Spot }
 import ./design { Design, OrnamentKind }
 import ./growth { grow_storeys }
 import ./grid { Heading, Point }
-import ./helpers { Sheet, distance_to, encloses, outlines, sheets_of, vast_frame }
+import ./helpers { Sheet, distance_to, encloses, outlines, paints, sheets_of, vast_frame }
 import ./ornaments { Form, Ornament }
 import ./shapes { Frame, Pen, Shape }
 import ./sight { Block }
@@ -183,9 +183,7 @@ fn ink_seen_at(picture: Picture, point: Vec) -> Pen? {
   marks = picture.layers
     .filter(layer => layer.column == column)
     .flat_map(layer => picture.marks[layer.first_mark..layer.end_mark].list())
-  marks.last_where(
-    mark => mark.pen.is_filled and outlines(mark.path).any(outline => encloses(outline, spot))
-  )?.pen
+  marks.last_where(mark => paints(mark, spot))?.pen
 }
 
 test "from the front, the water at a joint, the lip, the fall and the wheel can all be seen" (

@@ -2,7 +2,8 @@ import test_tabs { css, open_tab }
 import ./camera { Spot }
 import ./design { Design }
 import ./engraver { Mark }
-import ./helpers { expect_paths, outlines, printed, spot_of }
+import ./helpers { expect_paths, outlines, paints, printed, spot_of }
+import ./mills
 import ./scene { Picture }
 
 fn picture_of(design: Design) -> Picture {
@@ -57,4 +58,21 @@ test "no tower runs off the side view's paper" (design: Design) {
   for outline in picture_of(design).marks.flat_map(mark => outlines(mark.path)) {
     expect outline.all(spot => 0.0 < spot.x < F64(width) and 0.0 < spot.y < F64(height))
   }
+}
+
+test "the side view shows every fall, from over its wheel to under its lip" (design: Design) {
+  picture = picture_of(design)
+  for foot in Tower.grow(design).endless_waterfalls().flat_map(circuit => circuit.falls()) {
+    for up in 4..foot.fall {
+      spot = picture.camera.project(mills.on_fall(foot, F64(up) - 0.1))
+      seen = picture.marks.last_where(mark => paints(mark, spot))
+      expect seen?.pen == :cascade
+    }
+  }
+}
+
+test "a wheel has its spokes in the side view, under the red lines" with test_tabs {
+  tab = open_tab("/?seed=ada&waterfalls=2")
+  expect tab.count(css(".side-view mask + g > .timber")) == 2
+  expect tab.count(css(".side-view .gap ~ mask")) == 0
 }

@@ -34,8 +34,6 @@ pub fn Block.covers(self, other: Block) -> Bool {
   max(first, 0) < last
 }
 
-pub fn Block.covers_any(self, others: [Block]) -> Bool { others.any(other => @covers(other)) }
-
 // The space that has to stay in view at a false joint. It's at the farther of the two ends, and
 // takes in half a tile each way, the masonry under the seam, and someone who's crossing it.
 pub fn window(joint: FalseJoint) -> Block {

@@ -42,7 +42,7 @@ pub fn fall_block(foot: Tile) -> Block { Block.around(foot.at, 0, foot.fall) }
 // The room for the rest of the wheel and its struts, under the end of the channel.
 pub fn wheel_block(foot: Tile) -> Block { Block.around(foot.at.moved(foot.enters, -2), -1, 4) }
 
-// The room for a route's fall and its wheel, which are to stay in view. A staircase has none.
+// The room for a route's fall and its wheel, if it has them.
 pub fn mill_blocks(circuit: Circuit) -> List<Block> {
   circuit.falls().map(fall_block) + circuit.falls().map(wheel_block)
 }
@@ -89,16 +89,42 @@ pub fn Storey.keeps_joints_in_view(self, others: [Storey]) -> Bool {
   not @hides_own(joint) and not others.any(other => other.hides_any([joint]))
 }
 
-pub fn mills_of(storeys: [Storey]) -> List<Block> {
-  storeys.flat_map(storey => mill_blocks(storey.circuit))
+pub fn falls_of(storeys: [Storey]) -> List<Tile> {
+  storeys.flat_map(storey => storey.circuit.falls())
 }
 
-// Whether this storey can join the others with nothing in front of a fall or a wheel, or in its
-// way. Its own channel is kept clear of them by its plan.
-pub fn Storey.keeps_mills_in_view(self, others: [Storey]) -> Bool {
-  (own, theirs) = (mill_blocks(@circuit), mills_of(others))
-  if not theirs.is_empty() and @blocks().any(block => block.covers_any(theirs)) { return false }
+// Whether a block is in front of a fall or its wheel in the engraving, or is in their way.
+pub fn hides_mill(block: Block, foot: Tile) -> Bool {
+  block.covers(fall_block(foot)) or block.covers(wheel_block(foot))
+}
+
+// The side view looks along a diagonal of the grid, from the southwest, and its lines of sight rise
+// by 0.3 for each unit south. This asks about all of the fall that's above the basin's headroom.
+fn hides_fall_from_the_side(block: Block, foot: Tile) -> Bool {
+  (east, south) = (block.x - foot.at.x, block.y - foot.at.y)
+  (bottom, top) = (block.bottom - foot.at.z, block.top - foot.at.z)
+  (east + south is 0 | 2)
+    and south > 0
+    and 10 * top > 10 * headroom + 3 * (south - 2)
+    and 10 * bottom < 10 * foot.fall + 3 * (south + 1)
+}
+
+pub fn hides_any_fall(block: Block, falls: [Tile]) -> Bool {
+  falls.any(foot => hides_mill(block, foot) or hides_fall_from_the_side(block, foot))
+}
+
+// Whether this storey can join the others with every fall and wheel in view, its own and theirs.
+// From the front, its own channel is kept clear by its plan.
+pub fn Storey.keeps_falls_in_view(self, others: [Storey]) -> Bool {
+  (own, theirs) = (@circuit.falls(), falls_of(others))
+  if not theirs.is_empty() and @blocks().any(block => hides_any_fall(block, theirs)) {
+    return false
+  }
+
   if own.is_empty() { return true }
   rest = others.flat_map(other => other.blocks()) + @supports.map(support => support.block())
-  not rest.any(block => block.covers_any(own))
+  not rest.any(block => hides_any_fall(block, own))
+    and not own.any(
+      foot => @circuit.tiles.any(tile => hides_fall_from_the_side(block_of(tile), foot))
+    )
 }
