@@ -188,6 +188,7 @@ fn fit(tiles: [Tile], site: Site) -> Storey? {
 
   if not has_room(tiles, site) { return none }
   circuit = try Circuit.close(tiles)
+  if circuit.is_waterfall() and shares_a_red_line(circuit, site) { return none }
   falls = site.falls + circuit.falls()
   supports = landings(tiles).map(landing => support_for(landing, site, falls))
   if supports.count(support => support.foot != :corbel) < least_piers { return none }
@@ -195,6 +196,17 @@ fn fit(tiles: [Tile], site: Site) -> Storey? {
   storey = Storey { circuit, supports }
   if not is_held_up(storey) or not storey.keeps_falls_in_view(site.storeys) { return none }
   if storey.keeps_joints_in_view(site.storeys) { storey } else { none }
+}
+
+// A waterfall's joint may be at its front or its back, and so level with another storey's. Their
+// lines in the side view would then run together. This measures how high they are there.
+fn shares_a_red_line(circuit: Circuit, site: Site) -> Bool {
+  own = circuit.tiles[0].entry().at
+  site.joints.any(joint => {
+    other = joint.entry.at
+    across = (own.x - own.y) - (other.x - other.y)
+    (20 * (height_on_paper(own) - height_on_paper(other)) + 3 * across).abs() < 60
+  })
 }
 
 // A waterfall's channel is in two pieces, above and below the fall, and each needs a pier.

@@ -1,5 +1,5 @@
 import test_tabs { css, open_tab }
-import ./camera { Spot }
+import ./camera { Spot, Vec }
 import ./design { Design }
 import ./engraver { Mark }
 import ./helpers { expect_paths, outlines, paints, printed, spot_of }
@@ -75,4 +75,17 @@ test "a wheel has its spokes in the side view, under the red lines" with test_ta
   tab = open_tab("/?seed=ada&waterfalls=2")
   expect tab.count(css(".side-view mask + g > .timber")) == 2
   expect tab.count(css(".side-view .gap ~ mask")) == 0
+}
+
+test "a waterfall's red line is apart from all the others" (design: Design) {
+  (camera, storeys) = (from_the_side, Tower.grow(design).storeys)
+  for floor, storey in storeys {
+    if not storey.circuit.is_waterfall() { continue }
+    own = storey.circuit.false_joint() else panic("a waterfall is false")
+    (a, b) = (camera.project(Vec.of(own.exit.at)), camera.project(Vec.of(own.entry.at)))
+    for other in false_joints(storeys[..floor]) {
+      spot = camera.project(Vec.of(other.entry.at))
+      expect (a.y + (spot.x - a.x) * (b.y - a.y) / (b.x - a.x) - spot.y).abs() > 2.0
+    }
+  }
 }
