@@ -33,10 +33,14 @@ pub fn grow_storeys(design: Design) -> List<Storey> {
     climbs_forever(storey) or flows_forever(storey) or could_be_built(storey)
   }
 
+  claim waterfalls_are_highest(result)
   claim joints_are_in_view(result)
 
   var rng = design.rng(:walls), storeys = List<Storey>()
-  for floor, kind in kinds_of(which_are_false(edit rng, design), design) {
+  kinds = kinds_of(which_are_false(edit rng, design), design)
+  for floor, kind in kinds {
+    invariant storeys.size == floor and every i in 0..floor { is_as_asked(storeys[i], kinds[i]) }
+
     storey = grow_storey(edit rng, Site.above(storeys), kind, breadth_at(floor, design.height))
     storeys.push(storey)
   }
@@ -51,6 +55,14 @@ pub spec fn flows_forever(storey: Storey) -> Bool { falls_forever(storey.circuit
 // Circuit.false_joint claims that such a route has none.
 pub spec fn could_be_built(storey: Storey) -> Bool { flights(storey, :up) == descent(storey) }
 
+pub spec fn waterfalls_are_highest(storeys: [Storey]) -> Bool {
+  every upper in 0..storeys.size {
+    every lower in 0..upper {
+      not (flows_forever(storeys[lower]) and climbs_forever(storeys[upper]))
+    }
+  }
+}
+
 spec fn descent(storey: Storey) -> Int {
   flights(storey, :down) + storey.circuit.tiles.sum(tile => tile.fall)
 }
@@ -60,11 +72,9 @@ spec fn flights(storey: Storey, slope: Slope) -> Int {
 }
 
 spec fn is_as_asked(storey: Storey, kind: Kind) -> Bool {
-  match kind {
-    :honest => could_be_built(storey)
-    :staircase => climbs_forever(storey)
-    :waterfall => flows_forever(storey)
-  }
+  could_be_built(storey) == (kind == :honest)
+    and climbs_forever(storey) == (kind == :staircase)
+    and flows_forever(storey) == (kind == :waterfall)
 }
 
 // The top storey is the easiest to see, so it gets the first paradox.
@@ -80,8 +90,31 @@ fn which_are_false(edit rng: Rng, design: Design) -> List<Bool> {
 // The waterfalls take the highest of the false storeys, and draw nothing to do so. So the storeys
 // below them grow as they would have without them.
 fn kinds_of(are_false: [Bool], design: Design) -> List<Kind> {
+  proved require are_false.count(is_false => is_false) == design.paradoxes
+  claim result.size == are_false.size
+  claim result.count(kind => kind == :staircase) == design.paradoxes - design.waterfalls
+  claim result.count(kind => kind == :waterfall) == design.waterfalls
+  claim every upper in 0..result.size {
+    every lower in 0..upper {
+      not (result[lower] == :waterfall and result[upper] == :staircase)
+    }
+  }
+
   var kinds = List<Kind>(), staircases_left = design.paradoxes - design.waterfalls
-  for is_false in are_false {
+  for floor, is_false in are_false {
+    invariant kinds.size == floor and staircases_left >= 0
+    invariant kinds.count(kind => kind == :staircase) + staircases_left
+      == design.paradoxes - design.waterfalls
+    invariant kinds.count(kind => kind == :staircase) + kinds.count(kind => kind == :waterfall)
+      == are_false[..floor].count(is_so => is_so)
+    invariant staircases_left == 0 or every kind in kinds { kind != :waterfall }
+    invariant staircases_left == 0 or kinds.count(kind => kind == :waterfall) == 0
+    invariant every upper in 0..kinds.size {
+      every lower in 0..upper {
+        not (kinds[lower] == :waterfall and kinds[upper] == :staircase)
+      }
+    }
+
     if is_false and staircases_left > 0 {
       kinds.push(:staircase)
       staircases_left -= 1

@@ -3,7 +3,10 @@ import ./circuit { Circuit, FalseJoint, Tile, is_joint_of }
 import ./grid { Point }
 import ./routes { tiles_per_bay }
 import ./sight { Block }
-import ./unhidden { can_be_added, is_room_of_support, is_room_of_tile, rest_spares, spares }
+import ./unhidden {
+  can_be_added, is_room_of_fall, is_room_of_support, is_room_of_tile, is_room_of_wheel, mill_spares,
+  rest_spares, spares,
+}
 
 // An arch springs from this far below its landing.
 pub const arch_depth = 3
@@ -37,18 +40,36 @@ pub fn block_of(tile: Tile) -> Block {
 }
 
 // The room over the foot of a fall. It has the falling water, the lip, and the front of the wheel.
-pub fn fall_block(foot: Tile) -> Block { Block.around(foot.at, 0, foot.fall) }
+pub fn fall_block(foot: Tile) -> Block {
+  claim is_room_of_fall(result, foot)
+
+  Block.around(foot.at, 0, foot.fall)
+}
 
 // The room for the rest of the wheel and its struts, under the end of the channel.
-pub fn wheel_block(foot: Tile) -> Block { Block.around(foot.at.moved(foot.enters, -2), -1, 4) }
+pub fn wheel_block(foot: Tile) -> Block {
+  claim is_room_of_wheel(result, foot)
+
+  Block.around(foot.at.moved(foot.enters, -2), -1, 4)
+}
 
 // The room for a route's fall and its wheel, if it has them.
 pub fn mill_blocks(circuit: Circuit) -> List<Block> {
   circuit.falls().map(fall_block) + circuit.falls().map(wheel_block)
 }
 
-pub fn Storey.blocks(self) -> List<Block> {
-  @circuit.tiles.map(block_of) + @supports.map(support => support.block()) + mill_blocks(@circuit)
+fn Storey.masonry(self) -> List<Block> {
+  @circuit.tiles.map(block_of) + @supports.map(support => support.block())
+}
+
+pub fn Storey.blocks(self) -> List<Block> { @masonry() + mill_blocks(@circuit) }
+
+fn mill_hides(circuit: Circuit, joint: FalseJoint) -> Bool {
+  claim result or every tile in circuit.tiles { mill_spares(tile, joint) }
+
+  circuit.tiles.any(
+    tile => tile.fall > 0 and (fall_block(tile).hides(joint) or wheel_block(tile).hides(joint))
+  )
 }
 
 // The two spans and the landing that meet at a joint are a part of it, so they don't count.
@@ -60,8 +81,7 @@ fn Storey.hides_own(self, joint: FalseJoint) -> Bool {
     if block_of(tiles[i]).hides(joint) { return true }
   }
 
-  @supports.any(support => support.block().hides(joint))
-    or mill_blocks(@circuit).any(block => block.hides(joint))
+  @supports.any(support => support.block().hides(joint)) or mill_hides(@circuit, joint)
 }
 
 pub fn false_joints(storeys: [Storey]) -> List<FalseJoint> {
@@ -77,10 +97,11 @@ pub fn false_joints(storeys: [Storey]) -> List<FalseJoint> {
 fn Storey.hides_any(self, joints: [FalseJoint]) -> Bool {
   claim result or every joint in joints { spares(self, joint) }
 
-  @blocks().any(block => joints.any(joint => block.hides(joint)))
+  @masonry().any(block => joints.any(joint => block.hides(joint)))
+    or joints.any(joint => mill_hides(@circuit, joint))
 }
 
-// Whether this storey can join the others with no masonry in front of a joint, its own or theirs.
+// Whether this storey can join the others with nothing in front of a joint, its own or theirs.
 pub fn Storey.keeps_joints_in_view(self, others: [Storey]) -> Bool {
   claim if result { can_be_added(self, others) }
 

@@ -1,7 +1,9 @@
 // A finished tower, and what may be said about it.
 import ./circuit { Circuit, falls_forever }
 import ./design { Design }
-import ./growth { climbs_forever, could_be_built, flows_forever, grow_storeys }
+import ./growth {
+  climbs_forever, could_be_built, flows_forever, grow_storeys, waterfalls_are_highest,
+}
 import ./ornaments { Ornament, wishes }
 import ./sight { is_in_the_way }
 import ./structure { Storey }
@@ -18,7 +20,7 @@ pub type Tower {
       if storey.circuit.false_joint() is some(joint) { not is_in_the_way(ornament.block(), joint) }
     }
   }
-  // Nor does any masonry.
+  // Nor does any masonry, wheel or falling water.
   claim joints_are_in_view(@storeys)
 
 pub fn Tower.grow(design: Design) -> Tower {
@@ -28,6 +30,8 @@ pub fn Tower.grow(design: Design) -> Tower {
   claim every storey in result.storeys {
     climbs_forever(storey) or flows_forever(storey) or could_be_built(storey)
   }
+
+  claim waterfalls_are_highest(result.storeys)
 
   storeys = grow_storeys(design)
   Tower.adorned(storeys, wishes(design, storeys))
@@ -61,11 +65,18 @@ fn hides_a_joint(ornament: Ornament, storeys: [Storey]) -> Bool {
 // The routes that the page advertises as endless. Being Circuits, they're all closed.
 pub fn Tower.endless_staircases(self) -> List<Circuit> {
   claim every circuit in result { circuit.steps_up() > circuit.steps_down() }
-  claim result.size
-    == @storeys.count(storey => storey.circuit.steps_up() > storey.circuit.steps_down())
+  claim result.size == @storeys.count(climbs_forever)
   claim result == @storeys.filter(climbs_forever).map(storey => storey.circuit)
 
-  @storeys.filter(storey => storey.circuit.is_endless()).map(storey => storey.circuit)
+  var found = List<Circuit>()
+  for floor, storey in @storeys {
+    invariant found == @storeys[..floor].filter(climbs_forever).map(below => below.circuit)
+    invariant found.size == @storeys[..floor].count(climbs_forever)
+
+    if storey.circuit.is_endless() { found.push(storey.circuit) }
+  }
+
+  found
 }
 
 // The routes that the page advertises as waterfalls.

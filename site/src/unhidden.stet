@@ -1,4 +1,5 @@
-// The rule that no masonry hides a false joint. structure.stet has the checks that keep it.
+// The rule that no masonry, wheel or falling water hides a false joint. structure.stet has the
+// checks that keep it.
 //
 // Nothing here is run, and it calls none of those checks' code, so one slip can't change both.
 import ./circuit { FalseJoint, Tile, is_joint_of }
@@ -31,6 +32,7 @@ spec fn spares_joint_of(storey: Storey, other: Storey) -> Bool {
 pub spec fn spares(storey: Storey, joint: FalseJoint) -> Bool {
   opaque
   (every tile in storey.circuit.tiles { tile_spares(tile, joint) })
+    and (every tile in storey.circuit.tiles { mill_spares(tile, joint) })
     and every support in storey.supports { support_spares(support, joint) }
 }
 
@@ -39,12 +41,21 @@ pub spec fn rest_spares(storey: Storey, joint: FalseJoint) -> Bool {
   opaque
   tiles = storey.circuit.tiles
   (every i in 3..tiles.size - 2 { tile_spares(tiles[i], joint) })
+    and (every tile in tiles { mill_spares(tile, joint) })
     and every support in storey.supports { support_spares(support, joint) }
 }
 
 spec fn tile_spares(tile: Tile, joint: FalseJoint) -> Bool {
   every room: Block {
     if is_room_of_tile(room, tile) { not is_in_the_way(room, joint) }
+  }
+}
+
+pub spec fn mill_spares(tile: Tile, joint: FalseJoint) -> Bool {
+  tile.fall == 0 or every room: Block {
+    if is_room_of_fall(room, tile) or is_room_of_wheel(room, tile) {
+      not is_in_the_way(room, joint)
+    }
   }
 }
 
@@ -59,6 +70,19 @@ pub spec fn is_room_of_tile(room: Block, tile: Tile) -> Bool {
   (entered, left) = (tile.at.z, tile.at.z + tile.slope.rise)
   (room.x == tile.at.x and room.y == tile.at.y)
     and (room.bottom == min(entered, left) - 3 and room.top == max(entered, left) + 2)
+}
+
+// A fall has all of its tile's column, from its foot up to its lip.
+pub spec fn is_room_of_fall(room: Block, foot: Tile) -> Bool {
+  (room.x == foot.at.x and room.y == foot.at.y)
+    and (room.bottom == foot.at.z and room.top == foot.at.z + foot.fall)
+}
+
+// Its wheel reaches back into the column that the water comes from, from one unit below the foot to
+// four above.
+pub spec fn is_room_of_wheel(room: Block, foot: Tile) -> Bool {
+  (room.x == foot.at.x - 2 * foot.enters.dx and room.y == foot.at.y - 2 * foot.enters.dy)
+    and (room.bottom == foot.at.z - 1 and room.top == foot.at.z + 4)
 }
 
 // A support reaches from its foot up to the underside of its landing.
