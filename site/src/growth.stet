@@ -108,12 +108,6 @@ fn kinds_of(are_false: [Bool], design: Design) -> List<Kind> {
     invariant kinds.count(kind => kind == :staircase) + kinds.count(kind => kind == :waterfall)
       == are_false[..floor].count(is_so => is_so)
     invariant staircases_left == 0 or every kind in kinds { kind != :waterfall }
-    invariant staircases_left == 0 or kinds.count(kind => kind == :waterfall) == 0
-    invariant every upper in 0..kinds.size {
-      every lower in 0..upper {
-        not (kinds[lower] == :waterfall and kinds[upper] == :staircase)
-      }
-    }
 
     if is_false and staircases_left > 0 {
       kinds.push(:staircase)

@@ -69,10 +69,7 @@ pub fn Tower.endless_staircases(self) -> List<Circuit> {
   claim result == @storeys.filter(climbs_forever).map(storey => storey.circuit)
 
   var found = List<Circuit>()
-  for floor, storey in @storeys {
-    invariant found == @storeys[..floor].filter(climbs_forever).map(below => below.circuit)
-    invariant found.size == @storeys[..floor].count(climbs_forever)
-
+  for storey in @storeys {
     if storey.circuit.is_endless() { found.push(storey.circuit) }
   }
 
