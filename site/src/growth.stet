@@ -226,15 +226,14 @@ fn fit(tiles: [Tile], site: Site) -> Storey? {
 }
 
 // A waterfall's joint may be at its front or its back, and so level with another storey's. Their
-// lines in the side view would then run together. This measures how high they are there.
+// lines in the side view would then run together.
 fn shares_a_red_line(circuit: Circuit, site: Site) -> Bool {
-  own = circuit.tiles[0].entry().at
-  site.joints.any(joint => {
-    other = joint.entry.at
-    across = (own.x - own.y) - (other.x - other.y)
-    (20 * (height_on_paper(own) - height_on_paper(other)) + 3 * across).abs() < 60
-  })
+  own = red_line_height(circuit.tiles[0].entry().at)
+  site.joints.any(joint => (red_line_height(joint.entry.at) - own).abs() < 50)
 }
+
+// How high the line of sight through a point is in the side view, in twentieths of a unit.
+fn red_line_height(at: Point) -> Int { 20 * at.z - 7 * at.x - 13 * at.y }
 
 // A waterfall's channel is in two pieces, above and below the fall, and each needs a pier.
 fn is_held_up(storey: Storey) -> Bool {

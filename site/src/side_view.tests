@@ -77,7 +77,7 @@ test "a wheel has its spokes in the side view, under the red lines" with test_ta
   expect tab.count(css(".side-view .gap ~ mask")) == 0
 }
 
-test "a waterfall's red line is apart from all the others" (design: Design) {
+fn expect_red_lines_apart(design: Design) {
   (camera, storeys) = (from_the_side, Tower.grow(design).storeys)
   for floor, storey in storeys {
     if not storey.circuit.is_waterfall() { continue }
@@ -87,5 +87,15 @@ test "a waterfall's red line is apart from all the others" (design: Design) {
       spot = camera.project(Vec.of(other.entry.at))
       expect (a.y + (spot.x - a.x) * (b.y - a.y) / (b.x - a.x) - spot.y).abs() > 2.0
     }
+  }
+}
+
+test "a waterfall's red line is apart from all the others" (design: Design) {
+  expect_red_lines_apart(design)
+}
+
+test "the red lines are apart even in the most crowded towers" {
+  for seed in 0..150 {
+    expect_red_lines_apart(Design { seed: "{seed}", height: 6, paradoxes: 6, waterfalls: 6 })
   }
 }
