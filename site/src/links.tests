@@ -14,9 +14,11 @@ import ./tower { Tower }
 
 fn place(at: Point) -> Text { "{at.x},{at.y},{at.z}" }
 
-// A tile is the first letter of the way that it's left, and a sign if it slopes.
+// A tile is its fall if it has one, the first letter of the way that it's left, and a sign if it
+// slopes.
 fn tile_text(tile: Tile) -> Text {
-  tile.leaves.name.first_bytes(1) + match tile.slope {
+  fall = if tile.fall > 0 { "/{tile.fall}" } else { "" }
+  fall + tile.leaves.name.first_bytes(1) + match tile.slope {
     :up => "+"
     :level => ""
     :down => "-"
@@ -65,6 +67,22 @@ fn forty_towers(height: Int) -> Text {
   )
 }
 
+fn twenty_wet_towers(height: Int) -> Text {
+  digests(
+    List.filled_by(
+      20,
+      n => Design.nearest(
+        "w{n}",
+        height,
+        height - n % height,
+        10 - n % 5,
+        "",
+        waterfalls: 6 - n % 6,
+      ),
+    )
+  )
+}
+
 fn tower_of(seed: Str, omitted_kinds: Str) -> Text {
   digests([Design.nearest(seed, 3, 2, 10, omitted_kinds)])
 }
@@ -84,6 +102,12 @@ test forty_towers {
   4 => "df4186e0571d bfa08b9da6df 95689554b678"
   5 => "f5ad7bbec451 7f78e8f1fb7f a4087726d5ad"
   6 => "0d4003c0e1a0 1c93c4d33d57 a156ca44a4aa"
+}
+
+test twenty_wet_towers {
+  1 => "6c0fa90036ad 384940a1b97b 9168935b79f8"
+  3 => "474901eac361 a5f4618d7001 7f820cfd1b18"
+  6 => "2969a099899b 1f5dad69d4c8 191649b9e1a0"
 }
 
 // Every letter counts, up to the 32nd, but spaces at the ends don't.
