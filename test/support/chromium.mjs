@@ -47,11 +47,11 @@ async function openTab(send, url) {
     return result.value;
   };
 
-  // With less motion, the climbers stand still for their picture.
+  // With less motion, the climbers and the water keep still for their picture.
   await ask("Emulation.setEmulatedMedia", { features: [{ name: "prefers-reduced-motion", value: "reduce" }] });
   await ask("Emulation.setDeviceMetricsOverride", { width: 2600, height: 2400, deviceScaleFactor: 1, mobile: false });
   await ask("Page.navigate", { url });
-  while (!(await evaluate(`document.querySelector(".climber") !== null`))) await sleep(100);
+  while (!(await evaluate(`document.querySelector(".climber, .current") !== null`))) await sleep(100);
   return { ask, evaluate };
 }
 
