@@ -76,14 +76,13 @@ view Count(at: Spot, steps: Int) {
 fn center_line(circuit: Circuit, camera: Camera) -> Text {
   var path = "M{camera.project(Vec.of(circuit.tiles[0].entry().at)).text()}"
   for tile in circuit.tiles {
-    if tile.fall > 0 {
-      for up in [F64(tile.fall), 0.0] {
-        path.add("L{camera.project(mills.on_fall(tile, up)).text()}")
-      }
+    bends: List<Vec> = if tile.fall > 0 {
+      [mills.on_fall(tile, F64(tile.fall)), mills.on_fall(tile, 0.0)]
+    } else {
+      [Vec.of(tile.at).raised(F64(tile.slope.rise) / 2.0)]
     }
 
-    middle = Vec.of(tile.at).raised(F64(tile.slope.rise) / 2.0)
-    path.add("L{camera.project(middle).text()}L{camera.project(Vec.of(tile.exit().at)).text()}")
+    for at in bends + [Vec.of(tile.exit().at)] { path.add("L{camera.project(at).text()}") }
   }
 
   path
