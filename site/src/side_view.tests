@@ -94,7 +94,8 @@ test "a waterfall's red line is apart from all the others" (design: Design) {
   expect_red_lines_apart(design)
 }
 
-test "the red lines are apart even in the most crowded towers" {
+test "the red lines are apart in crowded towers, and where a rounded measure let them close" {
+  expect_red_lines_apart(Design { seed: "s1076", height: 4, paradoxes: 4, waterfalls: 2 })
   for seed in 0..150 {
     expect_red_lines_apart(Design { seed: "{seed}", height: 6, paradoxes: 6, waterfalls: 6 })
   }
