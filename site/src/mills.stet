@@ -5,12 +5,12 @@
 import ./camera { Vec }
 import ./channels { bank, spout, water_level }
 import ./circuit { Tile }
-import ./shapes { Face, Flat, Frame, Shape, Solid, arc, rectangle, sweep, wire }
+import ./shapes { Face, Flat, Frame, Shape, Solid, arc, sweep }
 
 // The water falls between `lip` and `brow`, and the wheel's rim just touches its back.
 pub const lip = 0.3
 pub const brow = 0.56
-pub const fall_half_width = 0.52
+const fall_half_width = 0.52
 pub const wheel_radius = 1.64
 pub const wheel_half_width = bank
 const inner_radius = 1.28
@@ -19,7 +19,10 @@ const paddle_count = 16
 pub const axle: Flat = (lip - wheel_radius, wheel_radius + 0.12)
 
 // How far the water has dropped by the time that it has curled over the lip.
-pub const curl = 0.4
+const curl = 0.4
+
+// The wheel is cut where it crosses from one column to the next.
+type Half = rear | front
 
 pub fn frame_at(foot: Tile) -> Frame { Frame { at: foot.at, heading: foot.enters } }
 
@@ -31,24 +34,19 @@ pub fn model(foot: Tile) -> List<Solid> {
   behind = Frame { ..frame, at: foot.at.moved(foot.enters, -2) }
   over = Frame { ..frame, at: foot.at.raised(foot.fall) }
 
-  // The wheel is cut where it crosses from one column to the next.
   (inside, outside) = struts(frame)
-  rear = behind.solid(inside + wheel_slice(frame, true) + outside)
-  front = frame.solid(wheel_slice(frame, false) + spout(over, lip))
+  back = behind.solid(inside + wheel_slice(frame, :rear) + outside)
+  fore = frame.solid(wheel_slice(frame, :front) + spout(over, lip))
 
-  // These two stand side by side, and are painted in order of nearness if their bottoms are equal.
+  // The fall stands beside the front half, so they need equal bottoms to be painted by nearness.
   fall = frame.solid(falling_water(frame, F64(foot.fall) + water_level) + foam(frame))
-  [rear, Solid { ..front, bottom: fall.bottom }, fall]
+  [back, Solid { ..fore, bottom: fall.bottom }, fall]
 }
 
 // The last of the fall, which is between the sides of its basin.
 pub fn plunge(foot: Tile) -> List<Shape> {
-  [
-    :drawn(
-      sheet(frame_at(foot), rectangle(lip, brow, water_level, 0.0)[1..] + [(lip, water_level)]),
-      :cascade,
-    ),
-  ]
+  profile: List<Flat> = [(brow, water_level), (brow, 0.0), (lip, 0.0), (lip, water_level)]
+  [:drawn(sheet(frame_at(foot), profile), :cascade)]
 }
 
 fn falling_water(frame: Frame, height: F64) -> List<Shape> {
@@ -98,15 +96,15 @@ pub fn on_wheel(radius: F64, angle: F64) -> Flat {
 }
 
 // The part of a circle round the axle that's in the rear column, or in the front one.
-fn circle_slice(radius: F64, is_rear: Bool) -> List<Flat> {
+fn circle_slice(radius: F64, half: Half) -> List<Flat> {
   cut = ((-1.0 - axle.0) / radius).acos()
-  (from, to) = if is_rear { (cut, 360.0.to_radians() - cut) } else { (-cut, cut) }
+  (from, to) = if half == :rear { (cut, 360.0.to_radians() - cut) } else { (-cut, cut) }
   segments = 16
   List.filled_by(segments + 1, i => on_wheel(radius, from + (to - from) * F64(i) / F64(segments)))
 }
 
-fn wheel_slice(frame: Frame, is_rear: Bool) -> List<Shape> {
-  (outer, inner) = (circle_slice(wheel_radius, is_rear), circle_slice(inner_radius, is_rear))
+fn wheel_slice(frame: Frame, half: Half) -> List<Shape> {
+  (outer, inner) = (circle_slice(wheel_radius, half), circle_slice(inner_radius, half))
   hands = [-wheel_half_width, wheel_half_width]
   rims = hands.flat_map(aside => between(frame, outer, aside, aside.sign() * paddle_half_width))
   [
