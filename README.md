@@ -50,17 +50,29 @@ that the camera agrees with the grid, and that the two tiles are seen to meet in
 
 **Every advertised endless staircase is a closed route with more steps up than down.** It's proved
 that a route counts as endless just when it has more steps up than down, that it has a false joint
-just when the two counts differ, and that the joint's drop is the difference (`circuit.stet`).
-It's proved that a tower has as many storeys and endless staircases as its design asks for, and
-that its other storeys have no false joint (`tower.stet`). Tests check that the caption, the list
-of storeys and the steps that are drawn say the same. The claims would allow stairs on a landing,
-which wouldn't be drawn, or a cut end that faces the viewer. Only tests rule those out.
+just when the two counts differ, and that the joint's drop is the difference (`circuit.stet`). It's
+proved that a tower has as many storeys, endless staircases and waterfalls as its design asks for,
+and that its other storeys have no false joint (`tower.stet`). Tests check that the caption, the
+list of storeys and the steps that are drawn say the same. The claims would allow stairs on a
+landing, which wouldn't be drawn, or a cut end that faces the viewer. Only tests rule those out.
 
-**Water never runs uphill.** Every advertised waterfall is a closed route, level but for one fall of
-at least 18 steps, whose ends are joined by the same rule as a staircase's.
+**Water never runs uphill.** A waterfall is a route like any other, so its ends are joined by the
+same proved rule. It's proved that a route counts as a waterfall just when it's level but for one
+fall, of 18 steps or more, that isn't at the joint. It's proved that no tile of such a route ends
+higher than it starts, and that the route has a false joint (`circuit.stet`). It's only tested that
+the water is drawn level, that the fall is drawn straight down into its basin, and that the ripples
+run toward the lip and cross the joint in step. Falls are of 18 steps, or sometimes 36 on the top
+storey.
 
-**A fall touches nothing but its wheel, and its lip and wheel are in view from the front.** No
-ornament stands in the water, the fall or the wheel. No wheel or falling water hides a false joint.
+**Waterfalls take the highest of the false storeys.** It's proved that no endless staircase is above
+a waterfall (`growth.stet`). It's only tested that the same storeys are false as with the dial at 0,
+and that the walls below the lowest waterfall are the same.
+
+**A fall touches nothing but its wheel, and both are in view.** This is only tested, on the finished
+picture: the lip, the fall and the wheel's rim from the front, and the fall above its wheel in the
+side view. A place where an ornament would stand in front of a fall or a wheel isn't used, and isn't
+counted among those left out. No ornament stands in the water: a pavilion stands on the channel's
+sides, and a channel has no lamp posts.
 
 **Ornaments that would hide a false joint are left out.** Each ornament has a box round it. The
 space round a joint reaches half a tile each way from either end, one unit below it and two above.
@@ -70,11 +82,11 @@ tower keeps, and that one does pass through the box of each that `Tower.adorned`
 just the kept ones are drawn, and that a climber is under two units tall. A box is larger than its
 ornament, so one that only comes close is left out too. The rule is about the view from the front.
 
-**Masonry doesn't hide a false joint either.** It's proved that no line from the eye to that space
-passes through the box of a pier, a corbel or a tile with its headroom, on any storey
-(`unhidden.stet`, `tower.stet`). That leaves out the five tiles that make up the joint itself,
-which only the test of the picture covers. It's only tested that masonry is drawn inside its boxes,
-and that none of it runs through other masonry.
+**Masonry, wheels and falling water don't hide a false joint either.** It's proved that no line from
+the eye to that space passes through the box of a pier, a corbel, a fall, a wheel or a tile with its
+headroom, on any storey (`unhidden.stet`, `tower.stet`). That leaves out the five tiles that make up
+the joint itself, which only the test of the picture covers. It's only tested that each of these is
+drawn inside its box, and that no masonry runs through other masonry.
 
 **What's in front covers what's behind.** It's proved that whatever is in front of something in
 another column of the grid belongs to a column that's sorted later (`depth.stet`). That the picture
@@ -90,19 +102,25 @@ keeps one mask for a whole tile, so near a tile's edge, stone within a unit and 
 come out on the wrong side. A climber is never hidden by the tile underfoot or the two that it
 meets, even across a joint that's just ajar. What ornaments hide is tested on examples.
 
-**A link always grows the same tower.** This is only tested. `links.tests` records the walls and
-ornaments of about 250 designs, and `plate.tests` checks that the page engraves the design in its
-address, with the same defaults. So a change to the search, or to Stet's random numbers, fails a
-test unless it spares all of those towers. The drawing's style and the backdrop aren't pinned. It's
-proved that a number in an address is kept if it's in range, and otherwise goes to the nearer end,
-and that the height and paradox dials push each other no farther than they must (`design.stet`).
-Reading the address is only tested: a setting that isn't a 64-bit whole number gets its default.
-test/copy_link.mjs checks that a copied link keeps up with quick changes, and that a refusal to
-copy is reported.
+**Whatever is in front of moving water or a wheel hides it.** This is only tested. Their masks are
+compared with rays from seven sides, and test/water.mjs checks that nothing else moves on the built
+page, that nothing moves at rest, and that a saved file has its falls and wheels.
 
-**Every storey has its railings, and the side view shows the whole tower's masonry.** This is only
-tested: a handrail runs unbroken along each side of every route, and each red line runs from the
-cut end of a route to its start. Railings aren't ornaments, and run over the joints.
+**A link always grows the same tower.** This is only tested. `links.tests` records the walls and
+ornaments of about 250 designs from before there were waterfalls, and of 60 with them. `plate.tests`
+checks that the page engraves the design in its address, with the same defaults. So a change to the
+search, or to Stet's random numbers, fails a test unless it spares all of those towers. The
+drawing's style and the backdrop aren't pinned. It's proved that a number in an address is kept if
+it's in range, and otherwise goes to the nearer end, and that the height, paradox and waterfall
+dials push each other no farther than they must (`design.stet`). Reading the address is only tested:
+a setting that isn't a 64-bit whole number gets its default, except that `waterfalls` may be any
+finite number, and is rounded. test/copy_link.mjs checks that a copied link keeps up with quick
+changes, and that a refusal to copy is reported.
+
+**Every walkway has its railings, and the side view shows the whole tower's masonry.** This is only
+tested: a handrail runs unbroken along each side of every walkway, and each red line runs from the
+cut end of a route to its start. A waterfall's line keeps apart from the others. Railings aren't
+ornaments, and run over the joints.
 
 Indexes and sums that the compiler can't prove safe are checked as the page runs, and a slip there
 is a panic. So is that each part stands in a column whose middle is on even numbers.
@@ -124,10 +142,10 @@ It's all in site/src, apart from the scripts in test/.
 |-|-|
 | The rules | `grid`, `circuit`, `sight`, `depth`, `structure`, `unhidden`, `tower` |
 | Growing a tower | `design`, `names`, `routes`, `growth`, `ornaments` |
-| Modeling it | `shapes`, `walkways`, `piers`, `railings`, `carvings`, `terrace`, `scene` |
-| Drawing it | `camera`, `engraver`, `scenery`, `climbers`, `keepsake` |
+| Modeling it | `shapes`, `walkways`, `piers`, `railings`, `channels`, `mills`, `carvings`, `terrace`, `scene` |
+| Drawing it | `camera`, `engraver`, `scenery`, `climbers`, `currents`, `keepsake` |
 | The page's state | `app`, `studio`, `stroll`, `turntable` |
-| Its other views | `plate`, `hatching`, `figures`, `annotations`, `side_view`, `dials`, `ledger`, `sharing` |
+| Its other views | `plate`, `hatching`, `figures`, `waters`, `annotations`, `side_view`, `dials`, `ledger`, `sharing` |
 
 The page uses Stet's look, icons, toasts and extra/zoomable. It leaves out extra/data_table, since
 the list of storeys is a few toggle buttons in the tower's own order, with nothing to sort or filter.
