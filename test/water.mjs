@@ -70,10 +70,23 @@ async function lookAtSavedFile() {
   };
 }
 
+// This runs in the page as well. It lets the water run for a quarter of a second by the page's clock,
+// however slow the machine is. Any longer, and the streaks or spokes might be back where they were.
+async function runBriefly() {
+  const [button, request] = [document.querySelector(".tally button"), requestAnimationFrame];
+  const frame = () => new Promise((resolve) => request(resolve));
+  let now = 0;
+  window.requestAnimationFrame = (callback) => request(() => callback(now));
+  button.click();
+  for (; now < 280; now += 40) await frame();
+  button.click();
+  await frame();
+  window.requestAnimationFrame = request;
+}
+
 await withSite(async (visit) => {
   const { ask, evaluate } = await visit("/?seed=ada&height=6&paradoxes=6&waterfalls=6&ornament=10");
   const photograph = async () => (await ask("Page.captureScreenshot")).data;
-  const pressRest = () => evaluate(`document.querySelector(".tally button").click()`);
 
   const saved = await evaluate(`(${lookAtSavedFile})()`);
   console.log(saved);
@@ -89,9 +102,7 @@ await withSite(async (visit) => {
     do await sleep(300); while (await evaluate(`document.querySelector(".print .sketch") !== null`));
 
     const before = await photograph();
-    await pressRest();
-    await sleep(700);
-    await pressRest();
+    await evaluate(`(${runBriefly})()`);
     await sleep(300);
     const after = await photograph();
     const { elsewhere, ...moved } = await evaluate(`(${countChanges})("${before}", "${after}")`);
