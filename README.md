@@ -12,7 +12,8 @@ Chromium. This one has been tried only there.
 ## Using it
 
 - **Type any seed,** or press *Grow another*, which keeps the dials and returns to the front. Back
-  returns to the tower before.
+  returns to the tower before. Capitals and extra spaces make no difference to what you type, so the
+  name on a print brings its tower back.
 - **Set the dials** for height, paradoxes, waterfalls and ornament. A paradox takes up a whole
   storey, and is an endless staircase or an endless waterfall, so the first three dials push each
   other along. The waterfalls are the highest of the paradoxes.
@@ -117,6 +118,16 @@ a setting that isn't a 64-bit whole number gets its default, except that `waterf
 finite number, and is rounded. test/copy_link.mjs checks that a copied link keeps up with quick
 changes, and that a refusal to copy is reported.
 
+**Typing two seeds that have the same plain form grows the same tower.** A seed's plain form is in
+lower case, in any alphabet, with no spaces at its ends and one between its words. Tabs, no-break
+spaces and the like are spaces too. Typing puts the plain form in the address. An address itself is
+read as it's spelled, since links have to keep their towers.
+
+**The Seed field never changes under someone's fingers.** The field, the caption and the saved
+file's name go by the seed as it was typed. After a reload, they go by the address.
+
+***Grow another* always gives another tower.** Its seed never has the plain form of the one on show.
+
 **Every walkway has its railings, and the side view shows the whole tower's masonry.** This is only
 tested: a handrail runs unbroken along each side of every walkway, and each red line runs from the
 cut end of a route to its start. A waterfall's line keeps apart from the others. Railings aren't
@@ -133,6 +144,11 @@ is a panic. So is that each part stands in a column whose middle is on even numb
   post that's just behind them, and the end of a rail can show through a post.
 - **Very wide titles aren't squeezed.** A title has two sizes, chosen by its count of letters. 32 Ws
   fit, but an address with 32 emoji runs off the paper.
+- **Where capitals lose something, the plain form decides.** `straße` is printed as STRASSE, and
+  typing that grows the tower of `strasse`. Turkish `ı` is printed as I, which comes back as `i`.
+- **An address with capitals or extra spaces in its seed keeps the tower that it always had.** So
+  `?seed=Ada`, from an old link or written by hand, isn't the tower that typing `Ada` grows, though
+  it has the same title. The dials and *Copy link* keep that tower, and typing in the field leaves it.
 
 ## The code
 
