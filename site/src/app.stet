@@ -36,7 +36,7 @@ view Home(
 
   // This adds to the browser's history, so Back returns to a tower that was passed too quickly.
   fn shuffle() {
-    fresh = names.another_seed(@seed, Random.below(names.seed_count))
+    fresh = names.another_seed(@design.seed, Random.below(names.seed_count))
     turntable.face_front()
     router.step(router.with_current_query("/?seed={fresh}"))
   }

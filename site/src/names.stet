@@ -15,9 +15,13 @@ const subjects: List<Text> = [
 
 pub const seed_count = tempers.size * subjects.size
 
-// One of the seeds, going by `roll`, but never the one that's already there.
+// A seed without its capitals and extra spaces, neither of which can be read from a caption.
+pub fn plain_form(seed: Str) -> Text { unicode.words(unicode.lower(seed)).join(" ") }
+
+// One of the seeds, going by `roll`, but never the one that's already there, however that's
+// spelled.
 pub fn another_seed(current: Str, roll: Size) -> Text {
-  if seed_number(roll) == current { seed_number(roll + 1) } else { seed_number(roll) }
+  if seed_number(roll) == plain_form(current) { seed_number(roll + 1) } else { seed_number(roll) }
 }
 
 fn seed_number(number: Size) -> Text {

@@ -1,0 +1,40 @@
+test plain_form {
+  "RESTLESS PILGRIMS"                 => "restless pilgrims"
+  " Grey   HERON "                    => "grey heron"
+  "GreyHeron"                         => "greyheron"
+  "\u{3000}grey\u{a0}\theron\u{2009}" => "grey heron"
+  "   "                               => ""
+  "ÉLAN"                              => "élan"
+  "БАШНЯ"                             => "башня"
+  "ΠΥΡΓΟΣ ΣΟΦΟΣ"                      => "πυργος σοφος"
+  "Straße"                            => "straße"
+  "STRASSE"                           => "strasse"
+  "No. 7, O'Neill-塔!"                => "no. 7, o'neill-塔!"
+}
+
+test "a plain form is its own, and capitals and extra spaces don't change it" (
+  first: Text,
+  second: Text,
+) {
+  plain = plain_form("{first} {second}")
+  expect plain_form(plain) == plain
+  expect plain_form("  {first.upper_ascii()}   {second} ") == plain
+}
+
+test "every name that's offered comes back from its caption, as that's printed" {
+  for number in 0..seed_count {
+    seed = seed_number(number)
+    expect unicode.upper(title(seed)).strip_prefix("THE TOWER OF ").map(plain_form) == seed
+  }
+}
+
+test "another seed is never the one on show, even if that's drawn and is spelled another way" {
+  for roll in 0..seed_count {
+    drawn = seed_number(roll)
+    for current in [drawn, drawn.upper_ascii(), " {drawn.replace(" ", "  ")} "] {
+      expect another_seed(current, roll) == seed_number((roll + 1) % seed_count)
+    }
+
+    expect another_seed("x", roll) == drawn
+  }
+}
