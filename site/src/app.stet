@@ -16,6 +16,8 @@ view Home(
   edit ornament: Int = 7,
   edit without: Text = "",
 ) at "/" {
+  // The address only gets the plain form of this.
+  var typed_seed = ""
   live design = Design.nearest(
     @seed,
     @height,
@@ -24,6 +26,8 @@ view Home(
     @without,
     waterfalls: @waterfalls.round().to_int_clamped(),
   )
+
+  live spelling = @design.spelling(@typed_seed)
 
   fn choose(chosen: Design) {
     @seed = chosen.seed
@@ -34,6 +38,11 @@ view Home(
     @without = chosen.omitted_kinds()
   }
 
+  fn type_seed(typed: Str) {
+    @typed_seed = typed
+    choose(@design.with_typed_seed(typed))
+  }
+
   // This adds to the browser's history, so Back returns to a tower that was passed too quickly.
   fn shuffle() {
     fresh = names.another_seed(@design.seed, Random.below(names.seed_count))
@@ -41,15 +50,21 @@ view Home(
     router.step(router.with_current_query("/?seed={fresh}"))
   }
 
-  <title>"{names.title(@design.seed)} · The Impossible Tower"</title>
+  <title>"{names.title(@spelling)} · The Impossible Tower"</title>
   <main class="workshop dark">
     <header>
       <h1>"The Impossible Tower"</h1>
       <p>"Stairs that climb forever. They join up perfectly on paper, and could never be built."</p>
     </header>
-    <Studio design={@design}/>
-    <Dials design={@design} on.choose={choose(value)} on.shuffle={shuffle()}/>
-    <Sharing seed={@design.seed}/>
+    <Studio design={@design} title={names.title(@spelling)}/>
+    <Dials
+      design={@design}
+      spelling={@spelling}
+      on.type={type_seed(value)}
+      on.choose={choose(value)}
+      on.shuffle={shuffle()}
+    />
+    <Sharing seed={@spelling}/>
     <toasts.ToastList/>
   </main>
 }

@@ -468,6 +468,7 @@ test "a copied link grows the same tower" {
 
 test "a copied link keeps a seed that's empty, or that looks like a part of an address" {
   seed = each("", " a  b ", "1+1=2&height=6", "%41 100%", "塔/🏰")
+  plain = if seed == " a  b " { "a b" } else { seed }
   tab = open_tab("/?height=1")
   tab.type("Seed", seed)
   tab.type("Ornament", "10")
@@ -476,7 +477,7 @@ test "a copied link keeps a seed that's empty, or that looks like a part of an a
   (_, some(query)) =
     (tab.copied() else panic("nothing was copied")).cut('?') else panic("no design")
   friend = open_tab("/?{query}", browser: "friend")
-  expect ["Seed", "Height", "Ornament"].map(field => friend.value(field)) == [seed, "1", "10"]
+  expect ["Seed", "Height", "Ornament"].map(field => friend.value(field)) == [plain, "1", "10"]
   expect not friend.is_checked("Trees") and sample(friend) == sample(tab)
 }
 
@@ -667,4 +668,119 @@ test "the tally counts the climbers' steps, and not the water's" {
   climbers = tab.count(css(".climber"))
   steps = tab.texts(css(".tally b"))[0].to_int() else panic("not a count")
   expect 0 <= climbers * circuit.steps_up() - steps <= climbers
+}
+
+test "the name on the first print brings its tower back" {
+  tab = open_tab("/?seed=x")
+  tab.type("Seed", "RESTLESS PILGRIMS")
+  expect sample(tab) == sample(open_tab("/"))
+  expect rows(tab)[2] == "Storey 1 21 up, 3 down endless"
+  expect tab.is_visible("Outline the 3 ornaments left out to keep the false joints in view")
+}
+
+const four_storeys = "/?seed=x&height=4&paradoxes=2&waterfalls=1"
+
+// The list of storeys from the top down, without their numbers.
+fn listed(tab: BrowserTab) -> Text { rows(tab).map(row => row["Storey 1 ".size..]).join("; ") }
+
+const grey_heron =
+  "0 up, 36 down waterfall; 6 up, 6 down honest; 6 up, 6 down honest; 21 up, 3 down endless"
+
+test "capitals make no difference in any alphabet, but accents do" {
+  tab = open_tab(four_storeys)
+  for (typed, storeys) in [
+    (
+      "ADA",
+      "0 up, 36 down waterfall; 18 up, 0 down endless; 9 up, 9 down honest; 6 up, 6 down honest",
+    ),
+    (
+      "ÉLAN",
+      "0 up, 18 down waterfall; 18 up, 0 down endless; 6 up, 6 down honest; 9 up, 9 down honest",
+    ),
+    (
+      "ELAN",
+      "0 up, 36 down waterfall; 6 up, 6 down honest; 21 up, 3 down endless; 6 up, 6 down honest",
+    ),
+    (
+      "БАШНЯ",
+      "0 up, 18 down waterfall; 18 up, 0 down endless; 9 up, 9 down honest; 6 up, 6 down honest",
+    ),
+  ] {
+    tab.type("Seed", typed)
+    expect tab.value("Seed") == typed and listed(tab) == storeys
+  }
+}
+
+test "after each key, the field holds just what has been typed" {
+  tab = open_tab(four_storeys)
+  tab.type("Seed", "")
+  var typed = ""
+  for letter in " Grey   HERON ".chars {
+    tab.press(if letter == ' ' { "space" } else { "{letter}" })
+    typed.push_char(letter)
+    expect tab.value("Seed") == typed
+  }
+
+  expect listed(tab) == grey_heron
+}
+
+test "a space between two words counts, and a second one leaves the tower and the cursor alone" {
+  tab = open_tab(four_storeys)
+  tab.type("Seed", "GreyHeron")
+  expect listed(tab)
+    == "0 up, 18 down waterfall; 9 up, 9 down honest; 6 up, 6 down honest; 18 up, 0 down endless"
+  for _ in "Heron".chars { tab.press("left") }
+  for typed in ["Grey Heron", "Grey  Heron"] {
+    tab.press("space")
+    expect tab.value("Seed") == typed and listed(tab) == grey_heron
+  }
+
+  tab.press("x")
+  expect tab.value("Seed") == "Grey  xHeron"
+}
+
+test "the field takes 32 letters as they're typed, extra spaces and all" {
+  tab = open_tab("/?height=1&ornament=0")
+  tab.type("Seed", "A{" ".repeat(30)}BC")
+  expect tab.value("Seed") == "A{" ".repeat(30)}B" and caption(tab)[0] == "The Tower of A B"
+  expect tab.address() == "/?height=1&ornament=0&seed=a+b&paradoxes=1"
+}
+
+// İ is two letters in lower case, of which a file's name would keep one.
+test "the caption and the saved file's name go by the seed as it was typed" {
+  tab = open_tab("/?height=1&ornament=0")
+  for (typed, title, name) in [
+    ("ada", "Ada", "ada"),
+    ("ADA", "ADA", "ada"),
+    ("İZMİR  GROẞ", "İZMİR GROẞ", "zm-r-gro"),
+  ] {
+    tab.type("Seed", typed)
+    tab.click("Save as SVG")
+    wait(100ms)
+    expect caption(tab)[0] == "The Tower of {title}"
+    expect tab.downloads().last()?.name == "tower-of-{name}.svg"
+  }
+}
+
+test "Grow another replaces what was typed, and Back returns to its tower" {
+  tab = open_tab("/?seed=x")
+  tab.type("Seed", "Patient HERONS")
+  tab.click("Grow another")
+  fresh = tab.value("Seed")
+  expect fresh.lower_ascii() != "patient herons"
+  expect tab.address() == "/?seed={fresh.replace(" ", "%20")}"
+  tab.back()
+  expect tab.value("Seed").lower_ascii() == "patient herons"
+  expect sample(tab) == sample(open_tab("/?seed=patient+herons"))
+}
+
+test "a tracing outlasts a space that leaves the tower as it was" {
+  tab = open_tab("/?seed=ada&height=1")
+  trace_storey(tab, 1)
+  tab.focus("Seed")
+  tab.press("end")
+  tab.press("space")
+  expect tab.value("Seed") == "ada " and tab.count(css(".tracing")) == 1
+  tab.press("b")
+  expect tab.count(css(".tracing")) == 0
 }

@@ -1,5 +1,6 @@
 // What the person chooses. The same design always grows the same tower.
 import random { Rng }
+import ./names { plain_form }
 
 pub const most_storeys = 6
 pub const most_abundance = 10
@@ -64,6 +65,17 @@ fn shortened(seed: Str) -> Text {
   }
 
   kept
+}
+
+// A seed is made plain as it's typed, and never as it's read from an address, where that would
+// change the towers of links that people have kept.
+pub fn Design.with_typed_seed(self, typed: Str) -> Design {
+  Design { ..self, seed: shortened(plain_form(typed)) }
+}
+
+// The seed as it's shown. That's what was last typed, unless something else has changed the seed.
+pub fn Design.spelling(self, typed: Str) -> Text {
+  if @with_typed_seed(typed).seed == @seed { typed } else { @seed }
 }
 
 pub fn Design.omitted_kinds(self) -> Text {

@@ -33,3 +33,10 @@ test "whatever the dials are turned to, the parts of its address give the same d
 test "a long seed is cut between letters, however many bytes they take" {
   expect Design.nearest("塔".repeat(40), 1, 1, 1, "").seed == "塔".repeat(32)
 }
+
+test "a plain form that's longer than what was typed is cut, just as an address's seed is" {
+  typed = "İ".repeat(32)
+  design = Design.nearest("x", 1, 1, 1, "").with_typed_seed(typed)
+  expect design == Design.nearest("i\u{307}".repeat(32), 1, 1, 1, "")
+  expect design.spelling(typed) == typed
+}

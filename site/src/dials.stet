@@ -2,18 +2,18 @@
 import icons { Icon }
 import ./design { Design, OrnamentKind, longest_seed, most_abundance, most_storeys }
 
-pub view Dials(design: Design, on.choose: Design, on.shuffle) {
+pub view Dials(design: Design, spelling: Str, on.type: Text, on.choose: Design, on.shuffle) {
   <section class="dials" aria-label="Design">
     <label>
       "Seed"
       <input
         class="seed"
-        value={design.seed}
+        value={spelling}
         maxlength={longest_seed}
         placeholder="Any word, or your name"
         autocomplete="off"
         spellcheck={false}
-        on.input={on.choose(Design { ..design, seed: value })}
+        on.input={on.type(value)}
       />
     </label>
     <button on.click={on.shuffle()}><Icon name={icons.dices}/>"Grow another"</button>

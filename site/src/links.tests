@@ -110,7 +110,8 @@ test twenty_wet_towers {
   6 => "2969a099899b 1f5dad69d4c8 191649b9e1a0"
 }
 
-// Every letter counts, up to the 32nd, but spaces at the ends don't.
+// In an address, every letter counts, up to the 32nd, and so do capitals and doubled spaces. Spaces
+// at the ends don't.
 test tower_of {
   "", ""                                     => "b5d888adeba8 587c9d8f58b1 e46cec5849d6"
   "heron", ""                                => "29cc21ad6132 c1279cf8fc51 405a31fcce50"

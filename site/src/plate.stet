@@ -5,7 +5,6 @@ import ./design { Design }
 import ./engraver { Finish, Mark }
 import ./figures { Figures }
 import ./hatching { Hatching }
-import ./names
 import ./scene { Scene }
 import ./scenery { backdrop }
 import ./tower { Tower }
@@ -18,6 +17,7 @@ const tower_frame = Rect { left: 44.0, top: 36.0, right: 676.0, bottom: 886.0 }
 
 pub view Plate(
   design: Design,
+  title: Str,
   tower: Tower,
   scene: Scene,
   turn: F64,
@@ -33,13 +33,13 @@ pub view Plate(
     class.sketch={finish == :sketch}
     viewBox="0 0 {width} {height}"
     role="img"
-    aria-label="{names.title(design.seed)}: {summary(tower)}"
+    aria-label="{title}: {summary(tower)}"
   >
     <Hatching/>
     <rect class="paper" width={width} height={height}/>
     <Marks marks={@scenery}/>
     <Border/>
-    <Caption title={names.title(design.seed)} summary={summary(tower)}/>
+    <Caption title={title} summary={summary(tower)}/>
     <g class="tower"><Marks marks={@picture.marks}/></g>
   </svg>
   <svg id="overlay" class="engraving overlay" viewBox="0 0 {width} {height}" aria-hidden="true">

@@ -274,3 +274,48 @@ test "each current is printed under the climbers, through its own mask, from any
     }))
   }
 }
+
+const four_storeys = "height=4&paradoxes=2&waterfalls=1"
+
+// Expects the tower and the sky of an address with `four_storeys`, stroke for stroke.
+fn expect_engraving(tab: BrowserTab, seed: Str, abundance: Int = 7) {
+  design = Design { seed, height: 4, paradoxes: 2, waterfalls: 1, abundance }
+  expect_paths(tab, ".tower", engraving_of(design))
+  sky = backdrop(design, border, horizon_behind(Scene.of(Tower.grow(design))))
+  expect tab.count(css("#engraving > {sky.map(printed).join(" + ")}")) == 1
+}
+
+test "a typed seed is engraved as its plain form, sky and all" with test_tabs {
+  tab = open_tab("/?seed=x&{four_storeys}")
+  for typed in ["ada", "Ada", "ADA"] {
+    tab.type("Seed", typed)
+    expect_engraving(tab, "ada")
+  }
+}
+
+test "a typed seed's engraving outlasts a dial, a reload and a copied link" with test_tabs {
+  tab = open_tab("/?seed=x&{four_storeys}")
+  tab.type("Seed", "ADA")
+  tab.type("Ornament", "10")
+  tab.click("Copy link")
+  expect tab.value("Seed") == "ADA"
+  expect_engraving(tab, "ada", abundance: 10)
+  (_, some(query)) =
+    (tab.copied() else panic("nothing was copied")).cut('?') else panic("no design")
+  expect query == "seed=ada&{four_storeys}&ornament=10"
+  tab.reload()
+  expect_engraving(tab, "ada", abundance: 10)
+  expect_engraving(open_tab("/?{query}", browser: "friend"), "ada", abundance: 10)
+}
+
+test "a link with capitals or extra spaces keeps its tower, until a seed is typed" with test_tabs {
+  (seed, plain) = each(("Ada", "ada"), ("a  b", "a b"))
+  tab = open_tab("/?seed={seed.replace(" ", "+")}&{four_storeys}")
+  expect_engraving(tab, seed)
+  tab.type("Ornament", "10")
+  tab.reload()
+  expect tab.value("Seed") == seed
+  expect_engraving(tab, seed, abundance: 10)
+  tab.type("Seed", seed)
+  expect_engraving(tab, plain, abundance: 10)
+}

@@ -13,7 +13,7 @@ import ./structure { false_joints }
 import ./tower { Tower }
 import ./turntable
 
-pub view Studio(design: Design) {
+pub view Studio(design: Design, title: Str) {
   var pointers = Pointers {}
   live tower = Tower.grow(design)
   live walls = (design.seed, design.height, design.paradoxes, design.waterfalls)
@@ -26,7 +26,7 @@ pub view Studio(design: Design) {
     stroll.start_over()
   }
 
-  <Print design={design} tower={@tower} pointers={@pointers}/>
+  <Print design={design} title={title} tower={@tower} pointers={@pointers}/>
   <aside class="notes">
     <TurnControls tower={@tower}/>
     <SideView tower={@tower}/>
@@ -36,7 +36,7 @@ pub view Studio(design: Design) {
 }
 
 // Dragging turns the tower, except while it's zoomed in, when it moves the paper.
-view Print(design: Design, tower: Tower, pointers: Pointers) {
+view Print(design: Design, title: Str, tower: Tower, pointers: Pointers) {
   var zoom = Zoom()
   live scene = Scene.of(tower)
 
@@ -51,6 +51,7 @@ view Print(design: Design, tower: Tower, pointers: Pointers) {
       <div class="sheets" on.pointerdown={if not event.touch { turntable.take_hold() }}>
         <Plate
           design={design}
+          title={title}
           tower={tower}
           scene={@scene}
           turn={turntable.turn}
