@@ -774,6 +774,20 @@ test "Grow another replaces what was typed, and Back returns to its tower" {
   expect sample(tab) == sample(open_tab("/?seed=patient+herons"))
 }
 
+// A test's first draw is always the same, and the first case shows what it is.
+test "Grow another passes over the tower on show, even when that's the one it draws" {
+  (linked, typed, fresh) = each(
+    ("x", "", "gilded swallows"),
+    ("x", "Gilded  SWALLOWS", "doubtful swallows"),
+    ("+gilded+swallows", "", "doubtful swallows"),
+    ("gilded+swallows{"+".repeat(17)}x", "", "doubtful swallows"),
+  )
+  tab = open_tab("/?seed={linked}&height=1&ornament=0")
+  if not typed.is_empty() { tab.type("Seed", typed) }
+  tab.click("Grow another")
+  expect tab.value("Seed") == fresh
+}
+
 test "a tracing outlasts a space that leaves the tower as it was" {
   tab = open_tab("/?seed=ada&height=1")
   trace_storey(tab, 1)
