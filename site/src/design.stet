@@ -70,12 +70,26 @@ fn shortened(seed: Str) -> Text {
 // A seed is made plain as it's typed, and never as it's read from an address, where that would
 // change the towers of links that people have kept.
 pub fn Design.with_typed_seed(self, typed: Str) -> Design {
+  claim result == Design { ..self, seed: result.seed }
+
   Design { ..self, seed: shortened(plain_form(typed)) }
 }
 
 // The seed as it's shown. That's what was last typed, unless something else has changed the seed.
 pub fn Design.spelling(self, typed: Str) -> Text {
+  // What's shown is never the spelling of some other seed.
+  claim result == @seed or @with_typed_seed(result) == self
+
   if @with_typed_seed(typed).seed == @seed { typed } else { @seed }
+}
+
+pub proof fn same_plain_form_gives_same_design(design: Design, one: Str, other: Str) {
+  require plain_form(one) == plain_form(other)
+  claim design.with_typed_seed(one) == design.with_typed_seed(other)
+}
+
+pub proof fn shows_what_was_typed(design: Design, typed: Str) {
+  claim design.with_typed_seed(typed).spelling(typed) == typed
 }
 
 pub fn Design.omitted_kinds(self) -> Text {

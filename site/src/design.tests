@@ -1,4 +1,5 @@
 type Turn =
+  | seed(Text)
   | height(Height)
   | paradoxes(Paradoxes)
   | waterfalls(Waterfalls)
@@ -12,6 +13,7 @@ test "whatever the dials are turned to, the parts of its address give the same d
   var design = Design.nearest(seed, 3, 3, abundance, "")
   for turn in turns {
     design = match turn {
+      :seed(typed) => design.with_typed_seed(typed)
       :height(height) => design.with_height(height)
       :paradoxes(paradoxes) => design.with_paradoxes(paradoxes)
       :waterfalls(waterfalls) => design.with_waterfalls(waterfalls)
