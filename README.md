@@ -121,12 +121,18 @@ changes, and that a refusal to copy is reported.
 **Typing two seeds that have the same plain form grows the same tower.** A seed's plain form is in
 lower case, in any alphabet, with no spaces at its ends and one between its words. Tabs, no-break
 spaces and the like are spaces too. Typing puts the plain form in the address. An address itself is
-read as it's spelled, since links have to keep their towers.
+read as it's spelled, since links have to keep their towers. It's proved that typing either of two
+such seeds gives the same design, and moves no dial (`design.stet`). Working out the plain form is
+only tested, and so is that the page engraves that form's tower and sky.
 
 **The Seed field never changes under someone's fingers.** The field, the caption and the saved
-file's name go by the seed as it was typed. After a reload, they go by the address.
+file's name go by the seed as it was typed. After a reload, they go by the address. It's proved that
+the design which typing gives is spelled just as it was typed, and that any design is spelled as its
+own seed or in a way that would give it if typed (`design.stet`). That the field shows this spelling
+is only tested, and test/typing.mjs checks the cursor on the built page.
 
-***Grow another* always gives another tower.** Its seed never has the plain form of the one on show.
+**Grow another always gives another tower.** Its seed is never the plain form of the one on show.
+This is only tested, on each of its 576 names.
 
 **Every walkway has its railings, and the side view shows the whole tower's masonry.** This is only
 tested: a handrail runs unbroken along each side of every walkway, and each red line runs from the
@@ -146,9 +152,10 @@ is a panic. So is that each part stands in a column whose middle is on even numb
   fit, but an address with 32 emoji runs off the paper.
 - **Where capitals lose something, the plain form decides.** `straße` is printed as STRASSE, and
   typing that grows the tower of `strasse`. Turkish `ı` is printed as I, which comes back as `i`.
-- **An address with capitals or extra spaces in its seed keeps the tower that it always had.** So
+  `İ` is two letters in lower case, and only the first 32 of a plain form count.
+- **An address with capitals or doubled spaces in its seed keeps the tower that it always had.** So
   `?seed=Ada`, from an old link or written by hand, isn't the tower that typing `Ada` grows, though
-  it has the same title. The dials and *Copy link* keep that tower, and typing in the field leaves it.
+  it has the same title. The dials and *Copy link* keep that tower, until a seed is typed.
 
 ## The code
 
