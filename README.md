@@ -13,7 +13,7 @@ Chromium. This one has been tried only there.
 
 - **Type any seed,** or press *Grow another*, which keeps the dials and returns to the front. Back
   returns to the tower before. Capitals and extra spaces make no difference to what you type, so the
-  name on a print brings its tower back.
+  name on a print brings its tower back, once the dials are as they were.
 - **Set the dials** for height, paradoxes, waterfalls and ornament. A paradox takes up a whole
   storey, and is an endless staircase or an endless waterfall, so the first three dials push each
   other along. The waterfalls are the highest of the paradoxes.
@@ -39,9 +39,9 @@ wheel and into the start of its own channel.
 
 ## The rules
 
-The proofs are about the grid's whole numbers, and hold for calls that return. What's drawn from
-those numbers is only tested. So is that the search for a tower ends: a search that turned down
-every storey would keep all of these claims.
+The proofs are about the tower's plan on the grid. That the picture follows the plan is only tested.
+So is that a tower finishes growing: the proofs say nothing about a search that never ends, or that
+panics.
 
 **Ends are joined only when their projected positions match exactly and their directions agree.**
 It's proved that two ends can be joined just when they're on one line of sight and have the same
@@ -75,27 +75,27 @@ side view. A place where an ornament would stand in front of a fall or a wheel i
 counted among those left out. No ornament stands in the water: a pavilion stands on the channel's
 sides, and a channel has no lamp posts.
 
-**Ornaments that would hide a false joint are left out.** Each ornament has a box round it. The
-space round a joint reaches half a tile each way from either end, one unit below it and two above.
-It's proved that no line from the eye to that space passes through the box of an ornament that a
-tower keeps, and that one does pass through the box of each that `Tower.adorned` leaves out
-(`sight.stet`, `tower.stet`). It's only tested that ornaments are drawn inside their boxes, that
-just the kept ones are drawn, and that a climber is under two units tall. A box is larger than its
-ornament, so one that only comes close is left out too. The rule is about the view from the front.
+**Ornaments that would hide a false joint are left out.** This rule and the next are about the view
+from the front, and judge each thing by a box round it. They keep a space clear at each joint: half
+a tile each way from either end, one unit below it and two above. It's proved that no ornament that
+a tower keeps has its box in front of that space, and that the check turns an ornament down only if
+its box is (`sight.stet`, `tower.stet`). It's only tested that a tower gets the ornaments that the
+dials ask for, or any at all. So is that everything is drawn inside its box, that just the kept
+ornaments are drawn, and that a climber fits the clear space.
 
-**Masonry, wheels and falling water don't hide a false joint either.** It's proved that no line from
-the eye to that space passes through the box of a pier, a corbel, a fall, a wheel or a tile with its
-headroom, on any storey (`unhidden.stet`, `tower.stet`). That leaves out the five tiles that make up
-the joint itself, which only the test of the picture covers. It's only tested that each of these is
-drawn inside its box, and that no masonry runs through other masonry.
+**Masonry, wheels and falling water don't hide a false joint either.** It's proved that no pier,
+corbel, fall, wheel or tile, on any storey, has its box in front of that space (`unhidden.stet`,
+`tower.stet`). The proof leaves out the five tiles that make up the joint itself, and a test checks
+that they leave its seam in view. It's only tested that no masonry runs through other masonry.
 
-**What's in front covers what's behind.** It's proved that whatever is in front of something in
-another column of the grid belongs to a column that's sorted later (`depth.stet`). That the picture
-is painted in that order, with nothing missing, is tested against a slow model that follows rays,
-and so is the order within a column. Round things such as domes are compared with the flat faces
-of other solids, but not with each other. Railings aren't compared at all. Tests check that nearer
-climbers are printed over farther ones, that the island stays below the horizon as it turns, and
-that the inks in plate.css are opaque.
+**What's in front covers what's behind.** The picture is painted one column of the grid at a time.
+It's proved that, given which side the viewer is on, a column is sorted after any that it could
+cover (`depth.stet`). Working out that side is only tested, and so are the order within a column and
+that nothing is missing. Those tests compare the picture with a slow model that follows rays. Round
+things such as domes are compared with the flat faces of other solids, but not with each other.
+Railings aren't compared at all. Tests also check that nearer climbers are printed over farther
+ones, that the island stays below the horizon as it turns, and that the inks in plate.css are
+opaque.
 
 **Stone hides the climbers who are behind it.** This is only tested. Their masks are compared with
 rays from seven sides, and test/masks.mjs checks the pixels of the built page. A figure is flat and
@@ -111,28 +111,32 @@ page, that nothing moves at rest, and that a saved file has its falls and wheels
 ornaments of about 250 designs from before there were waterfalls, and of 60 with them. `plate.tests`
 checks that the page engraves the design in its address, with the same defaults. So a change to the
 search, or to Stet's random numbers, fails a test unless it spares all of those towers. The
-drawing's style and the backdrop aren't pinned. It's proved that a number in an address is kept if
-it's in range, and otherwise goes to the nearer end, and that the height, paradox and waterfall
-dials push each other no farther than they must (`design.stet`). Reading the address is only tested:
-a setting that isn't a 64-bit whole number gets its default, except that `waterfalls` may be any
-finite number, and is rounded. test/copy_link.mjs checks that a copied link keeps up with quick
-changes, and that a refusal to copy is reported.
+drawing's style and the backdrop aren't pinned. test/copy_link.mjs checks that a copied link keeps
+up with quick changes, and that a refusal to copy is reported.
+
+**A tower has no more paradoxes than storeys, and no more waterfalls than paradoxes.** It's proved
+that those three dials push each other no farther than they must, and that a number in an address
+goes to the nearest that fits (`design.stet`). So `?height=2&paradoxes=5` has two paradoxes. Reading
+the address is only tested: a setting that isn't a 64-bit whole number gets its default, except that
+`waterfalls` may be any finite number, and is rounded.
 
 **Typing two seeds that have the same plain form grows the same tower.** A seed's plain form is in
 lower case, in any alphabet, with no spaces at its ends and one between its words. Tabs, no-break
 spaces and the like are spaces too. Typing puts the plain form in the address. An address itself is
-read as it's spelled, since links have to keep their towers. It's proved that typing either of two
-such seeds gives the same design, and moves no dial (`design.stet`). Working out the plain form is
-only tested, and so is that the page engraves that form's tower and sky.
+read as it's spelled, since links have to keep their towers. It's proved that two such seeds give
+the same design, and that typing moves no dial (`design.stet`). That would hold even if every seed
+gave the same tower. It's only tested that the plain form is worked out rightly, and that you get
+that form's own tower and sky.
 
 **The Seed field never changes under someone's fingers.** The field, the caption and the saved
 file's name go by the seed as it was typed. After a reload, they go by the address. It's proved that
-the design which typing gives is spelled just as it was typed, and that any design is spelled as its
-own seed or in a way that would give it if typed (`design.stet`). That the field shows this spelling
-is only tested, and test/typing.mjs checks the cursor on the built page.
+the text chosen for the field is just what was typed, and that it's never left over from some other
+seed (`design.stet`). That the field shows this text is only tested, and test/typing.mjs checks the
+cursor on the built page.
 
-**Grow another always gives another tower.** Its seed is never the plain form of the one on show.
-This is only tested, on each of its 576 names.
+**Grow another always gives another tower.** Tests check only that it gives another seed, on each of
+its 576 names. Two seeds can grow the same walls under different skies, which is common for a tower
+that's just one waterfall. REVIEWS.md has that as a bug.
 
 **Every walkway has its railings, and the side view shows the whole tower's masonry.** This is only
 tested: a handrail runs unbroken along each side of every walkway, and each red line runs from the
