@@ -114,6 +114,11 @@ search, or to Stet's random numbers, fails a test unless it spares all of those 
 drawing's style and the backdrop aren't pinned. test/copy_link.mjs checks that a copied link keeps
 up with quick changes, and that a refusal to copy is reported.
 
+**A saved file holds the tower that was on show when Save was pressed, under that tower's name.**
+This is only tested. The file is made at once and is fully inked, and during a turn it shows the view
+where that would end. Tests compare it with the tower's engraving, stroke for stroke, after each of
+nine things that might be done next.
+
 **A tower has no more paradoxes than storeys, and no more waterfalls than paradoxes.** It's proved
 that those three dials push each other no farther than they must, and that a number in an address
 goes to the nearest that fits (`design.stet`). So `?height=2&paradoxes=5` has two paradoxes. Reading

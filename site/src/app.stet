@@ -1,10 +1,12 @@
 import router
 import widgets/toasts
+import ./annotations { Pointers }
 import ./design { Design }
 import ./dials { Dials }
 import ./names
 import ./sharing { Sharing }
 import ./studio { Studio }
+import ./tower { Tower }
 import ./turntable
 
 // The design lives in the address, so a link or a reload brings the same tower back.
@@ -18,6 +20,7 @@ view Home(
 ) at "/" {
   // The address only gets the plain form of this.
   var typed_seed = ""
+  var pointers = Pointers {}
   live design = Design.nearest(
     @seed,
     @height,
@@ -28,6 +31,7 @@ view Home(
   )
 
   live spelling = @design.spelling(@typed_seed)
+  live tower = Tower.grow(@design)
 
   fn choose(chosen: Design) {
     @seed = chosen.seed
@@ -56,7 +60,12 @@ view Home(
       <h1>"The Impossible Tower"</h1>
       <p>"Stairs that climb forever. They join up perfectly on paper, and could never be built."</p>
     </header>
-    <Studio design={@design} title={names.title(@spelling)}/>
+    <Studio
+      design={@design}
+      title={names.title(@spelling)}
+      tower={@tower}
+      pointers={edit @pointers}
+    />
     <Dials
       design={@design}
       spelling={@spelling}
@@ -64,7 +73,7 @@ view Home(
       on.choose={choose(value)}
       on.shuffle={shuffle()}
     />
-    <Sharing seed={@spelling}/>
+    <Sharing design={@design} spelling={@spelling} tower={@tower} pointers={@pointers}/>
     <toasts.ToastList/>
   </main>
 }

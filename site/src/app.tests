@@ -443,7 +443,7 @@ test "a control character in the seed stays out of the saved file, which XML wou
   expect file.text().contains(">The Tower of Ada Bo</text>")
 }
 
-test "saving during a turn waits for the finished engraving" {
+test "saving during a turn gives the finished engraving" {
   tab = open_tab("/?height=1")
   tab.set_frame_rate(5)
   tab.click("Give away the trick")

@@ -3,26 +3,57 @@ import browser
 import icons { Icon }
 import router
 import widgets/toasts
+import ./annotations { Pointers }
+import ./design { Design }
 import ./keepsake
-import ./plate
+import ./names
+import ./plate { Plate }
+import ./scene { Scene }
+import ./tower { Tower }
 import ./turntable
 
-pub view Sharing(seed: Str) {
+// What was on show when Save was pressed. `turn` is where it was going to come to rest.
+data Snapshot { design: Design, spelling: Text, tower: Tower, pointers: Pointers, turn: F64 }
+
+pub view Sharing(design: Design, spelling: Str, tower: Tower, pointers: Pointers) {
+  var saving: Snapshot? = none
+
+  // A file comes from a plate of its own, which nothing that's done afterward can change. That
+  // plate has the same ids as the one on show, and is gone again before the browser paints.
+  action save(snapshot: Snapshot) {
+    queue if running
+
+    @saving = snapshot
+    await next_draw()
+    @saving = none
+    sheets = ["#offprint > #engraving", "#offprint > #overlay"]
+      .map(selector => document.query_selector(selector) else panic("a plate has two sheets"))
+      .map(sheet => XMLSerializer().serialize_to_string(sheet))
+    svg = keepsake.svg_file(sheets, plate.width, plate.height)
+    name = keepsake.file_name(snapshot.spelling)
+    Files.download(Files.from_bytes(name, "image/svg+xml", svg.bytes))
+  }
+
   <div class="sharing">
-    <button on.click={await save(seed)}><Icon name={icons.download}/>"Save as SVG"</button>
+    <button on.click={save(Snapshot { design, spelling, tower, pointers, turn: turntable.goal })}>
+      <Icon name={icons.download}/>
+      "Save as SVG"
+    </button>
     <button on.click={await copy_link()}><Icon name={icons.link}/>"Copy link"</button>
   </div>
-}
-
-// The file has just what's on the plate, once that has stopped turning and is fully inked.
-fn save(seed: Str) {
-  await until not turntable.is_moving
-  await next_draw()
-  sheets = ["svg#engraving", "svg#overlay"]
-    .filter_map(selector => document.query_selector(selector))
-    .map(sheet => XMLSerializer().serialize_to_string(sheet))
-  svg = keepsake.svg_file(sheets, plate.width, plate.height)
-  Files.download(Files.from_bytes(keepsake.file_name(seed), "image/svg+xml", svg.bytes))
+  if @saving is some(snapshot) {
+    <div id="offprint" hidden>
+      <Plate
+        design={snapshot.design}
+        title={names.title(snapshot.spelling)}
+        tower={snapshot.tower}
+        scene={Scene.of(snapshot.tower)}
+        turn={snapshot.turn}
+        finish={:engraving}
+        pointers={snapshot.pointers}
+      />
+    </div>
+  }
 }
 
 // This asks the router, since the address bar lags behind a quick run of changes.

@@ -1,4 +1,4 @@
-// Grows the tower for a design, and shows it.
+// Shows the tower that a design has grown.
 import icons { Icon }
 import extra/zoomable { Zoom, Zoomable }
 import ./annotations { Pointers }
@@ -13,9 +13,7 @@ import ./structure { false_joints }
 import ./tower { Tower }
 import ./turntable
 
-pub view Studio(design: Design, title: Str) {
-  var pointers = Pointers {}
-  live tower = Tower.grow(design)
+pub view Studio(design: Design, title: Str, tower: Tower, edit pointers: Pointers) {
   live walls = (design.seed, design.height, design.paradoxes, design.waterfalls)
 
   // New ornaments leave the routes as they were, but new walls don't.
@@ -26,13 +24,13 @@ pub view Studio(design: Design, title: Str) {
     stroll.start_over()
   }
 
-  <Print design={design} title={title} tower={@tower} pointers={@pointers}/>
+  <Print design={design} title={title} tower={tower} pointers={@pointers}/>
   <aside class="notes">
-    <TurnControls tower={@tower}/>
-    <SideView tower={@tower}/>
-    <Ledger tower={@tower} pointers={edit @pointers}/>
+    <TurnControls tower={tower}/>
+    <SideView tower={tower}/>
+    <Ledger tower={tower} pointers={edit @pointers}/>
   </aside>
-  <Tally tower={@tower}/>
+  <Tally tower={tower}/>
 }
 
 // Dragging turns the tower, except while it's zoomed in, when it moves the paper.

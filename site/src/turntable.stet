@@ -10,7 +10,7 @@ const snap_degrees = 4.0
 pub var turn = 0.0
 
 // Where the tower is, or where it's on its way to.
-var goal = 0.0
+pub var goal = 0.0
 
 type Grip = loose | held | dragged
 
