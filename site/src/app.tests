@@ -866,3 +866,49 @@ test "a save during a turn that's left alone shows where it ends, and doesn't cu
   expect strokes(during) == strokes(after) and not during.text().contains(`engraving sketch`)
   expect during.text().split_text(`class="gap"`).list().size - 1 == 3
 }
+
+// How many pairs of the counts' discs overlap on the screen.
+fn overlaps(tab: BrowserTab) -> Int {
+  discs = tab.bounding_boxes(css(".count circle"))
+  var pairs = 0
+  for i, a in discs {
+    for b in discs[..i] {
+      (right, down) =
+        (a.x - b.x + (a.width - b.width) / 2.0, a.y - b.y + (a.height - b.height) / 2.0)
+      if right.hypot(down) < (a.width + b.width) / 2.0 { pairs += 1 }
+    }
+  }
+
+  pairs
+}
+
+test "no count overlaps another where a route passes over itself, on the page or in a file" {
+  (address, storey, degrees, counts) = each(
+    ("/?seed=s3&height=6&paradoxes=6", 4, "0", "+3 +3 +3 +3 +3 +3"),
+    ("/?seed=s0&height=6&paradoxes=6", 4, "0", "+3 +3 +3 +3 +3 +6 −3"),
+    ("/", 3, "135", "+3 +3 +3 +3 +6"),
+  )
+  tab = open_tab(address)
+  tab.click("Rest the climbers")
+  trace_storey(tab, storey)
+  tab.type("Walk round", degrees)
+  wait(1s)
+  expect tab.texts(css(".count text")).sorted().join(" ") == counts
+  expect overlaps(tab) == 0
+
+  tab.click("Save as SVG")
+  wait(100ms)
+  [file] = tab.downloads() else panic("there should be one download")
+  places =
+    file.text().split_text(`class="count" transform="`).list()[1..].map(rest => rest.cut('"').0)
+  expect Set.of(places).size == tab.count(css(".count"))
+  expect places.all(place => tab.count(css(".count[transform='{place}']")) == 1)
+}
+
+test "the red lines across the gaps are printed under the counts" {
+  tab = open_tab("/")
+  trace_storey(tab, 3)
+  tab.type("Walk round", "135")
+  expect tab.count(css(".print .gap")) == 3 and tab.count(css(".count")) == 5
+  expect tab.count(css("#overlay > :has(.count) ~ .gap")) == 0
+}
