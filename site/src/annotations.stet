@@ -1,11 +1,12 @@
 // The red ink that explains a tower.
-import ./camera { Camera, Spot, Vec }
+import ./camera { Camera, Vec }
 import ./carvings
-import ./circuit { Circuit, steps_per_flight }
+import ./circuit { Circuit }
+import ./counts { Disc }
 import ./engraver { engrave }
 import ./mills
 import ./ornaments { Ornament }
-import ./routes { tiles_per_bay }
+import ./plate
 import ./shapes { Shape, wire }
 import ./structure { false_joints }
 import ./tower { Tower }
@@ -50,25 +51,15 @@ view Tracing(circuit: Circuit, camera: Camera) {
       <circle class="ring" cx={at.x} cy={at.y} r={camera.scale * 1.3}/>
     }
 
-    for i, bay in circuit.tiles.chunks(tiles_per_bay) key i {
-      steps = bay.sum(tile => tile.slope.rise) * steps_per_flight
-      if steps != 0 {
-        <Count at={camera.project(Vec.of(bay[1].exit().at))} steps={steps}/>
-      }
-    }
-
-    for i, foot in circuit.falls() key i {
-      at = camera.project(mills.on_fall(foot, F64(foot.fall) / 2.0))
-      <Count at={at} steps={-foot.fall * steps_per_flight}/>
-    }
+    for i, disc in counts.lay_out(circuit, camera, plate.border) key i { <Count disc={disc}/> }
   </g>
 }
 
-view Count(at: Spot, steps: Int) {
-  <g class="count" transform="translate({at.text()})">
-    <circle cy="-19" r={if steps.abs() < 10 { 11 } else { 14 }}/>
-    <text y="-14.5">
-      if steps > 0 { "+{steps}" } else { "−{-steps}" }
+view Count(disc: Disc) {
+  <g class="count" transform="translate({disc.middle.text()})">
+    <circle r={disc.radius()}/>
+    <text y="4.5">
+      if disc.steps > 0 { "+{disc.steps}" } else { "−{-disc.steps}" }
     </text>
   </g>
 }

@@ -12,8 +12,8 @@ import ./waters { Waters }
 
 pub const width = 720
 pub const height = 960
-const border = Rect { left: 24.0, top: 24.0, right: 696.0, bottom: 900.0 }
-const tower_frame = Rect { left: 44.0, top: 36.0, right: 676.0, bottom: 886.0 }
+pub const border = Rect { left: 24.0, top: 24.0, right: 696.0, bottom: 900.0 }
+pub const tower_frame = Rect { left: 44.0, top: 36.0, right: 676.0, bottom: 886.0 }
 
 pub view Plate(
   design: Design,
