@@ -107,6 +107,13 @@ meets, even across a joint that's just ajar. What ornaments hide is tested on ex
 compared with rays from seven sides, and test/water.mjs checks that nothing else moves on the built
 page, that nothing moves at rest, and that a saved file has its falls and wheels.
 
+**Every count on a traced storey can be read, and they add up to what the list says.** Each is a disc
+on a short stem, which ends on its own stairs or fall. It's proved that, from any side, the discs are
+laid out apart from each other, inside the border and off the middle of the joint's ring
+(`counts.stet`). That would hold with no discs at all, and it takes the code's own measure of
+distance on trust. Tests measure them again. It's only tested that the counts add up, that each stem
+is short and ends where it should, and that the discs are printed in their places, over all else.
+
 **A link always grows the same tower.** This is only tested. `links.tests` records the walls and
 ornaments of about 250 designs from before there were waterfalls, and of 60 with them. `plate.tests`
 checks that the page engraves the design in its address, with the same defaults. So a change to the
@@ -175,7 +182,7 @@ It's all in site/src, apart from the scripts in test/.
 | The rules | `grid`, `circuit`, `sight`, `depth`, `structure`, `unhidden`, `tower` |
 | Growing a tower | `design`, `names`, `routes`, `growth`, `ornaments` |
 | Modeling it | `shapes`, `walkways`, `piers`, `railings`, `channels`, `mills`, `carvings`, `terrace`, `scene` |
-| Drawing it | `camera`, `engraver`, `scenery`, `climbers`, `currents`, `keepsake` |
+| Drawing it | `camera`, `engraver`, `scenery`, `climbers`, `currents`, `counts`, `keepsake` |
 | The page's state | `app`, `studio`, `stroll`, `turntable` |
 | Its other views | `plate`, `hatching`, `figures`, `waters`, `annotations`, `side_view`, `dials`, `ledger`, `sharing` |
 

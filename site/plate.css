@@ -92,3 +92,7 @@
 .count circle { fill: var(--red); stroke: var(--highlight); stroke-width: 1.2 }
 .engraving .count text { fill: var(--highlight); font-size: 13px; font-weight: 700 }
 .phantom { stroke: var(--red); stroke-width: 1.3 }
+
+/* These are in the dark ink, since a count's stem may lie along the red thread. */
+.stems { stroke-width: 1.6 }
+.tips { stroke-width: 5 }

@@ -14,11 +14,14 @@ import ./tower { Tower }
 // What the person has asked to have pointed out.
 pub data Pointers { traced_floor: Int? = none, shows_left_out: Bool = false }
 
-pub view Annotations(tower: Tower, camera: Camera, pointers: Pointers) {
+// The counts go last, so that nothing is printed over them.
+pub view Annotations(tower: Tower, camera: Camera, pointers: Pointers, is_turned: Bool) {
+  live traced = tower.storeys.get(try pointers.traced_floor)?.circuit
+
   if pointers.shows_left_out { <LeftOut tower={tower} camera={camera}/> }
-  if pointers.traced_floor is some(floor) and tower.storeys.get(floor) is some(storey) {
-    <Tracing circuit={storey.circuit} camera={camera}/>
-  }
+  if @traced is some(circuit) { <Tracing circuit={circuit} camera={camera}/> }
+  if is_turned { <Gaps tower={tower} camera={camera} radius={4.5}/> }
+  if @traced is some(circuit) { <Counts circuit={circuit} camera={camera}/> }
 }
 
 view LeftOut(tower: Tower, camera: Camera) {
@@ -38,7 +41,7 @@ pub fn phantom(ornament: Ornament, camera: Camera) -> Text {
   engrave(shapes, camera, finish: :sketch).map(mark => mark.path).join("")
 }
 
-// A line along a route, with the steps of each span or fall, and a ring round its false joint.
+// A line along a route, and a ring round its false joint.
 view Tracing(circuit: Circuit, camera: Camera) {
   live path = center_line(circuit, camera)
 
@@ -50,8 +53,19 @@ view Tracing(circuit: Circuit, camera: Camera) {
       <circle class="halo" cx={at.x} cy={at.y} r={camera.scale * 1.3}/>
       <circle class="ring" cx={at.x} cy={at.y} r={camera.scale * 1.3}/>
     }
+  </g>
+}
 
-    for i, disc in counts.lay_out(circuit, camera, plate.border) key i { <Count disc={disc}/> }
+// The steps of each span or fall. The stems go first, so that none is printed over a number.
+view Counts(circuit: Circuit, camera: Camera) {
+  live discs = counts.lay_out(circuit, camera, plate.border)
+  live stems = @discs.map(disc => "M{disc.tip.text()}L{disc.middle.text()}").join("")
+  live tips = @discs.map(disc => "M{disc.tip.text()}h0").join("")
+
+  <g class="counts">
+    <path class="stems" d={@stems}/>
+    <path class="tips" d={@tips}/>
+    for i, disc in @discs key i { <Count disc={disc}/> }
   </g>
 }
 

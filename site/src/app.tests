@@ -883,6 +883,7 @@ fn overlaps(tab: BrowserTab) -> Int {
 }
 
 test "no count overlaps another where a route passes over itself, on the page or in a file" {
+  set_time_limit(2m)
   (address, storey, degrees, counts) = each(
     ("/?seed=s3&height=6&paradoxes=6", 4, "0", "+3 +3 +3 +3 +3 +3"),
     ("/?seed=s0&height=6&paradoxes=6", 4, "0", "+3 +3 +3 +3 +3 +6 −3"),

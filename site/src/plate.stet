@@ -1,5 +1,5 @@
 // The engraving itself. Its inks are in plate.css.
-import ./annotations { Annotations, Gaps, Pointers }
+import ./annotations { Annotations, Pointers }
 import ./camera { Camera, Rect }
 import ./design { Design }
 import ./engraver { Finish, Mark }
@@ -45,10 +45,12 @@ pub view Plate(
   <svg id="overlay" class="engraving overlay" viewBox="0 0 {width} {height}" aria-hidden="true">
     <Waters tower={tower} picture={@picture}/>
     <Figures tower={tower} picture={@picture}/>
-    <Annotations tower={tower} camera={@picture.camera} pointers={pointers}/>
-    if turn != 0.0 {
-      <Gaps tower={tower} camera={@picture.camera} radius={4.5}/>
-    }
+    <Annotations
+      tower={tower}
+      camera={@picture.camera}
+      pointers={pointers}
+      is_turned={turn != 0.0}
+    />
   </svg>
 }
 

@@ -3,6 +3,7 @@ import ./annotations { phantom }
 import ./camera { Vec }
 import ./carvings
 import ./climbers
+import ./counts
 import ./currents { currents_of }
 import ./design { OrnamentKind }
 import ./engraver { engrave }
@@ -370,4 +371,25 @@ test "a saved file is the full engraving of the tower on show, whatever is done 
   design = Design { seed: "ada", height: 1, paradoxes: 1, abundance: 7 }
   marks = marks_in(file.text())
   expect [0.0, 25.0, 60.0, -60.0].any(turn => marks == engraving_of(design, turn: turn))
+}
+
+test "each count is printed where it was laid out, at its full size, over its stem" with test_tabs {
+  set_time_limit(2m)
+  (floor, turn) = each((3, 0), (3, 135), (5, 0))
+  tab = open_tab("/?seed=s0&height=6&paradoxes=6&waterfalls=1&ornament=0")
+  tab.click("Rest the climbers")
+  tab.click(css(".ledger li:nth-last-child({floor + 1}) button"))
+  tab.type("Walk round", "{turn}")
+  tower = Tower.grow(Design { seed: "s0", height: 6, paradoxes: 6, waterfalls: 1, abundance: 0 })
+  camera = Camera(F64(turn)).fitted(Scene.of(tower).extent, tower_frame)
+  discs = counts.lay_out(tower.storeys[floor].circuit, camera, border)
+  stems = outlines(tab.attribute(css(".counts > .stems:first-child"), "d") else panic("no stems"))
+  expect tab.count(css(".count")) == discs.size and stems.size == discs.size
+  for i, disc in discs {
+    count = "#overlay > .counts:last-child > .count[transform='translate({disc.middle.text()})']"
+    expect tab.texts(css(count)) == ["{if disc.steps > 0 { "+" } else { "−" }}{disc.steps.abs()}"]
+    expect tab.attribute(css("{count} > circle"), "r") == if floor == 5 { "14" } else { "11" }
+    expect stems[i].map(spot => spot.text()) == [disc.tip.text(), disc.middle.text()]
+    expect tab.count(css(".stems + .tips[d*='M{disc.tip.text()}h0']")) == 1
+  }
 }
