@@ -75,6 +75,26 @@ async function pickedStoreyCanBeRead(visit, scheme) {
   }
 }
 
+// The tower has one storey of each kind. The print isn't read, since it keeps its own inks.
+async function everyWordCanBeRead(visit, scheme) {
+  const { pointAt, read, click } = await openInTheme(visit, "/?paradoxes=2&waterfalls=1&ornament=10", scheme);
+  const controls = [row(1), row(2), row(3), ".turning button", ".left-out", ".kinds label", ".dials button", ".sharing button"];
+  const check = async (pointer, picked) => {
+    await pointAt(pointer);
+    const words = await read("main :not(.print *, .sr-only)");
+    assert.ok(["honest", "endless", "waterfall", "Save as SVG"].every((word) => words.some(({ text }) => text === word)));
+    assertReadable(words, `in a ${scheme} theme, with ${picked} picked and the pointer on ${pointer}`);
+  };
+
+  for (const control of controls) await check(control, "nothing");
+  for (const storey of [1, 2, 3]) {
+    await click(row(storey));
+    for (const pointer of [row(storey), "h1"]) await check(pointer, `storey ${storey}`);
+  }
+}
+
 await withSite(async (visit) => {
-  for (const scheme of ["dark", "light"]) await pickedStoreyCanBeRead(visit, scheme);
+  for (const check of [everyWordCanBeRead, pickedStoreyCanBeRead]) {
+    for (const scheme of ["dark", "light"]) await check(visit, scheme);
+  }
 });
