@@ -114,6 +114,10 @@ laid out apart from each other, inside the border and off the middle of the join
 distance on trust. Tests measure them again. It's only tested that the counts add up, that each stem
 is short and ends where it should, and that the discs are printed in their places, over all else.
 
+**In a high-contrast theme, the picked storey can be read, and still looks picked.** This is only
+tested. test/contrast.mjs photographs the built page in Chromium's dark and light themes, and asks
+for a contrast of 4.5 to 1 in every word beside the print.
+
 **A link always grows the same tower.** This is only tested. `links.tests` records the walls and
 ornaments of about 250 designs from before there were waterfalls, and of 60 with them. `plate.tests`
 checks that the page engraves the design in its address, with the same defaults. So a change to the

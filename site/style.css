@@ -75,6 +75,12 @@
 .route > :last-child { font-style: italic }
 .route .endless { color: var(--gilt) }
 
+/* A high-contrast theme doesn't replace a pressed button's colors, so it takes the theme's own pair. */
+@media (forced-colors: active) {
+  .route[aria-pressed="true"] { background: Highlight; color: HighlightText; box-shadow: none }
+  .route[aria-pressed="true"] > span { color: inherit }
+}
+
 .left-out { margin-top: 0.75rem; font-size: 0.9rem; color: var(--muted-foreground) }
 
 .tally { grid-area: tally; align-self: start; display: flex; gap: 0.75rem; align-items: center }

@@ -39,6 +39,9 @@ async function openInTheme(visit, address, scheme) {
 
   // At this density, a letter's strokes are wide enough to have pixels of their own color.
   await ask("Emulation.setDeviceMetricsOverride", { width: 1280, height: 1000, deviceScaleFactor: 2, mobile: false });
+
+  // The engravings keep their own inks, and are slow to photograph.
+  await evaluate(`document.querySelectorAll(".engraving").forEach((svg) => (svg.style.visibility = "hidden"))`);
   const pointAt = async (selector) => {
     const { x, y } = await evaluate(`document.querySelector("${selector}").getBoundingClientRect().toJSON()`);
     await ask("Input.dispatchMouseEvent", { type: "mouseMoved", x: x + 5, y: y + 5 });
@@ -46,7 +49,7 @@ async function openInTheme(visit, address, scheme) {
 
   const read = async (selector) => {
     await evaluate(`new Promise(requestAnimationFrame).then(() => document.getAnimations().forEach((each) => each.finish()))`);
-    const { data } = await ask("Page.captureScreenshot");
+    const { data } = await ask("Page.captureScreenshot", { optimizeForSpeed: true });
     return evaluate(`(${measure})("${data}", "${selector}")`);
   };
 
@@ -75,7 +78,7 @@ async function pickedStoreyCanBeRead(visit, scheme) {
   }
 }
 
-// The tower has one storey of each kind. The print isn't read, since it keeps its own inks.
+// The tower has one storey of each kind.
 async function everyWordCanBeRead(visit, scheme) {
   const { pointAt, read, click } = await openInTheme(visit, "/?paradoxes=2&waterfalls=1&ornament=10", scheme);
   const controls = [row(1), row(2), row(3), ".turning button", ".left-out", ".kinds label", ".dials button", ".sharing button"];
