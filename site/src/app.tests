@@ -913,3 +913,19 @@ test "the red lines across the gaps are printed under the counts" {
   expect tab.count(css(".print .gap")) == 3 and tab.count(css(".count")) == 5
   expect tab.count(css("#overlay > :has(.count) ~ .gap")) == 0
 }
+
+fn bare_sample(seed: Str) -> List<Text?> {
+  sample(open_tab("/?seed={seed.replace(" ", "+")}&height=1&waterfalls=1&ornament=0"))
+}
+
+// The first tab's first draw is "gilded swallows" here too.
+test "Grow another passes over a name that grows the walls on show, and Back undoes it" {
+  ornament = each(0, 7)
+  tab = open_tab("/?seed=sleepless+herons&height=1&waterfalls=1&ornament={ornament}")
+  tab.click("Grow another")
+  expect bare_sample("gilded swallows") == bare_sample("sleepless herons")
+  expect bare_sample(tab.value("Seed")) != bare_sample("sleepless herons")
+  expect dials(tab) == "1 1 1" and tab.value("Ornament") == "{ornament}"
+  tab.back()
+  expect tab.value("Seed") == "sleepless herons"
+}
