@@ -1,6 +1,7 @@
 import router
 import widgets/toasts
 import ./annotations { Pointers }
+import ./another { another_design }
 import ./design { Design }
 import ./dials { Dials }
 import ./names
@@ -49,7 +50,7 @@ view Home(
 
   // This adds to the browser's history, so Back returns to a tower that was passed too quickly.
   fn shuffle() {
-    fresh = names.another_seed(@design.seed, Random.below(names.seed_count))
+    fresh = another_design(@design, Random.below(names.seed_count)).seed
     turntable.face_front()
     router.step(router.with_current_query("/?seed={fresh}"))
   }
