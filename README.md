@@ -150,9 +150,10 @@ the text chosen for the field is just what was typed, and that it's never left o
 seed (`design.stet`). That the field shows this text is only tested, and test/typing.mjs checks the
 cursor on the built page.
 
-**Grow another always gives another tower.** Tests check only that it gives another seed, on each of
-its 576 names. Two seeds can grow the same walls under different skies, which is common for a tower
-that's just one waterfall. REVIEWS.md has that as a bug.
+**Grow another always gives other walls than those on show.** A new title, sky or set of ornaments
+isn't enough. On every press, it passes over each of its 576 names whose routes would be drawn in the
+same places from the front. That this tells towers apart is only tested, against their drawings: on
+every name at four low settings, where many share their walls, and on generated designs.
 
 **Every walkway has its railings, and the side view shows the whole tower's masonry.** This is only
 tested: a handrail runs unbroken along each side of every walkway, and each red line runs from the
@@ -184,7 +185,7 @@ It's all in site/src, apart from the scripts in test/.
 | | |
 |-|-|
 | The rules | `grid`, `circuit`, `sight`, `depth`, `structure`, `unhidden`, `tower` |
-| Growing a tower | `design`, `names`, `routes`, `growth`, `ornaments` |
+| Growing a tower | `design`, `names`, `routes`, `growth`, `ornaments`, `another` |
 | Modeling it | `shapes`, `walkways`, `piers`, `railings`, `channels`, `mills`, `carvings`, `terrace`, `scene` |
 | Drawing it | `camera`, `engraver`, `scenery`, `climbers`, `currents`, `counts`, `keepsake` |
 | The page's state | `app`, `studio`, `stroll`, `turntable` |

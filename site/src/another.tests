@@ -46,3 +46,32 @@ test "any tower is followed by one of the names, with other walls and the same d
   expect look(fresh) != look(design) and Design { ..fresh, seed: design.seed } == design
   expect List.filled_by(names.seed_count, number => named(design, number)).has(fresh)
 }
+
+test "whatever is drawn, distant foxes is followed by other walls, and by that name if it has them" {
+  set_time_limit(2m)
+  foxes = Design {
+    seed: "distant foxes",
+    height: 1,
+    paradoxes: 1,
+    waterfalls: 1,
+    abundance: each(0, 7),
+  }
+
+  walls = look(foxes)
+  expect look(Design { ..foxes, seed: "gilded owls" }) == walls
+  for roll in 0..names.seed_count {
+    (drawn, fresh) = (named(foxes, roll), another_design(foxes, roll))
+    expect look(fresh) != walls and (fresh == drawn) == (look(drawn) != walls)
+  }
+}
+
+test "there's another tower at every setting of the dials" {
+  for height in 1..=6 {
+    for paradoxes in 0..=height {
+      for waterfalls in 0..=paradoxes {
+        design = Design { seed: "patient herons", height, paradoxes, waterfalls }
+        expect grow_storeys(another_design(design, 0)) != grow_storeys(design)
+      }
+    }
+  }
+}
