@@ -929,3 +929,28 @@ test "Grow another passes over a name that grows the walls on show, and Back und
   tab.back()
   expect tab.value("Seed") == "sleepless herons"
 }
+
+test "an accent that's pasted by itself stays so in the field, and grows the composed word's tower" {
+  elan = "0 up, 18 down waterfall; 18 up, 0 down endless; 6 up, 6 down honest; 9 up, 9 down honest"
+  iodine =
+    "0 up, 36 down waterfall; 18 up, 0 down endless; 6 up, 6 down honest; 6 up, 6 down honest"
+  (pasted, composed, storeys) = each(
+    ("e\u{301}lan", "%C3%A9lan", elan),
+    ("E\u{301}LAN", "%C3%A9lan", elan),
+    ("и\u{306}од", "%D0%B9%D0%BE%D0%B4", iodine),
+  )
+  tab = open_tab(four_storeys)
+  tab.type("Seed", "")
+  tab.paste("Seed", pasted)
+  expect tab.value("Seed") == pasted and listed(tab) == storeys
+  expect sample(tab) == sample(open_tab(four_storeys.replace("=x", "={composed}")))
+}
+
+test "a link whose accent is a separate character keeps its tower" {
+  tab = open_tab(four_storeys.replace("=x", "=e%CC%81lan"))
+  tab.type("Ornament", "10")
+  tab.reload()
+  expect tab.value("Seed") == "e\u{301}lan"
+  expect listed(tab)
+    == "0 up, 18 down waterfall; 9 up, 9 down honest; 18 up, 0 down endless; 9 up, 9 down honest"
+}

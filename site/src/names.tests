@@ -5,6 +5,13 @@ test plain_form {
   "\u{3000}grey\u{a0}\theron\u{2009}" => "grey heron"
   "   "                               => ""
   "ÉLAN"                              => "élan"
+  "e\u{301}lan"                       => "\u{e9}lan"
+  "E\u{301}LAN"                       => "\u{e9}lan"
+  "и\u{306}од"                        => "\u{439}од"
+  "J\u{30c}"                          => "\u{1f0}"
+  "a\u{302}\u{323} A\u{323}\u{302}"   => "\u{1ead} \u{1ead}"
+  "\u{1112}\u{1161}\u{11ab}"          => "\u{d55c}"
+  "\u{fb01} x\u{b2}"                  => "\u{fb01} x\u{b2}"
   "БАШНЯ"                             => "башня"
   "ΠΥΡΓΟΣ ΣΟΦΟΣ"                      => "πυργος σοφος"
   "Straße"                            => "straße"
