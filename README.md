@@ -137,12 +137,13 @@ the address is only tested: a setting that isn't a 64-bit whole number gets its 
 `waterfalls` may be any finite number, and is rounded.
 
 **Typing two seeds that have the same plain form grows the same tower.** A seed's plain form is in
-lower case, in any alphabet, with no spaces at its ends and one between its words. Tabs, no-break
-spaces and the like are spaces too. Typing puts the plain form in the address. An address itself is
-read as it's spelled, since links have to keep their towers. It's proved that two such seeds give
-the same design, and that typing moves no dial (`design.stet`). That would hold even if every seed
-gave the same tower. It's only tested that the plain form is worked out rightly, and that you get
-that form's own tower and sky.
+lower case, in any alphabet, with its accents composed (Unicode's NFC), no spaces at its ends and one
+between its words. Tabs, no-break spaces and the like are spaces too. Typing puts the plain form in
+the address. An address itself is read as it's spelled, since links have to keep their towers. It's
+proved that spellings with the same composed form have one plain form (`names.stet`), that two such
+seeds give the same design, and that typing moves no dial (`design.stet`). That would hold even if
+every seed gave the same tower. It's only tested that the plain form is worked out rightly, and that
+you get that form's own tower and sky.
 
 **The Seed field never changes under someone's fingers.** The field, the caption and the saved
 file's name go by the seed as it was typed. After a reload, they go by the address. It's proved that
@@ -174,9 +175,10 @@ is a panic. So is that each part stands in a column whose middle is on even numb
 - **Where capitals lose something, the plain form decides.** `straße` is printed as STRASSE, and
   typing that grows the tower of `strasse`. Turkish `ı` is printed as I, which comes back as `i`.
   `İ` is two letters in lower case, and only the first 32 of a plain form count.
-- **An address with capitals or doubled spaces in its seed keeps the tower that it always had.** So
-  `?seed=Ada`, from an old link or written by hand, isn't the tower that typing `Ada` grows, though
-  it has the same title. The dials and *Copy link* keep that tower, until a seed is typed.
+- **An address with capitals, doubled spaces or a separate accent in its seed keeps the tower that it
+  always had.** So `?seed=Ada`, from an old link or written by hand, isn't the tower that typing `Ada`
+  grows, though it has the same title. The dials and *Copy link* keep that tower, until a seed is
+  typed.
 
 ## The code
 

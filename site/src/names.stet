@@ -15,8 +15,16 @@ const subjects: List<Text> = [
 
 pub const seed_count = tempers.size * subjects.size
 
-// A seed without its capitals and extra spaces, neither of which can be read from a caption.
-pub fn plain_form(seed: Str) -> Text { unicode.words(unicode.lower(seed)).join(" ") }
+// A seed without its capitals, extra spaces and separate accents, none of which can be read from a
+// caption. It's composed again at the end, since some letters, such as ǰ, only compose in lower case.
+pub fn plain_form(seed: Str) -> Text {
+  unicode.nfc(unicode.words(unicode.lower(unicode.nfc(seed))).join(" "))
+}
+
+pub proof fn equivalent_spellings_have_one_plain_form(one: Str, other: Str) {
+  require unicode.nfc(one) == unicode.nfc(other)
+  claim plain_form(one) == plain_form(other)
+}
 
 // One of the seeds, going by `roll`, but never the one that's already there, however that's
 // spelled.

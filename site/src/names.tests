@@ -19,12 +19,13 @@ test plain_form {
   "No. 7, O'Neill-塔!"                => "no. 7, o'neill-塔!"
 }
 
-test "a plain form is its own, and capitals and extra spaces don't change it" (
+test "a plain form is its own, and capitals, extra spaces and separate accents don't change it" (
   first: Text,
   second: Text,
 ) {
   plain = plain_form("{first} {second}")
-  expect plain_form(plain) == plain
+  expect plain_form(plain) == plain and unicode.nfc(plain) == plain
+  expect plain_form(unicode.nfd("{first} {second}")) == plain
   expect plain_form("  {first.upper_ascii()}   {second} ") == plain
 }
 
