@@ -175,10 +175,19 @@ is a panic. So is that each part stands in a column whose middle is on even numb
 - **Where capitals lose something, the plain form decides.** `straße` is printed as STRASSE, and
   typing that grows the tower of `strasse`. Turkish `ı` is printed as I, which comes back as `i`.
   `İ` is two letters in lower case, and only the first 32 of a plain form count.
+- **Invisible characters count in a seed, and straight and curly apostrophes differ.** So `it's` and
+  `it’s` grow different towers.
+- **The field takes only 16 emoji,** since each counts as two of its 32 letters. An accent that's
+  pasted as a separate character counts as one.
 - **An address with capitals, doubled spaces or a separate accent in its seed keeps the tower that it
   always had.** So `?seed=Ada`, from an old link or written by hand, isn't the tower that typing `Ada`
   grows, though it has the same title. The dials and *Copy link* keep that tower, until a seed is
   typed.
+- **A caption doesn't give the ornament settings,** so a print alone may bring back its walls with
+  other ornaments.
+- **Two staircases' red lines can look like one in the side view,** as at `?seed=borrowed+comets`.
+- **Back keeps the turn.** Unlike *Grow another*, it doesn't return to the front.
+- **The browser's Print gives the whole page,** so print the saved file.
 
 ## The code
 
