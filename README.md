@@ -111,8 +111,9 @@ page, that nothing moves at rest, and that a saved file has its falls and wheels
 on a short stem, which ends on its own stairs or fall. It's proved that, from any side, the discs are
 laid out apart from each other, inside the border and off the middle of the joint's ring
 (`counts.stet`). That would hold with no discs at all, and it takes the code's own measure of
-distance on trust. Tests measure them again. It's only tested that the counts add up, that each stem
-is short and ends where it should, and that the discs are printed in their places, over all else.
+distance on trust. Tests measure them again. It's only tested that a place is always found, that the
+counts add up, that each stem is short and ends where it should, and that the discs are printed in
+their places, over all else.
 
 **In a high-contrast theme, the picked storey can be read, and still looks picked.** This is only
 tested. test/contrast.mjs photographs the built page in Chromium's dark and light themes, and asks
@@ -128,7 +129,7 @@ up with quick changes, and that a refusal to copy is reported.
 **A saved file holds the tower that was on show when Save was pressed, under that tower's name.**
 This is only tested. The file is made at once and is fully inked, and during a turn it shows the view
 where that would end. Tests compare it with the tower's engraving, stroke for stroke, after each of
-nine things that might be done next.
+eight things that might be done next.
 
 **A tower has no more paradoxes than storeys, and no more waterfalls than paradoxes.** It's proved
 that those three dials push each other no farther than they must, and that a number in an address

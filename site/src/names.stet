@@ -16,7 +16,8 @@ const subjects: List<Text> = [
 pub const seed_count = tempers.size * subjects.size
 
 // A seed without its capitals, extra spaces and separate accents, none of which can be read from a
-// caption. It's composed again at the end, since some letters, such as ǰ, only compose in lower case.
+// caption. It's composed again at the end, since some letters, such as ǰ, only compose in lower
+// case.
 pub fn plain_form(seed: Str) -> Text {
   unicode.nfc(unicode.words(unicode.lower(unicode.nfc(seed))).join(" "))
 }
