@@ -1,17 +1,12 @@
-import test_tabs { BrowserTab, TestFile, css, open_blank_tab, open_tab, role, wait }
+import test_tabs { BrowserTab, TestFile, css, open_tab, role, wait }
+import ./browsing {
+  caption, dials, number_of, only_download, open_with_less_motion, rows, sample, save,
+  send_to_friend, time_to_walk, trace_storey,
+}
 import ./camera { Spot }
-import ./design { Design }
 import ./helpers { outlines }
-import ./tower { Tower }
 
 with test_tabs
-
-fn caption(tab: BrowserTab) -> List<Text> { tab.texts(css(".print .title, .print .summary")) }
-
-// Some paths from the middle of the drawing, which are enough to tell two towers apart.
-fn sample(tab: BrowserTab) -> List<Text?> {
-  [100, 150, 200].map(n => tab.attribute(css(".print .tower > path:nth-of-type({n})"), "d"))
-}
 
 test "the page opens on a finished engraving" {
   tab = open_tab("/")
@@ -124,9 +119,7 @@ fn first_climber(tab: BrowserTab) -> Text? {
 
 test "the climbers walk, unless the device asks for less motion" {
   for is_reduced in [false, true] {
-    tab = open_blank_tab()
-    tab.set_reduced_motion(is_reduced)
-    tab.visit("/?height=1")
+    tab = if is_reduced { open_with_less_motion("/?height=1") } else { open_tab("/?height=1") }
     start = first_climber(tab)
     wait(500ms)
     expect (first_climber(tab) == start) == is_reduced
@@ -134,16 +127,12 @@ test "the climbers walk, unless the device asks for less motion" {
   }
 }
 
-fn number(tab: BrowserTab, selector: Str, name: Str) -> F64 {
-  tab.attribute(css(selector), name)?.to_float() else panic("{selector} has no {name}")
-}
-
 // How far the line across a false joint runs to the right, and down.
 fn gap(tab: BrowserTab, figure: Str) -> (F64, F64) {
   line = "{figure} .gap .dotted"
   (
-    number(tab, line, "x2") - number(tab, line, "x1"),
-    number(tab, line, "y2") - number(tab, line, "y1"),
+    number_of(tab, line, "x2") - number_of(tab, line, "x1"),
+    number_of(tab, line, "y2") - number_of(tab, line, "y1"),
   )
 }
 
@@ -177,9 +166,7 @@ test "giving away the trick opens the joints, and restoring it brings back the s
 }
 
 test "with less motion, the trick is given away at once" {
-  tab = open_blank_tab()
-  tab.set_reduced_motion(true)
-  tab.visit("/?height=1")
+  tab = open_with_less_motion("/?height=1")
   tab.click("Give away the trick")
   expect tab.value("Walk round") == "60" and tab.count(css(".print .gap")) == 1
   tab.click("Restore the illusion")
@@ -295,10 +282,6 @@ test "while zoomed in, dragging doesn't turn the tower" {
   expect tab.value("Walk round") == "0"
 }
 
-fn trace_storey(tab: BrowserTab, storey: Int) {
-  tab.click(css(".ledger li:nth-last-child({storey}) button"))
-}
-
 // Adds up the counts that are printed along the traced route, as steps up and steps down.
 fn traced_steps(tab: BrowserTab) -> (Int, Int) {
   counts = tab.texts(css(".count text"))
@@ -347,15 +330,15 @@ test "the ring is at the false joint, where the traced route starts" {
   tab = open_tab("/?height=1")
   trace_storey(tab, 1)
   start = thread(tab)[0]
-  expect number(tab, ".ring", "cx").is_near(start.x, 0.06)
-  expect number(tab, ".ring", "cy").is_near(start.y, 0.06)
+  expect number_of(tab, ".ring", "cx").is_near(start.x, 0.06)
+  expect number_of(tab, ".ring", "cy").is_near(start.y, 0.06)
 }
 
 test "a climber goes forward along the route, under a mask of what's in front" {
   tab = open_tab("/?height=1")
   tab.set_frame_rate(20)
   trace_storey(tab, 1)
-  wait(50ms + 1s * 300 / 55)
+  wait(50ms + time_to_walk(3.0))
 
   // From the middle of the second tile, three tiles on is the middle of the fifth.
   (position, _) = (first_climber(tab) else panic("no climber")).cut(')')
@@ -399,7 +382,7 @@ test "the tally counts every climber's steps, holds while they rest, and starts 
   tab.set_frame_rate(5)
   tower = Tower.grow(Design { seed: "restless pilgrims", height: 1, paradoxes: 1 })
   circuit = tower.storeys[0].circuit
-  wait(Duration.from_ms(circuit.tiles.size * 100_000 / 55))
+  wait(time_to_walk(F64(circuit.tiles.size)))
   tab.click("Rest the climbers")
   tally = tab.texts(css(".tally b"))
 
@@ -421,9 +404,7 @@ test "the tally counts every climber's steps, holds while they rest, and starts 
 test "the saved file has the whole engraving, its climbers and its inks" {
   tab = open_tab("/?seed=Ada+<%26>+Bo&height=2")
   tab.click("Rest the climbers")
-  tab.click("Save as SVG")
-  wait(100ms)
-  [file] = tab.downloads() else panic("there should be one download")
+  file = save(tab)
   svg = file.text()
   expect file.name == "tower-of-ada-bo.svg"
   expect svg.contains(">The Tower of Ada &lt;&amp;&gt; Bo</text>")
@@ -436,9 +417,7 @@ test "the saved file has the whole engraving, its climbers and its inks" {
 
 test "a control character in the seed stays out of the saved file, which XML would refuse" {
   tab = open_tab("/?seed=ada%0Bbo%01%EF%BF%BF&height=1")
-  tab.click("Save as SVG")
-  wait(100ms)
-  [file] = tab.downloads() else panic("there should be one download")
+  file = save(tab)
   expect not ["\u{b}", "\u{1}", "\u{ffff}"].any(letter => file.text().contains(letter))
   expect file.text().contains(">The Tower of Ada Bo</text>")
 }
@@ -449,7 +428,7 @@ test "saving during a turn gives the finished engraving" {
   tab.click("Give away the trick")
   tab.click("Save as SVG")
   wait(3s)
-  [file] = tab.downloads() else panic("there should be one download")
+  file = only_download(tab)
   expect file.text().contains(`class="hairline"`) and file.text().contains(`class="gap"`)
 }
 
@@ -457,11 +436,8 @@ test "a copied link grows the same tower" {
   tab = open_tab("/")
   tab.type("Seed", "a #1 tower?")
   tab.type("Paradoxes", "4")
-  tab.click("Copy link")
+  friend = send_to_friend(tab)
   expect tab.is_visible("Link copied. It grows this very tower.")
-  (_, some(query)) =
-    (tab.copied() else panic("nothing was copied")).cut('?') else panic("no design")
-  friend = open_tab("/?{query}", browser: "friend")
   expect caption(friend) == ["The Tower of A #1 Tower?", "4 storeys, with 4 endless staircases"]
   expect sample(friend) == sample(tab)
 }
@@ -473,10 +449,7 @@ test "a copied link keeps a seed that's empty, or that looks like a part of an a
   tab.type("Seed", seed)
   tab.type("Ornament", "10")
   tab.click("Trees")
-  tab.click("Copy link")
-  (_, some(query)) =
-    (tab.copied() else panic("nothing was copied")).cut('?') else panic("no design")
-  friend = open_tab("/?{query}", browser: "friend")
+  friend = send_to_friend(tab)
   expect ["Seed", "Height", "Ornament"].map(field => friend.value(field)) == [plain, "1", "10"]
   expect not friend.is_checked("Trees") and sample(friend) == sample(tab)
 }
@@ -499,12 +472,6 @@ test "no run of clicks and keys breaks the page" {
   open_tab("/?height=1").run_random_steps(40)
 }
 
-fn rows(tab: BrowserTab) -> List<Text> { tab.texts(css(".route")) }
-
-fn dials(tab: BrowserTab) -> Text {
-  ["Height", "Paradoxes", "Waterfalls"].map(dial => tab.value(dial)).join(" ")
-}
-
 // The storeys that have climbers, counting from 1.
 fn storeys_climbed(tab: BrowserTab) -> List<Int> {
   [1, 2, 3, 4, 5, 6].filter(storey => tab.count(css("#cover-{(storey - 1) * 10}")) == 1)
@@ -523,14 +490,14 @@ test "a lone waterfall is explained, has no climbers, and can be traced" {
   trace_storey(tab, 1)
   expect thread_is_closed(tab) and traced_steps(tab) == (0, 18) and tab.count(css(".ring")) == 1
   spots = thread(tab)
-  expect number(tab, ".ring", "cx").is_near(spots[0].x, 0.06)
+  expect number_of(tab, ".ring", "cx").is_near(spots[0].x, 0.06)
 
   // Only the fall runs straight down the paper. The ring's radius is 1.3 units, and the fall's
   // six are foreshortened.
   drops = List
     .filled_by(spots.size - 1, i => (spots[i], spots[i + 1]))
     .filter(((from, to)) => from.x == to.x)
-    .map(((from, to)) => (to.y - from.y) * 1.3 / number(tab, ".ring", "r"))
+    .map(((from, to)) => (to.y - from.y) * 1.3 / number_of(tab, ".ring", "r"))
   expect drops.size == 1 and drops[0].is_near(6.0 * 0.8165, 0.01)
 
   tab.type("Walk round", "5")
@@ -619,10 +586,7 @@ test "Grow another keeps the waterfalls, and so does a link to the new tower" {
   tab.click("Grow another")
   expect tab.value("Walk round") == "0" and tab.is_visible("Give away the trick")
   expect tab.value("Seed") != "ada" and dials(tab) == "3 3 2"
-  tab.click("Copy link")
-  (_, some(query)) =
-    (tab.copied() else panic("nothing was copied")).cut('?') else panic("no design")
-  friend = open_tab("/?{query}", browser: "friend")
+  friend = send_to_friend(tab)
   expect caption(friend) == caption(tab) and sample(friend) == sample(tab)
   expect caption(friend)[1] == "3 storeys, with 1 endless staircase and 2 endless waterfalls"
 }
@@ -653,9 +617,7 @@ test "the water and the wheel move until they're rested, with the climbers if th
 }
 
 test "the water is still on a device that asks for less motion" {
-  tab = open_blank_tab()
-  tab.set_reduced_motion(true)
-  tab.visit("/?height=1&waterfalls=1")
+  tab = open_with_less_motion("/?height=1&waterfalls=1")
   expect count_moving(tab) == 0 and tab.is_visible("Send the water on")
 }
 
@@ -664,7 +626,7 @@ test "the tally counts the climbers' steps, and not the water's" {
   design = Design { seed: "restless pilgrims", height: 2, paradoxes: 2, waterfalls: 1 }
   circuit = Tower.grow(design).storeys[0].circuit
   tab.set_frame_rate(5)
-  wait(Duration.from_ms(circuit.tiles.size * 100_000 / 55))
+  wait(time_to_walk(F64(circuit.tiles.size)))
   climbers = tab.count(css(".climber"))
   steps = tab.texts(css(".tally b"))[0].to_int() else panic("not a count")
   expect 0 <= climbers * circuit.steps_up() - steps <= climbers
@@ -755,10 +717,8 @@ test "the caption and the saved file's name go by the seed as it was typed" {
     ("İZMİR  GROẞ", "İZMİR GROẞ", "zm-r-gro"),
   ] {
     tab.type("Seed", typed)
-    tab.click("Save as SVG")
-    wait(100ms)
+    expect save(tab).name == "tower-of-{name}.svg"
     expect caption(tab)[0] == "The Tower of {title}"
-    expect tab.downloads().last()?.name == "tower-of-{name}.svg"
   }
 }
 
@@ -832,7 +792,7 @@ test "a save during a turn holds the tower that was on show, and the next change
   tab.click("Save as SVG")
   if entry.is_empty() { tab.click(control) } else { tab.type(control, entry) }
   wait(3s)
-  [file] = tab.downloads() else panic("there should be one download")
+  file = only_download(tab)
   expect file.name == "tower-of-restless-pilgrims.svg" and has_caption(file, first_caption)
   expect strokes(file).contains(`class="hairline"`) and strokes(file).contains(`class="leaf"`)
   if entry.is_empty() {
@@ -897,9 +857,7 @@ test "no count overlaps another where a route passes over itself, on the page or
   expect tab.texts(css(".count text")).sorted().join(" ") == counts
   expect overlaps(tab) == 0
 
-  tab.click("Save as SVG")
-  wait(100ms)
-  [file] = tab.downloads() else panic("there should be one download")
+  file = save(tab)
   places =
     file.text().split_text(`class="count" transform="`).list()[1..].map(rest => rest.cut('"').0)
   expect Set.of(places).size == tab.count(css(".count"))

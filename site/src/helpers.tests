@@ -41,13 +41,6 @@ fn spot_from(text: Str) -> Spot {
   Spot { x: x.to_float() else panic("x is a number"), y: y.to_float() else panic("y is a number") }
 }
 
-// Reads a spot from two of an element's attributes, such as cx and cy.
-pub fn spot_of(tab: BrowserTab, selector: Str, x: Str, y: Str) -> Spot {
-  [some(right), some(down)] = [x, y].map(name => tab.attribute(css(selector), name)?.to_float())
-    else panic("{selector} has no {x} and {y}")
-  Spot { x: right, y: down }
-}
-
 // A selector for the path that prints a mark.
 pub fn printed(mark: Mark) -> Text { "path[class='{mark.pen.name}'][d='{mark.path}']" }
 

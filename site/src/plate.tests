@@ -1,5 +1,8 @@
-import test_tabs { BrowserTab, css, open_blank_tab, open_tab, wait }
+import test_tabs { BrowserTab, css, open_tab, wait }
 import ./annotations { phantom }
+import ./browsing {
+  copied_address, only_download, open_with_less_motion, send_to_friend, spot_of, time_to_walk,
+}
 import ./camera { Vec }
 import ./carvings
 import ./climbers
@@ -7,7 +10,7 @@ import ./counts
 import ./currents { currents_of }
 import ./design { OrnamentKind }
 import ./engraver { engrave }
-import ./helpers { expect_paths, outlines, printed, spot_of }
+import ./helpers { expect_paths, outlines, printed }
 
 fn engraving_of(design: Design, turn: F64 = 0.0) -> List<Text> {
   Scene.of(Tower.grow(design)).picture(Camera(turn), tower_frame).marks.map(printed)
@@ -59,7 +62,7 @@ test "every storey has its climbers, each under its own mask of what's in front 
 
   // They all start in the middle of a tile, and this takes them to about the middle of another.
   tiles_on = each(0, 4)
-  wait(1s * (tiles_on * 100) / 55)
+  wait(time_to_walk(F64(tiles_on)))
   tab.click("Rest the climbers")
   var count = 0, stones = 0
   for floor, storey in tower.storeys {
@@ -104,7 +107,7 @@ test "where two climbers overlap, the nearer one is on top" with test_tabs {
   tab = open_tab("/?seed=p18&ornament=0")
   tab.set_frame_rate(4)
   tab.type("Walk round", "-60")
-  wait(1s * 1510 / 55)
+  wait(time_to_walk(15.1))
   feet = feet_as_printed(tab, Tower.grow(Design { seed: "p18", height: 3, paradoxes: 3 }), 15.1)
   camera = Camera(-60.0)
   var overlaps = 0
@@ -133,7 +136,7 @@ test "as they walk, the climbers are printed from the farthest to the nearest, f
 
     // The page may be two frames behind, in which two climbers close on each other by 1.1 units.
     for i in 1..nearness.size { expect nearness[i] > nearness[i - 1] - 1.1 }
-    wait(1s * 300 / 55)
+    wait(time_to_walk(3.0))
   }
 }
 
@@ -149,9 +152,7 @@ test "the climbers' sheet lies exactly on the engraving, however it's zoomed" wi
 // The rules keep two units of headroom in view at a joint, and one unit to each side.
 test "a climber stands on the route, and fits the space that's kept in view for one"
     with test_tabs {
-  tab = open_blank_tab()
-  tab.set_reduced_motion(true)
-  tab.visit("/?seed=ada&height=1&ornament=0")
+  tab = open_with_less_motion("/?seed=ada&height=1&ornament=0")
   tower = Tower.grow(Design { seed: "ada", height: 1, paradoxes: 1, abundance: 0 })
   camera = Scene.of(tower).picture(Camera(0.0), tower_frame).camera
   circuit = tower.storeys[0].circuit
@@ -257,9 +258,7 @@ test "the red lines and outlines fall on the joints and the ornaments that they 
 test "each current is printed under the climbers, through its own mask, from any side"
     with test_tabs {
   turn = each(0, 130)
-  tab = open_blank_tab()
-  tab.set_reduced_motion(true)
-  tab.visit("/?seed=ada&paradoxes=2&waterfalls=2&ornament=10")
+  tab = open_with_less_motion("/?seed=ada&paradoxes=2&waterfalls=2&ornament=10")
   tab.type("Walk round", "{turn}")
   wait(1s)
   tower = Tower.grow(Design { seed: "ada", height: 3, paradoxes: 2, waterfalls: 2, abundance: 10 })
@@ -298,15 +297,13 @@ test "a typed seed's engraving outlasts a dial, a reload and a copied link" with
   tab = open_tab("/?seed=x&{four_storeys}")
   tab.type("Seed", "ADA")
   tab.type("Ornament", "10")
-  tab.click("Copy link")
+  friend = send_to_friend(tab)
   expect tab.value("Seed") == "ADA"
   expect_engraving(tab, "ada", abundance: 10)
-  (_, some(query)) =
-    (tab.copied() else panic("nothing was copied")).cut('?') else panic("no design")
-  expect query == "seed=ada&{four_storeys}&ornament=10"
+  expect copied_address(tab) == "/?seed=ada&{four_storeys}&ornament=10"
   tab.reload()
   expect_engraving(tab, "ada", abundance: 10)
-  expect_engraving(open_tab("/?{query}", browser: "friend"), "ada", abundance: 10)
+  expect_engraving(friend, "ada", abundance: 10)
 }
 
 test "a link with capitals or extra spaces keeps its tower, until a seed is typed" with test_tabs {
@@ -362,7 +359,7 @@ test "a saved file is the full engraving of the tower on show, whatever is done 
   }
 
   wait(3s)
-  [file] = tab.downloads() else panic("there should be one download")
+  file = only_download(tab)
   expect file.name == "tower-of-ada.svg"
   expect file.text().contains(">The Tower of Ada</text>")
   expect file.text().contains(">1 storey, with 1 endless staircase</text>")

@@ -1,8 +1,9 @@
 import test_tabs { css, open_tab }
+import ./browsing { spot_of }
 import ./camera { Spot, Vec }
 import ./design { Design }
 import ./engraver { Mark }
-import ./helpers { expect_paths, outlines, paints, printed, spot_of }
+import ./helpers { expect_paths, outlines, paints, printed }
 import ./mills
 import ./scene { Picture }
 

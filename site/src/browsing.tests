@@ -1,0 +1,70 @@
+// Working the page and reading it back, for tests.
+import test_tabs { BrowserTab, TestFile, css, open_blank_tab, open_tab, wait }
+import ./camera { Spot }
+
+// This is the tests' own figure, so that a change to the page's is noticed.
+const tiles_per_second = 0.55
+
+pub fn time_to_walk(tiles: F64) -> Duration {
+  Duration.from_ms((1000.0 * tiles / tiles_per_second).round().to_int_clamped())
+}
+
+pub fn open_with_less_motion(address: Str) -> BrowserTab {
+  tab = open_blank_tab()
+  tab.set_reduced_motion(true)
+  tab.visit(address)
+  tab
+}
+
+// The link that was last copied, without its origin.
+pub fn copied_address(tab: BrowserTab) -> Text {
+  (_, some(query)) =
+    (tab.copied() else panic("nothing was copied")).cut('?') else panic("no design")
+  "/?{query}"
+}
+
+// Presses Copy link, and opens that in someone else's browser.
+pub fn send_to_friend(tab: BrowserTab) -> BrowserTab {
+  tab.click("Copy link")
+  open_tab(copied_address(tab), browser: "friend")
+}
+
+// Presses Save as SVG, and expects that to give one more file.
+pub fn save(tab: BrowserTab) -> TestFile {
+  earlier = tab.downloads().size
+  tab.click("Save as SVG")
+  wait(100ms)
+  [file] = tab.downloads()[earlier..] else panic("a save should give one file")
+  file
+}
+
+pub fn only_download(tab: BrowserTab) -> TestFile {
+  [file] = tab.downloads() else panic("there should be one download")
+  file
+}
+
+pub fn caption(tab: BrowserTab) -> List<Text> { tab.texts(css(".print .title, .print .summary")) }
+
+// Some paths from the middle of the drawing, which are enough to tell two towers apart.
+pub fn sample(tab: BrowserTab) -> List<Text?> {
+  [100, 150, 200].map(n => tab.attribute(css(".print .tower > path:nth-of-type({n})"), "d"))
+}
+
+pub fn rows(tab: BrowserTab) -> List<Text> { tab.texts(css(".route")) }
+
+pub fn dials(tab: BrowserTab) -> Text {
+  ["Height", "Paradoxes", "Waterfalls"].map(dial => tab.value(dial)).join(" ")
+}
+
+pub fn trace_storey(tab: BrowserTab, storey: Int) {
+  tab.click(css(".ledger li:nth-last-child({storey}) button"))
+}
+
+pub fn number_of(tab: BrowserTab, selector: Str, attribute: Str) -> F64 {
+  tab.attribute(css(selector), attribute)?.to_float() else panic("{selector} has no {attribute}")
+}
+
+// Reads a spot from two of an element's attributes, such as cx and cy.
+pub fn spot_of(tab: BrowserTab, selector: Str, x: Str, y: Str) -> Spot {
+  Spot { x: number_of(tab, selector, x), y: number_of(tab, selector, y) }
+}
