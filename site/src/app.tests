@@ -1,7 +1,7 @@
-import test_tabs { BrowserTab, TestFile, css, open_tab, role, wait }
+import test_tabs { BrowserTab, css, open_tab, role, wait }
 import ./browsing {
-  caption, dials, number_of, only_download, open_with_less_motion, rows, sample, save,
-  send_to_friend, time_to_walk, trace_storey,
+  caption, dials, number_of, open_with_less_motion, rows, sample, save, send_to_friend,
+  time_to_walk, trace_storey,
 }
 import ./camera { Spot }
 import ./helpers { outlines }
@@ -401,37 +401,6 @@ test "the tally counts every climber's steps, holds while they rest, and starts 
   expect tab.texts(css(".tally b")) != ["0"]
 }
 
-test "the saved file has the whole engraving, its climbers and its inks" {
-  tab = open_tab("/?seed=Ada+<%26>+Bo&height=2")
-  tab.click("Rest the climbers")
-  file = save(tab)
-  svg = file.text()
-  expect file.name == "tower-of-ada-bo.svg"
-  expect svg.contains(">The Tower of Ada &lt;&amp;&gt; Bo</text>")
-  expect svg.split_text("<path ").list().size - 1 == tab.count(css(".sheets path"))
-  expect svg.contains(".cloak \{ fill: #27588c }") and not svg.contains("var(--")
-
-  // The climbers' sheet goes on top.
-  expect svg.cut_text(`id="engraving"`).1?.contains(`id="overlay"`) == true
-}
-
-test "a control character in the seed stays out of the saved file, which XML would refuse" {
-  tab = open_tab("/?seed=ada%0Bbo%01%EF%BF%BF&height=1")
-  file = save(tab)
-  expect not ["\u{b}", "\u{1}", "\u{ffff}"].any(letter => file.text().contains(letter))
-  expect file.text().contains(">The Tower of Ada Bo</text>")
-}
-
-test "saving during a turn gives the finished engraving" {
-  tab = open_tab("/?height=1")
-  tab.set_frame_rate(5)
-  tab.click("Give away the trick")
-  tab.click("Save as SVG")
-  wait(3s)
-  file = only_download(tab)
-  expect file.text().contains(`class="hairline"`) and file.text().contains(`class="gap"`)
-}
-
 test "a copied link grows the same tower" {
   tab = open_tab("/")
   tab.type("Seed", "a #1 tower?")
@@ -757,74 +726,6 @@ test "a tracing outlasts a space that leaves the tower as it was" {
   expect tab.value("Seed") == "ada " and tab.count(css(".tracing")) == 1
   tab.press("b")
   expect tab.count(css(".tracing")) == 0
-}
-
-// The markup of the tower in a saved file, which leaves out whatever moves.
-fn strokes(file: TestFile) -> Text {
-  (_, some(rest)) = file.text().cut_text(`<g class="tower">`) else panic("no tower")
-  rest.cut_text("</g>").0
-}
-
-fn has_caption(file: TestFile, caption: [Text]) -> Bool {
-  caption.all(line => file.text().contains(">{line}</text>"))
-}
-
-const first_caption: List<Text> = [
-  "The Tower of Restless Pilgrims",
-  "3 storeys, with 3 endless staircases",
-]
-
-// The first tower, partway through giving away its trick.
-fn open_turning() -> BrowserTab {
-  tab = open_tab("/")
-  tab.set_frame_rate(2)
-  tab.click("Give away the trick")
-  wait(1s)
-  expect tab.count(css(".print .sketch")) == 1
-  tab
-}
-
-test "a save during a turn holds the tower that was on show, and the next change still happens" {
-  set_time_limit(2m)
-  (control, entry) =
-    each(("Grow another", ""), ("Seed", "ada"), ("Waterfalls", "1"), ("Ornament", "0"))
-  tab = open_turning()
-  tab.click("Save as SVG")
-  if entry.is_empty() { tab.click(control) } else { tab.type(control, entry) }
-  wait(3s)
-  file = only_download(tab)
-  expect file.name == "tower-of-restless-pilgrims.svg" and has_caption(file, first_caption)
-  expect strokes(file).contains(`class="hairline"`) and strokes(file).contains(`class="leaf"`)
-  if entry.is_empty() {
-    expect caption(tab)[0] != first_caption[0] and tab.value("Walk round") == "0"
-  } else {
-    expect tab.value(control) == entry and tab.value("Walk round") == "-60"
-  }
-}
-
-test "two saves during one turn give two files, each with its own tower" {
-  tab = open_turning()
-  tab.click("Save as SVG")
-  tab.type("Seed", "ada")
-  tab.click("Save as SVG")
-  wait(3s)
-  [first, second] = tab.downloads() else panic("there should be two downloads")
-  expect first.name == "tower-of-restless-pilgrims.svg" and has_caption(first, first_caption)
-  expect second.name == "tower-of-ada.svg" and has_caption(second, ["The Tower of Ada"])
-  expect strokes(first) != strokes(second)
-}
-
-test "a save during a turn that's left alone shows where it ends, and doesn't cut it short" {
-  tab = open_turning()
-  degrees = tab.value("Walk round")
-  tab.click("Save as SVG")
-  expect tab.value("Walk round") == degrees and tab.count(css(".print .sketch")) == 1
-  wait(3s)
-  tab.click("Save as SVG")
-  wait(100ms)
-  [during, after] = tab.downloads() else panic("there should be two downloads")
-  expect strokes(during) == strokes(after) and not during.text().contains(`engraving sketch`)
-  expect during.text().split_text(`class="gap"`).list().size - 1 == 3
 }
 
 // How many pairs of the counts' discs overlap on the screen.

@@ -1,6 +1,11 @@
 // Working the page and reading it back, for tests.
 import test_tabs { BrowserTab, TestFile, css, open_blank_tab, open_tab, wait }
-import ./camera { Spot }
+import ./camera { Camera, Spot }
+import ./design { Design }
+import ./helpers { printed }
+import ./plate { tower_frame }
+import ./scene { Scene }
+import ./tower { Tower }
 
 // This is the tests' own figure, so that a change to the page's is noticed.
 const tiles_per_second = 0.55
@@ -67,4 +72,9 @@ pub fn number_of(tab: BrowserTab, selector: Str, attribute: Str) -> F64 {
 // Reads a spot from two of an element's attributes, such as cx and cy.
 pub fn spot_of(tab: BrowserTab, selector: Str, x: Str, y: Str) -> Spot {
   Spot { x: number_of(tab, selector, x), y: number_of(tab, selector, y) }
+}
+
+// The marks of a design's tower, in the form that `printed` gives.
+pub fn engraving_of(design: Design, turn: F64 = 0.0) -> List<Text> {
+  Scene.of(Tower.grow(design)).picture(Camera(turn), tower_frame).marks.map(printed)
 }

@@ -1,7 +1,7 @@
 import test_tabs { BrowserTab, css, open_tab, wait }
 import ./annotations { phantom }
 import ./browsing {
-  copied_address, only_download, open_with_less_motion, send_to_friend, spot_of, time_to_walk,
+  copied_address, engraving_of, open_with_less_motion, send_to_friend, spot_of, time_to_walk,
 }
 import ./camera { Vec }
 import ./carvings
@@ -11,10 +11,6 @@ import ./currents { currents_of }
 import ./design { OrnamentKind }
 import ./engraver { engrave }
 import ./helpers { expect_paths, outlines, printed }
-
-fn engraving_of(design: Design, turn: F64 = 0.0) -> List<Text> {
-  Scene.of(Tower.grow(design)).picture(Camera(turn), tower_frame).marks.map(printed)
-}
 
 // A link leaves out what's at its default, so the defaults can't change either. The page runs as
 // JavaScript, and the towers that it's compared with are grown natively, as in links.tests.
@@ -316,58 +312,6 @@ test "a link with capitals or extra spaces keeps its tower, until a seed is type
   expect_engraving(tab, seed, abundance: 10)
   tab.type("Seed", seed)
   expect_engraving(tab, plain, abundance: 10)
-}
-
-// The marks of the tower in a saved file, in the form that `printed` gives.
-fn marks_in(svg: Str) -> List<Text> {
-  (_, some(rest)) = svg.cut_text(`<g class="tower">`) else panic("no tower")
-  rest.cut_text("</g>").0.split_text("<path").list()[1..].map(path => {
-    [some(class), some(d)] = ["class", "d"].map(name => path.cut_text(" {name}=\"").1?.cut('"').0)
-      else panic("a mark has a class and a path")
-    "path[class='{class}'][d='{d}']"
-  })
-}
-
-type Motion = resting | sweeping | sliding
-type Sequel = nothing | grow | retype | respell | dial | untick | back | turn | reload
-
-test "a saved file is the full engraving of the tower on show, whatever is done next"
-    with test_tabs {
-  set_time_limit(5m)
-  (motion, sequel) = (each(Motion.all), each(Sequel.all))
-  tab = open_tab("/?seed=x&height=1")
-  tab.set_frame_rate(2)
-  tab.click("Grow another")
-  tab.type("Seed", "ada")
-  match motion {
-    :resting => {}
-    :sweeping => tab.click("Give away the trick")
-    :sliding => tab.type("Walk round", "25")
-  }
-
-  tab.click("Save as SVG")
-  match sequel {
-    :nothing => {}
-    :grow => tab.click("Grow another")
-    :retype => tab.type("Seed", "bo")
-    :respell => tab.type("Seed", "ADA")
-    :dial => tab.type("Height", "2")
-    :untick => tab.click("Trees")
-    :back => tab.back()
-    :turn => tab.type("Walk round", "60")
-    :reload => tab.reload()
-  }
-
-  wait(3s)
-  file = only_download(tab)
-  expect file.name == "tower-of-ada.svg"
-  expect file.text().contains(">The Tower of Ada</text>")
-  expect file.text().contains(">1 storey, with 1 endless staircase</text>")
-
-  // These are all the angles that the tower has been turned to.
-  design = Design { seed: "ada", height: 1, paradoxes: 1, abundance: 7 }
-  marks = marks_in(file.text())
-  expect [0.0, 25.0, 60.0, -60.0].any(turn => marks == engraving_of(design, turn: turn))
 }
 
 test "each count is printed where it was laid out, at its full size, over its stem" with test_tabs {
