@@ -18,6 +18,10 @@ fn marks_in(file: TestFile) -> List<Text> {
   })
 }
 
+fn count_in(file: TestFile, class: Str) -> Int {
+  file.text().split_text("class=\"{class}\"").list().size - 1
+}
+
 fn has_caption(file: TestFile, caption: [Text]) -> Bool {
   caption.all(line => file.text().contains(">{line}</text>"))
 }
@@ -43,7 +47,13 @@ test "a control character in the seed stays out of the saved file, which XML wou
   expect file.text().contains(">The Tower of Ada Bo</text>")
 }
 
-type Motion = resting | sweeping | sliding
+// A sweep is saved as soon as it's asked for, before the tower has moved at all.
+table Motion | ends_at: F64 {
+  resting    | 0.0
+  sweeping   | 60.0
+  sliding    | 25.0
+}
+
 type Sequel = nothing | grow | retype | respell | dial | untick | back | turn | reload
 
 test "a saved file is the full engraving of the tower on show, whatever is done next" {
@@ -77,20 +87,9 @@ test "a saved file is the full engraving of the tower on show, whatever is done 
   expect file.name == "tower-of-ada.svg"
   expect has_caption(file, ["The Tower of Ada", "1 storey, with 1 endless staircase"])
 
-  // These are all the angles that the tower has been turned to.
   design = Design { seed: "ada", height: 1, paradoxes: 1, abundance: 7 }
-  marks = marks_in(file)
-  expect [0.0, 25.0, 60.0, -60.0].any(turn => marks == engraving_of(design, turn: turn))
-}
-
-test "saving during a turn gives the finished engraving" {
-  tab = open_tab("/?height=1")
-  tab.set_frame_rate(5)
-  tab.click("Give away the trick")
-  tab.click("Save as SVG")
-  wait(3s)
-  file = only_download(tab)
-  expect file.text().contains(`class="hairline"`) and file.text().contains(`class="gap"`)
+  expect marks_in(file) == engraving_of(design, turn: motion.ends_at)
+  expect count_in(file, "gap") == if motion == :resting { 0 } else { 1 }
 }
 
 const first_caption: List<Text> = [
@@ -151,5 +150,5 @@ test "a save during a turn that's left alone shows where it ends, and doesn't cu
   wait(100ms)
   [during, after] = tab.downloads() else panic("there should be two downloads")
   expect marks_in(during) == marks_in(after) and not during.text().contains(`engraving sketch`)
-  expect during.text().split_text(`class="gap"`).list().size - 1 == 3
+  expect count_in(during, "gap") == 3
 }
