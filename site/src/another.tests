@@ -1,3 +1,7 @@
+// Grow another always gives other walls than those on show. The tests of the choice come first, and
+// then those of the button.
+import test_tabs { css, open_tab, wait }
+import ./browsing { caption, dials, sample, send_to_friend }
 import ./camera { Camera }
 import ./plate { tower_frame }
 import ./scene { Scene }
@@ -74,4 +78,110 @@ test "there's another tower at every setting of the dials" {
       }
     }
   }
+}
+
+test "growing another keeps the dials, and Back returns to the last tower" with test_tabs {
+  tab = open_tab("/?seed=ada&height=2")
+  tab.type("Paradoxes", "1")
+  tab.click("Grow another")
+  expect tab.value("Seed") != "ada" and caption(tab)[1] == "2 storeys, with 1 endless staircase"
+  tab.back()
+  expect caption(tab) == ["The Tower of Ada", "2 storeys, with 1 endless staircase"]
+}
+
+test "Grow another keeps the waterfalls, and so does a link to the new tower" with test_tabs {
+  tab = open_tab("/?seed=ada&waterfalls=2")
+  tab.set_frame_rate(2)
+  tab.click("Give away the trick")
+  wait(3s)
+  tab.click("Grow another")
+  expect tab.value("Walk round") == "0" and tab.is_visible("Give away the trick")
+  expect tab.value("Seed") != "ada" and dials(tab) == "3 3 2"
+  friend = send_to_friend(tab)
+  expect caption(friend) == caption(tab) and sample(friend) == sample(tab)
+  expect caption(friend)[1] == "3 storeys, with 1 endless staircase and 2 endless waterfalls"
+}
+
+test "each press of Grow another is one step for Back, from the keyboard too" with test_tabs {
+  tab = open_tab("/?height=1")
+  tab.focus("Grow another")
+  var seeds = List<Text>()
+  for _ in 0..3 {
+    seeds.push(tab.value("Seed"))
+    tab.press("enter")
+  }
+
+  expect Set.of(seeds).size > 1
+  for seed in reverse seeds {
+    tab.back()
+    expect tab.value("Seed") == seed
+  }
+}
+
+test "Grow another replaces what was typed, and Back returns to its tower" with test_tabs {
+  tab = open_tab("/?seed=x")
+  tab.type("Seed", "Patient HERONS")
+  tab.click("Grow another")
+  fresh = tab.value("Seed")
+  expect fresh.lower_ascii() != "patient herons"
+  expect tab.address() == "/?seed={fresh.replace(" ", "%20")}"
+  tab.back()
+  expect tab.value("Seed").lower_ascii() == "patient herons"
+  expect sample(tab) == sample(open_tab("/?seed=patient+herons"))
+}
+
+test "a new tower is seen from the front, even if the last was still turning" with test_tabs {
+  tab = open_tab("/?height=1")
+  tab.set_frame_rate(5)
+  tab.click("Give away the trick")
+  wait(each(800ms, 3s))
+  expect tab.count(css(".print .gap")) == 1
+  tab.click("Grow another")
+  for _ in 0..2 {
+    expect tab.value("Walk round") == "0" and tab.is_visible("Give away the trick")
+    expect tab.count(css(".print .gap, .print .sketch")) == 0
+    wait(2s)
+  }
+}
+
+// A test's first draw is always the same, and the first case shows what it is.
+test "Grow another passes over the tower on show, even when that's the one it draws"
+    with test_tabs {
+  (linked, typed, fresh) = each(
+    ("x", "", "gilded swallows"),
+    ("x", "Gilded  SWALLOWS", "doubtful swallows"),
+    ("+gilded+swallows", "", "doubtful swallows"),
+    ("gilded+swallows{"+".repeat(17)}x", "", "doubtful swallows"),
+  )
+  tab = open_tab("/?seed={linked}&height=1&ornament=0")
+  if not typed.is_empty() { tab.type("Seed", typed) }
+  tab.click("Grow another")
+  expect tab.value("Seed") == fresh
+}
+
+fn bare_sample(seed: Str) -> List<Text?> {
+  sample(open_tab("/?seed={seed.replace(" ", "+")}&height=1&waterfalls=1&ornament=0"))
+}
+
+// The first tab's first draw is "gilded swallows" here too.
+test "Grow another passes over a name that grows the walls on show, and Back undoes it"
+    with test_tabs {
+  ornament = each(0, 7)
+  tab = open_tab("/?seed=sleepless+herons&height=1&waterfalls=1&ornament={ornament}")
+  tab.click("Grow another")
+  expect bare_sample("gilded swallows") == bare_sample("sleepless herons")
+  expect bare_sample(tab.value("Seed")) != bare_sample("sleepless herons")
+  expect dials(tab) == "1 1 1" and tab.value("Ornament") == "{ornament}"
+  tab.back()
+  expect tab.value("Seed") == "sleepless herons"
+}
+
+test "on a phone, Grow another stays under the finger" with test_tabs {
+  tab = open_tab("/?height=1")
+  tab.resize(390, 600)
+  tab.hover("Grow another")
+  before = tab.bounding_box("Grow another")
+  tab.click("Grow another")
+  wait(500ms)
+  expect tab.bounding_box("Grow another") == before
 }

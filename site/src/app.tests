@@ -1,7 +1,7 @@
 import test_tabs { BrowserTab, css, open_tab, role, wait }
 import ./browsing {
-  caption, dials, number_of, open_with_less_motion, rows, sample, save, send_to_friend,
-  time_to_walk, trace_storey,
+  caption, dials, number_of, open_with_less_motion, rows, sample, send_to_friend, time_to_walk,
+  trace_storey, traced_steps,
 }
 import ./camera { Spot }
 import ./helpers { outlines }
@@ -12,17 +12,6 @@ test "the page opens on a finished engraving" {
   tab = open_tab("/")
   expect caption(tab) == ["The Tower of Restless Pilgrims", "3 storeys, with 3 endless staircases"]
   expect tab.count(css(".print .tower > path")) > 500
-}
-
-test "a seed names the tower and regrows it, and the old seed brings the old one back" {
-  tab = open_tab("/")
-  first = sample(tab)
-  tab.type("Seed", "ada")
-  expect caption(tab)[0] == "The Tower of Ada" and sample(tab) != first
-  tab.type("Seed", "")
-  expect caption(tab)[0] == "The Nameless Tower"
-  tab.type("Seed", "restless pilgrims")
-  expect sample(tab) == first
 }
 
 test "height and paradoxes push each other along" {
@@ -62,41 +51,6 @@ test "a reload keeps the whole design" {
   expect sample(tab) == before and tab.value("Seed") == "salt & 100% pepper"
   expect tab.value("Ornament") == "9"
   expect ["Domes", "Banners", "Statues"].map(kind => tab.is_checked(kind)) == [false, true, false]
-}
-
-test "growing another keeps the dials, and Back returns to the last tower" {
-  tab = open_tab("/?seed=ada&height=2")
-  tab.type("Paradoxes", "1")
-  tab.click("Grow another")
-  expect tab.value("Seed") != "ada" and caption(tab)[1] == "2 storeys, with 1 endless staircase"
-  tab.back()
-  expect caption(tab) == ["The Tower of Ada", "2 storeys, with 1 endless staircase"]
-}
-
-test "each press of Grow another is one step for Back, from the keyboard too" {
-  tab = open_tab("/?height=1")
-  tab.focus("Grow another")
-  var seeds = List<Text>()
-  for _ in 0..3 {
-    seeds.push(tab.value("Seed"))
-    tab.press("enter")
-  }
-
-  expect Set.of(seeds).size > 1
-  for seed in reverse seeds {
-    tab.back()
-    expect tab.value("Seed") == seed
-  }
-}
-
-test "on a phone, Grow another stays under the finger" {
-  tab = open_tab("/?height=1")
-  tab.resize(390, 600)
-  tab.hover("Grow another")
-  before = tab.bounding_box("Grow another")
-  tab.click("Grow another")
-  wait(500ms)
-  expect tab.bounding_box("Grow another") == before
 }
 
 test "an address that asks for too much gets the nearest tower" {
@@ -185,20 +139,6 @@ test "changing one's mind halfway through the turn ends up at the front" {
   expect sample(tab) == front and tab.is_visible("Give away the trick")
 }
 
-test "a new tower is seen from the front, even if the last was still turning" {
-  tab = open_tab("/?height=1")
-  tab.set_frame_rate(5)
-  tab.click("Give away the trick")
-  wait(each(800ms, 3s))
-  expect tab.count(css(".print .gap")) == 1
-  tab.click("Grow another")
-  for _ in 0..2 {
-    expect tab.value("Walk round") == "0" and tab.is_visible("Give away the trick")
-    expect tab.count(css(".print .gap, .print .sketch")) == 0
-    wait(2s)
-  }
-}
-
 test "the slider takes over from a turn that's under way" {
   tab = open_tab("/?height=1")
   tab.set_frame_rate(10)
@@ -280,27 +220,6 @@ test "while zoomed in, dragging doesn't turn the tower" {
   tab.point_at(css(".print"), 200.0, 200.0)
   tab.pointer_up()
   expect tab.value("Walk round") == "0"
-}
-
-// Adds up the counts that are printed along the traced route, as steps up and steps down.
-fn traced_steps(tab: BrowserTab) -> (Int, Int) {
-  counts = tab.texts(css(".count text"))
-    .map(text => text.replace("−", "-").to_int() else panic("not a count"))
-  (counts.sum(count => max(count, 0)), counts.sum(count => max(-count, 0)))
-}
-
-test "each line of the ledger agrees with the route that it traces" {
-  tab = open_tab("/?seed=ada&height=4&paradoxes=2")
-  lines = tab.texts(css(".route")).reversed()
-  expect lines.size == 4 and lines.count(line => line.ends_with("endless")) == 2
-  for floor, line in lines {
-    trace_storey(tab, floor + 1)
-    (up, down) = traced_steps(tab)
-    expect up == down or up == down + 18
-    verdict = if up > down { "endless" } else { "honest" }
-    expect line == "Storey {floor + 1} {up} up, {down} down {verdict}"
-    expect tab.count(css(".ring")) == (if up > down { 1 } else { 0 })
-  }
 }
 
 // The traced route's start, and then the middle and the end of each of its tiles.
@@ -547,19 +466,6 @@ test "a tracing doesn't outlast a change of waterfalls" {
   expect tab.count(css(".tracing")) == 0 and tab.address() == "/?height=1&paradoxes=1&waterfalls=1"
 }
 
-test "Grow another keeps the waterfalls, and so does a link to the new tower" {
-  tab = open_tab("/?seed=ada&waterfalls=2")
-  tab.set_frame_rate(2)
-  tab.click("Give away the trick")
-  wait(3s)
-  tab.click("Grow another")
-  expect tab.value("Walk round") == "0" and tab.is_visible("Give away the trick")
-  expect tab.value("Seed") != "ada" and dials(tab) == "3 3 2"
-  friend = send_to_friend(tab)
-  expect caption(friend) == caption(tab) and sample(friend) == sample(tab)
-  expect caption(friend)[1] == "3 storeys, with 1 endless staircase and 2 endless waterfalls"
-}
-
 // What's drawn in the two reaches, the fall and the wheel of the lowest waterfall.
 fn currents(tab: BrowserTab) -> List<Text> {
   [0, 1, 2, 3].map(
@@ -601,122 +507,6 @@ test "the tally counts the climbers' steps, and not the water's" {
   expect 0 <= climbers * circuit.steps_up() - steps <= climbers
 }
 
-test "the name on the first print brings its tower back" {
-  tab = open_tab("/?seed=x")
-  tab.type("Seed", "RESTLESS PILGRIMS")
-  expect sample(tab) == sample(open_tab("/"))
-  expect rows(tab)[2] == "Storey 1 21 up, 3 down endless"
-  expect tab.is_visible("Outline the 3 ornaments left out to keep the false joints in view")
-}
-
-const four_storeys = "/?seed=x&height=4&paradoxes=2&waterfalls=1"
-
-// The list of storeys from the top down, without their numbers.
-fn listed(tab: BrowserTab) -> Text { rows(tab).map(row => row["Storey 1 ".size..]).join("; ") }
-
-const grey_heron =
-  "0 up, 36 down waterfall; 6 up, 6 down honest; 6 up, 6 down honest; 21 up, 3 down endless"
-
-test "capitals make no difference in any alphabet, but accents do" {
-  tab = open_tab(four_storeys)
-  for (typed, storeys) in [
-    (
-      "ADA",
-      "0 up, 36 down waterfall; 18 up, 0 down endless; 9 up, 9 down honest; 6 up, 6 down honest",
-    ),
-    (
-      "ÉLAN",
-      "0 up, 18 down waterfall; 18 up, 0 down endless; 6 up, 6 down honest; 9 up, 9 down honest",
-    ),
-    (
-      "ELAN",
-      "0 up, 36 down waterfall; 6 up, 6 down honest; 21 up, 3 down endless; 6 up, 6 down honest",
-    ),
-    (
-      "БАШНЯ",
-      "0 up, 18 down waterfall; 18 up, 0 down endless; 9 up, 9 down honest; 6 up, 6 down honest",
-    ),
-  ] {
-    tab.type("Seed", typed)
-    expect tab.value("Seed") == typed and listed(tab) == storeys
-  }
-}
-
-test "after each key, the field holds just what has been typed" {
-  tab = open_tab(four_storeys)
-  tab.type("Seed", "")
-  var typed = ""
-  for letter in " Grey   HERON ".chars {
-    tab.press(if letter == ' ' { "space" } else { "{letter}" })
-    typed.push_char(letter)
-    expect tab.value("Seed") == typed
-  }
-
-  expect listed(tab) == grey_heron
-}
-
-test "a space between two words counts, and a second one leaves the tower and the cursor alone" {
-  tab = open_tab(four_storeys)
-  tab.type("Seed", "GreyHeron")
-  expect listed(tab)
-    == "0 up, 18 down waterfall; 9 up, 9 down honest; 6 up, 6 down honest; 18 up, 0 down endless"
-  for _ in "Heron".chars { tab.press("left") }
-  for typed in ["Grey Heron", "Grey  Heron"] {
-    tab.press("space")
-    expect tab.value("Seed") == typed and listed(tab) == grey_heron
-  }
-
-  tab.press("x")
-  expect tab.value("Seed") == "Grey  xHeron"
-}
-
-test "the field takes 32 letters as they're typed, extra spaces and all" {
-  tab = open_tab("/?height=1&ornament=0")
-  tab.type("Seed", "A{" ".repeat(30)}BC")
-  expect tab.value("Seed") == "A{" ".repeat(30)}B" and caption(tab)[0] == "The Tower of A B"
-  expect tab.address() == "/?height=1&ornament=0&seed=a+b&paradoxes=1"
-}
-
-// İ is two letters in lower case, of which a file's name would keep one.
-test "the caption and the saved file's name go by the seed as it was typed" {
-  tab = open_tab("/?height=1&ornament=0")
-  for (typed, title, name) in [
-    ("ada", "Ada", "ada"),
-    ("ADA", "ADA", "ada"),
-    ("İZMİR  GROẞ", "İZMİR GROẞ", "zm-r-gro"),
-  ] {
-    tab.type("Seed", typed)
-    expect save(tab).name == "tower-of-{name}.svg"
-    expect caption(tab)[0] == "The Tower of {title}"
-  }
-}
-
-test "Grow another replaces what was typed, and Back returns to its tower" {
-  tab = open_tab("/?seed=x")
-  tab.type("Seed", "Patient HERONS")
-  tab.click("Grow another")
-  fresh = tab.value("Seed")
-  expect fresh.lower_ascii() != "patient herons"
-  expect tab.address() == "/?seed={fresh.replace(" ", "%20")}"
-  tab.back()
-  expect tab.value("Seed").lower_ascii() == "patient herons"
-  expect sample(tab) == sample(open_tab("/?seed=patient+herons"))
-}
-
-// A test's first draw is always the same, and the first case shows what it is.
-test "Grow another passes over the tower on show, even when that's the one it draws" {
-  (linked, typed, fresh) = each(
-    ("x", "", "gilded swallows"),
-    ("x", "Gilded  SWALLOWS", "doubtful swallows"),
-    ("+gilded+swallows", "", "doubtful swallows"),
-    ("gilded+swallows{"+".repeat(17)}x", "", "doubtful swallows"),
-  )
-  tab = open_tab("/?seed={linked}&height=1&ornament=0")
-  if not typed.is_empty() { tab.type("Seed", typed) }
-  tab.click("Grow another")
-  expect tab.value("Seed") == fresh
-}
-
 test "a tracing outlasts a space that leaves the tower as it was" {
   tab = open_tab("/?seed=ada&height=1")
   trace_storey(tab, 1)
@@ -726,90 +516,4 @@ test "a tracing outlasts a space that leaves the tower as it was" {
   expect tab.value("Seed") == "ada " and tab.count(css(".tracing")) == 1
   tab.press("b")
   expect tab.count(css(".tracing")) == 0
-}
-
-// How many pairs of the counts' discs overlap on the screen.
-fn overlaps(tab: BrowserTab) -> Int {
-  discs = tab.bounding_boxes(css(".count circle"))
-  var pairs = 0
-  for i, a in discs {
-    for b in discs[..i] {
-      (right, down) =
-        (a.x - b.x + (a.width - b.width) / 2.0, a.y - b.y + (a.height - b.height) / 2.0)
-      if right.hypot(down) < (a.width + b.width) / 2.0 { pairs += 1 }
-    }
-  }
-
-  pairs
-}
-
-test "no count overlaps another where a route passes over itself, on the page or in a file" {
-  set_time_limit(2m)
-  (address, storey, degrees, counts) = each(
-    ("/?seed=s3&height=6&paradoxes=6", 4, "0", "+3 +3 +3 +3 +3 +3"),
-    ("/?seed=s0&height=6&paradoxes=6", 4, "0", "+3 +3 +3 +3 +3 +6 −3"),
-    ("/", 3, "135", "+3 +3 +3 +3 +6"),
-  )
-  tab = open_tab(address)
-  tab.click("Rest the climbers")
-  trace_storey(tab, storey)
-  tab.type("Walk round", degrees)
-  wait(1s)
-  expect tab.texts(css(".count text")).sorted().join(" ") == counts
-  expect overlaps(tab) == 0
-
-  file = save(tab)
-  places =
-    file.text().split_text(`class="count" transform="`).list()[1..].map(rest => rest.cut('"').0)
-  expect Set.of(places).size == tab.count(css(".count"))
-  expect places.all(place => tab.count(css(".count[transform='{place}']")) == 1)
-}
-
-test "the red lines across the gaps are printed under the counts" {
-  tab = open_tab("/")
-  trace_storey(tab, 3)
-  tab.type("Walk round", "135")
-  expect tab.count(css(".print .gap")) == 3 and tab.count(css(".count")) == 5
-  expect tab.count(css("#overlay > :has(.count) ~ .gap")) == 0
-}
-
-fn bare_sample(seed: Str) -> List<Text?> {
-  sample(open_tab("/?seed={seed.replace(" ", "+")}&height=1&waterfalls=1&ornament=0"))
-}
-
-// The first tab's first draw is "gilded swallows" here too.
-test "Grow another passes over a name that grows the walls on show, and Back undoes it" {
-  ornament = each(0, 7)
-  tab = open_tab("/?seed=sleepless+herons&height=1&waterfalls=1&ornament={ornament}")
-  tab.click("Grow another")
-  expect bare_sample("gilded swallows") == bare_sample("sleepless herons")
-  expect bare_sample(tab.value("Seed")) != bare_sample("sleepless herons")
-  expect dials(tab) == "1 1 1" and tab.value("Ornament") == "{ornament}"
-  tab.back()
-  expect tab.value("Seed") == "sleepless herons"
-}
-
-test "an accent that's pasted by itself stays so in the field, and grows the composed word's tower" {
-  elan = "0 up, 18 down waterfall; 18 up, 0 down endless; 6 up, 6 down honest; 9 up, 9 down honest"
-  iodine =
-    "0 up, 36 down waterfall; 18 up, 0 down endless; 6 up, 6 down honest; 6 up, 6 down honest"
-  (pasted, composed, storeys) = each(
-    ("e\u{301}lan", "%C3%A9lan", elan),
-    ("E\u{301}LAN", "%C3%A9lan", elan),
-    ("и\u{306}од", "%D0%B9%D0%BE%D0%B4", iodine),
-  )
-  tab = open_tab(four_storeys)
-  tab.type("Seed", "")
-  tab.paste("Seed", pasted)
-  expect tab.value("Seed") == pasted and listed(tab) == storeys
-  expect sample(tab) == sample(open_tab(four_storeys.replace("=x", "={composed}")))
-}
-
-test "a link whose accent is a separate character keeps its tower" {
-  tab = open_tab(four_storeys.replace("=x", "=e%CC%81lan"))
-  tab.type("Ornament", "10")
-  tab.reload()
-  expect tab.value("Seed") == "e\u{301}lan"
-  expect listed(tab)
-    == "0 up, 18 down waterfall; 9 up, 9 down honest; 18 up, 0 down endless; 9 up, 9 down honest"
 }

@@ -78,3 +78,10 @@ pub fn spot_of(tab: BrowserTab, selector: Str, x: Str, y: Str) -> Spot {
 pub fn engraving_of(design: Design, turn: F64 = 0.0) -> List<Text> {
   Scene.of(Tower.grow(design)).picture(Camera(turn), tower_frame).marks.map(printed)
 }
+
+// Adds up the counts that are printed along the traced route, as steps up and steps down.
+pub fn traced_steps(tab: BrowserTab) -> (Int, Int) {
+  counts = tab.texts(css(".count text"))
+    .map(text => text.replace("−", "-").to_int() else panic("not a count"))
+  (counts.sum(count => max(count, 0)), counts.sum(count => max(-count, 0)))
+}

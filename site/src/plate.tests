@@ -1,16 +1,18 @@
 import test_tabs { BrowserTab, css, open_tab, wait }
 import ./annotations { phantom }
-import ./browsing {
-  copied_address, engraving_of, open_with_less_motion, send_to_friend, spot_of, time_to_walk,
-}
+import ./browsing { engraving_of, open_with_less_motion, spot_of, time_to_walk }
 import ./camera { Vec }
 import ./carvings
 import ./climbers
-import ./counts
 import ./currents { currents_of }
 import ./design { OrnamentKind }
 import ./engraver { engrave }
 import ./helpers { expect_paths, outlines, printed }
+
+// The marks of a design's backdrop, in the form that `printed` gives.
+pub fn sky_of(design: Design) -> List<Text> {
+  backdrop(design, border, horizon_behind(Scene.of(Tower.grow(design)))).map(printed)
+}
 
 // A link leaves out what's at its default, so the defaults can't change either. The page runs as
 // JavaScript, and the towers that it's compared with are grown natively, as in links.tests.
@@ -268,69 +270,5 @@ test "each current is printed under the climbers, through its own mask, from any
       cover = if patch.mark.pen.is_filled { "solid-cover" } else { "thin-cover" }
       "path[class='{if patch.is_surface { "uncovered" } else { cover }}'][d='{patch.mark.path}']"
     }))
-  }
-}
-
-const four_storeys = "height=4&paradoxes=2&waterfalls=1"
-
-// Expects the tower and the sky of an address with `four_storeys`, stroke for stroke.
-fn expect_engraving(tab: BrowserTab, seed: Str, abundance: Int = 7) {
-  design = Design { seed, height: 4, paradoxes: 2, waterfalls: 1, abundance }
-  expect_paths(tab, ".tower", engraving_of(design))
-  sky = backdrop(design, border, horizon_behind(Scene.of(Tower.grow(design))))
-  expect tab.count(css("#engraving > {sky.map(printed).join(" + ")}")) == 1
-}
-
-test "a typed seed is engraved as its plain form, sky and all" with test_tabs {
-  tab = open_tab("/?seed=x&{four_storeys}")
-  for typed in ["ada", "Ada", "ADA"] {
-    tab.type("Seed", typed)
-    expect_engraving(tab, "ada")
-  }
-}
-
-test "a typed seed's engraving outlasts a dial, a reload and a copied link" with test_tabs {
-  tab = open_tab("/?seed=x&{four_storeys}")
-  tab.type("Seed", "ADA")
-  tab.type("Ornament", "10")
-  friend = send_to_friend(tab)
-  expect tab.value("Seed") == "ADA"
-  expect_engraving(tab, "ada", abundance: 10)
-  expect copied_address(tab) == "/?seed=ada&{four_storeys}&ornament=10"
-  tab.reload()
-  expect_engraving(tab, "ada", abundance: 10)
-  expect_engraving(friend, "ada", abundance: 10)
-}
-
-test "a link with capitals or extra spaces keeps its tower, until a seed is typed" with test_tabs {
-  (seed, plain) = each(("Ada", "ada"), ("a  b", "a b"))
-  tab = open_tab("/?seed={seed.replace(" ", "+")}&{four_storeys}")
-  expect_engraving(tab, seed)
-  tab.type("Ornament", "10")
-  tab.reload()
-  expect tab.value("Seed") == seed
-  expect_engraving(tab, seed, abundance: 10)
-  tab.type("Seed", seed)
-  expect_engraving(tab, plain, abundance: 10)
-}
-
-test "each count is printed where it was laid out, at its full size, over its stem" with test_tabs {
-  set_time_limit(2m)
-  (floor, turn) = each((3, 0), (3, 135), (5, 0))
-  tab = open_tab("/?seed=s0&height=6&paradoxes=6&waterfalls=1&ornament=0")
-  tab.click("Rest the climbers")
-  tab.click(css(".ledger li:nth-last-child({floor + 1}) button"))
-  tab.type("Walk round", "{turn}")
-  tower = Tower.grow(Design { seed: "s0", height: 6, paradoxes: 6, waterfalls: 1, abundance: 0 })
-  camera = Camera(F64(turn)).fitted(Scene.of(tower).extent, tower_frame)
-  discs = counts.lay_out(tower.storeys[floor].circuit, camera, border)
-  stems = outlines(tab.attribute(css(".counts > .stems:first-child"), "d") else panic("no stems"))
-  expect tab.count(css(".count")) == discs.size and stems.size == discs.size
-  for i, disc in discs {
-    count = "#overlay > .counts:last-child > .count[transform='translate({disc.middle.text()})']"
-    expect tab.texts(css(count)) == ["{if disc.steps > 0 { "+" } else { "−" }}{disc.steps.abs()}"]
-    expect tab.attribute(css("{count} > circle"), "r") == if floor == 5 { "14" } else { "11" }
-    expect stems[i].map(spot => spot.text()) == [disc.tip.text(), disc.middle.text()]
-    expect tab.count(css(".stems + .tips[d*='M{disc.tip.text()}h0']")) == 1
   }
 }
