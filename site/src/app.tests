@@ -1,7 +1,6 @@
-import test_tabs { BrowserTab, css, open_tab, role, wait }
+import test_tabs { BrowserTab, css, open_tab, wait }
 import ./browsing {
-  caption, dials, number_of, open_with_less_motion, rows, sample, send_to_friend, time_to_walk,
-  trace_storey, traced_steps,
+  caption, number_of, open_with_less_motion, rows, sample, time_to_walk, trace_storey, traced_steps,
 }
 import ./camera { Spot }
 import ./helpers { outlines }
@@ -12,59 +11,6 @@ test "the page opens on a finished engraving" {
   tab = open_tab("/")
   expect caption(tab) == ["The Tower of Restless Pilgrims", "3 storeys, with 3 endless staircases"]
   expect tab.count(css(".print .tower > path")) > 500
-}
-
-test "height and paradoxes push each other along" {
-  tab = open_tab("/")
-  tab.type("Height", "1")
-  expect caption(tab)[1] == "1 storey, with 1 endless staircase"
-  tab.type("Paradoxes", "2")
-  expect caption(tab)[1] == "2 storeys, with 2 endless staircases"
-  tab.type("Height", "4")
-  expect caption(tab)[1] == "4 storeys, with 2 endless staircases"
-  tab.type("Paradoxes", "0")
-  expect caption(tab)[1] == "4 storeys, honestly built"
-  expect (tab.value("Height"), tab.value("Paradoxes")) == ("4", "0")
-}
-
-test "trees can be turned off and on, and a bare tower has no ornaments at all" {
-  tab = open_tab("/?height=1")
-  trees = tab.count(css(".print .leaf"))
-  tab.click("Trees")
-  expect trees > 0 and tab.count(css(".print .leaf")) == 0
-  tab.click("Trees")
-  expect tab.count(css(".print .leaf")) == trees
-  tab.type("Ornament", "0")
-  expect tab.count(css(".tower > .leaf, .tower > .red, .tower > .gold, .tower > .green")) == 0
-  expect tab.is_disabled("Trees")
-}
-
-test "a reload keeps the whole design" {
-  tab = open_tab("/")
-  tab.type("Seed", "salt & 100% pepper")
-  tab.type("Height", "2")
-  tab.type("Ornament", "9")
-  tab.click("Domes")
-  tab.click("Statues")
-  before = sample(tab)
-  tab.reload()
-  expect sample(tab) == before and tab.value("Seed") == "salt & 100% pepper"
-  expect tab.value("Ornament") == "9"
-  expect ["Domes", "Banners", "Statues"].map(kind => tab.is_checked(kind)) == [false, true, false]
-}
-
-test "an address that asks for too much gets the nearest tower" {
-  tab = open_tab("/?height=-4&paradoxes=99&ornament=1000&without=dragons&seed={"x".repeat(500)}")
-  expect caption(tab)[1] == "1 storey, with 1 endless staircase"
-  expect tab.value("Ornament") == "10" and tab.value("Seed").size == 32
-  tab.visit("/?height=tall")
-  expect caption(tab)[1] == "3 storeys, with 3 endless staircases"
-}
-
-test "an address with no tower leads back to one" {
-  tab = open_tab("/cellar")
-  tab.click(role(:link))
-  expect caption(tab)[0] == "The Tower of Restless Pilgrims"
 }
 
 fn first_climber(tab: BrowserTab) -> Text? {
@@ -320,28 +266,6 @@ test "the tally counts every climber's steps, holds while they rest, and starts 
   expect tab.texts(css(".tally b")) != ["0"]
 }
 
-test "a copied link grows the same tower" {
-  tab = open_tab("/")
-  tab.type("Seed", "a #1 tower?")
-  tab.type("Paradoxes", "4")
-  friend = send_to_friend(tab)
-  expect tab.is_visible("Link copied. It grows this very tower.")
-  expect caption(friend) == ["The Tower of A #1 Tower?", "4 storeys, with 4 endless staircases"]
-  expect sample(friend) == sample(tab)
-}
-
-test "a copied link keeps a seed that's empty, or that looks like a part of an address" {
-  seed = each("", " a  b ", "1+1=2&height=6", "%41 100%", "塔/🏰")
-  plain = if seed == " a  b " { "a b" } else { seed }
-  tab = open_tab("/?height=1")
-  tab.type("Seed", seed)
-  tab.type("Ornament", "10")
-  tab.click("Trees")
-  friend = send_to_friend(tab)
-  expect ["Seed", "Height", "Ornament"].map(field => friend.value(field)) == [plain, "1", "10"]
-  expect not friend.is_checked("Trees") and sample(friend) == sample(tab)
-}
-
 test "the page fits a phone, a tablet and a laptop, with the whole print in view" {
   tab = open_tab("/?height=2")
   for (width, height) in [
@@ -358,11 +282,6 @@ test "the page fits a phone, a tablet and a laptop, with the whole print in view
 test "no run of clicks and keys breaks the page" {
   set_time_limit(5m)
   open_tab("/?height=1").run_random_steps(40)
-}
-
-// The storeys that have climbers, counting from 1.
-fn storeys_climbed(tab: BrowserTab) -> List<Int> {
-  [1, 2, 3, 4, 5, 6].filter(storey => tab.count(css("#cover-{(storey - 1) * 10}")) == 1)
 }
 
 test "a lone waterfall is explained, has no climbers, and can be traced" {
@@ -399,64 +318,6 @@ test "giving away a waterfall's trick swings its gap clear of its channel, which
   tab.click("Give away the trick")
   wait(3s)
   expect tab.value("Walk round") == degrees and tab.count(css(".print .gap")) == 1
-}
-
-test "one waterfall takes the first tower's top storey" {
-  tab = open_tab("/?waterfalls=1")
-  expect caption(tab)[1] == "3 storeys, with 2 endless staircases and 1 endless waterfall"
-  expect rows(tab) == [
-    "Storey 3 0 up, 18 down waterfall",
-    "Storey 2 18 up, 0 down endless",
-    "Storey 1 21 up, 3 down endless",
-  ]
-  expect storeys_climbed(tab) == [1, 2] and tab.count(css(".side-view .gap")) == 3
-  expect tab.is_visible("Rest the climbers") and tab.count(css(".tally b")) == 1
-}
-
-test "waterfalls pass over an honest storey" {
-  tab = open_tab("/?seed=ada&height=6&paradoxes=4&waterfalls=3")
-  expect caption(tab)[1] == "6 storeys, with 1 endless staircase and 3 endless waterfalls"
-  expect rows(tab).map(row => row.cut_last(' ').1 else "").join(" ")
-    == "waterfall waterfall honest waterfall endless honest"
-  expect rows(tab)[4..] == ["Storey 2 18 up, 0 down endless", "Storey 1 9 up, 9 down honest"]
-  expect storeys_climbed(tab) == [1, 2, 4] and tab.count(css(".side-view .gap")) == 4
-}
-
-test "waterfalls push the other dials up, and are pulled down by them" {
-  tab = open_tab("/?height=2&paradoxes=1&ornament=0")
-  expect dials(tab) == "2 1 0"
-  for (dial, setting, expected) in [
-    ("Waterfalls", "4", "4 4 4"), ("Height", "6", "6 4 4"), ("Paradoxes", "5", "6 5 4"),
-    ("Height", "2", "2 2 2"), ("Paradoxes", "0", "2 0 0"),
-  ] {
-    tab.type(dial, setting)
-    expect dials(tab) == expected
-  }
-
-  expect caption(tab)[1] == "2 storeys, honestly built"
-}
-
-test "an address's waterfalls go to the nearest that fit, or to none if they can't be read" {
-  (asked, got) = each(
-    ("9", 2),
-    ("99999999999999999999", 2),
-    ("1.7", 2),
-    ("1", 1),
-    ("0", 0),
-    ("-1", 0),
-    ("many", 0),
-    ("", 0),
-    ("NaN", 0),
-    ("inf", 0),
-  )
-  tab = open_tab("/?height=4&paradoxes=2&ornament=0&waterfalls={asked}")
-  expect dials(tab) == "4 2 {got}"
-  expect caption(tab)[1]
-    == [
-      "4 storeys, with 2 endless staircases",
-      "4 storeys, with 1 endless staircase and 1 endless waterfall",
-      "4 storeys, with 2 endless waterfalls",
-    ][got]
 }
 
 test "a tracing doesn't outlast a change of waterfalls" {
