@@ -2,7 +2,7 @@
 import test_tabs { BrowserTab, TestFile, css, open_blank_tab, open_tab, wait }
 import ./camera { Camera, Spot }
 import ./design { Design }
-import ./helpers { printed }
+import ./helpers { outlines, printed }
 import ./plate { tower_frame }
 import ./scene { Scene }
 import ./tower { Tower }
@@ -84,4 +84,26 @@ pub fn traced_steps(tab: BrowserTab) -> (Int, Int) {
   counts = tab.texts(css(".count text"))
     .map(text => text.replace("−", "-").to_int() else panic("not a count"))
   (counts.sum(count => max(count, 0)), counts.sum(count => max(-count, 0)))
+}
+
+// How far the line across a false joint runs to the right, and down.
+pub fn gap(tab: BrowserTab, figure: Str) -> (F64, F64) {
+  line = "{figure} .gap .dotted"
+  (
+    number_of(tab, line, "x2") - number_of(tab, line, "x1"),
+    number_of(tab, line, "y2") - number_of(tab, line, "y1"),
+  )
+}
+
+// The traced route's start, and then the middle and the end of each of its tiles.
+pub fn thread(tab: BrowserTab) -> List<Spot> {
+  outlines(tab.attribute(css(".thread"), "d") else panic("nothing is traced"))[0]
+}
+
+pub fn thread_is_closed(tab: BrowserTab) -> Bool {
+  spots = thread(tab)
+  (start, end) = (spots[0], spots[spots.size - 1])
+
+  // The path's numbers are rounded to a tenth.
+  (start.x - end.x).hypot(start.y - end.y) < 0.15
 }

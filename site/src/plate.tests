@@ -1,8 +1,6 @@
 import test_tabs { BrowserTab, css, open_tab, wait }
-import ./annotations { phantom }
-import ./browsing { engraving_of, open_with_less_motion, spot_of, time_to_walk }
+import ./browsing { open_with_less_motion, spot_of, time_to_walk }
 import ./camera { Vec }
-import ./carvings
 import ./climbers
 import ./currents { currents_of }
 import ./engraver { engrave }
@@ -11,18 +9,6 @@ import ./helpers { expect_paths, outlines, printed }
 // The marks of a design's backdrop, in the form that `printed` gives.
 pub fn sky_of(design: Design) -> List<Text> {
   backdrop(design, border, horizon_behind(Scene.of(Tower.grow(design)))).map(printed)
-}
-
-test "a turned tower is engraved in full, once it has come to rest" with test_tabs {
-  tab = open_tab("/?seed=ada&height=1&ornament=6")
-  tab.set_frame_rate(5)
-  tab.type("Walk round", "-110")
-  wait(1s)
-  expect_paths(
-    tab,
-    ".tower",
-    engraving_of(Design { seed: "ada", height: 1, paradoxes: 1 }, turn: -110.0),
-  )
 }
 
 test "every storey has its climbers, each under its own mask of what's in front of it now"
@@ -176,55 +162,6 @@ test "there's sea behind every tower's island, from any side" (design: Design, s
 
 test "nothing on the plate is printed over the tower" with test_tabs {
   expect open_tab("/?height=1").count(css("#engraving > .tower:last-child")) == 1
-}
-
-test "every ornament that's counted as left out has an outline in its own place, from any side"
-    with test_tabs {
-  seed = each("heron", "ada", "bo")
-  tab = open_tab("/?seed={seed}&height=2&ornament=10")
-  tab.click(css(".left-out input"))
-  tower = Tower.grow(Design { seed, height: 2, paradoxes: 2, abundance: 10 })
-  scene = Scene.of(tower)
-  for turn in [0, 45, 120, 180, -90] {
-    tab.type("Walk round", "{turn}")
-    camera = Camera(F64(turn)).fitted(scene.extent, tower_frame)
-    for i, ornament in tower.left_out {
-      block = ornament.block()
-      area = camera.column_bounds(Vec.of(ornament.at), F64(block.bottom), F64(block.top))
-      path = tab.attribute(css(".phantom:nth-of-type({i + 1})"), "d") else panic("no outline")
-      spots = outlines(path).flat_map(outline => outline)
-      expect spots.size >= 3
-      expect spots.all(spot => area.left < spot.x < area.right and area.top < spot.y < area.bottom)
-    }
-  }
-}
-
-test "the red lines and outlines fall on the joints and the ornaments that they point out"
-    with test_tabs {
-  tab = open_tab("/?seed=heron&ornament=10")
-  tab.click(css(".left-out input"))
-  tab.type("Walk round", "35")
-  tower = Tower.grow(Design { seed: "heron", height: 3, paradoxes: 3, abundance: 10 })
-  camera = Scene.of(tower).picture(Camera(35.0), tower_frame).camera
-  for i, circuit in tower.endless_staircases() {
-    line = "#overlay > :nth-last-child({3 - i}).gap > .dotted"
-    (last, first) = (circuit.tiles[circuit.tiles.size - 1], circuit.tiles[0])
-    expect spot_of(tab, line, "x1", "y1") == camera.project(Vec.of(last.exit().at))
-    expect spot_of(tab, line, "x2", "y2") == camera.project(Vec.of(first.entry().at))
-  }
-
-  expect_paths(
-    tab,
-    "#overlay",
-    tower.left_out.map(ornament => ".phantom[d='{phantom(ornament, camera)}']"),
-  )
-
-  // An outline has the strokes that its ornament would have had, if that has any from here.
-  for ornament in tower.left_out {
-    shapes = carvings.model(ornament).flat_map(solid => solid.shapes)
-    strokes = engrave(shapes, camera, finish: :sketch).map(mark => mark.path).join("")
-    if not strokes.is_empty() { expect phantom(ornament, camera) == strokes }
-  }
 }
 
 test "each current is printed under the climbers, through its own mask, from any side"

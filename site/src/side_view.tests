@@ -1,5 +1,5 @@
 import test_tabs { css, open_tab }
-import ./browsing { spot_of }
+import ./browsing { gap, spot_of }
 import ./camera { Spot, Vec }
 import ./design { Design }
 import ./engraver { Mark }
@@ -100,4 +100,20 @@ test "the red lines are apart in crowded towers, and where a rounded measure let
   for seed in 0..150 {
     expect_red_lines_apart(Design { seed: "{seed}", height: 6, paradoxes: 6, waterfalls: 6 })
   }
+}
+
+test "the side view shows one gap for each paradox, along the engraving's line of sight"
+    with test_tabs {
+  tab = open_tab("/?height=4&paradoxes=3")
+  expect tab.count(css(".side-view .gap")) == 3
+  tab.type("Paradoxes", "1")
+
+  // The gap is 6 high and 6√2 long, and the view is tilted by 12°.
+  (right, down) = gap(tab, ".side-view")
+  expect right < 0.0 and (down / -right).is_near(0.9781 / 1.4142, 0.001)
+
+  expect not tab.has_text(css("figcaption"), "could really be built")
+  tab.type("Paradoxes", "0")
+  expect tab.count(css(".side-view .gap")) == 0
+  expect tab.has_text(css("figcaption"), "could really be built")
 }
