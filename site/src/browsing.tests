@@ -107,3 +107,7 @@ pub fn thread_is_closed(tab: BrowserTab) -> Bool {
   // The path's numbers are rounded to a tenth.
   (start.x - end.x).hypot(start.y - end.y) < 0.15
 }
+
+pub fn first_climber(tab: BrowserTab) -> Text? {
+  tab.attribute(css(".overlay > g[mask='url(#cover-0)'] > .climber"), "transform")
+}
