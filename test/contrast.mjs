@@ -5,13 +5,10 @@ import { withSite } from "./support/chromium.mjs";
 
 // This runs in the page. It gives the contrast of each piece of text in the elements, between the
 // commonest color in its box and the one that's least like that.
-async function measure(screenshot, selector) {
-  const image = await createImageBitmap(new Blob([Uint8Array.from(atob(screenshot), (letter) => letter.charCodeAt(0))]));
-  const canvas = new OffscreenCanvas(image.width, image.height).getContext("2d");
-  canvas.drawImage(image, 0, 0);
+function measure(picture, selector) {
   const linear = (part) => (part <= 10 ? part / 3294.6 : ((part / 255 + 0.055) / 1.055) ** 2.4);
   const contrastIn = ({ x, y, width, height }) => {
-    const { data } = canvas.getImageData(...[x, y, width, height].map((length) => length * devicePixelRatio));
+    const { data } = picture.getImageData(...[x, y, width, height].map((length) => length * devicePixelRatio));
     const counts = new Map();
     for (let at = 0; at < data.length; at += 4) {
       const light = 0.2126 * linear(data[at]) + 0.7152 * linear(data[at + 1]) + 0.0722 * linear(data[at + 2]) + 0.05;
@@ -33,7 +30,7 @@ async function measure(screenshot, selector) {
 }
 
 async function openInTheme(visit, address, scheme) {
-  const { ask, evaluate } = await visit(address);
+  const { ask, evaluate, examine } = await visit(address);
   const theme = { "forced-colors": "active", "prefers-color-scheme": scheme, "prefers-reduced-motion": "reduce" };
   await ask("Emulation.setEmulatedMedia", { features: Object.entries(theme).map(([name, value]) => ({ name, value })) });
 
@@ -50,7 +47,7 @@ async function openInTheme(visit, address, scheme) {
   const read = async (selector) => {
     await evaluate(`new Promise(requestAnimationFrame).then(() => document.getAnimations().forEach((each) => each.finish()))`);
     const { data } = await ask("Page.captureScreenshot", { optimizeForSpeed: true });
-    return evaluate(`(${measure})("${data}", "${selector}")`);
+    return examine(measure, [data], selector);
   };
 
   const click = (selector) => evaluate(`document.querySelector("${selector}").click()`);

@@ -9,13 +9,9 @@ const addresses = ["/", "/?seed=ada&height=4&ornament=10", "/?seed=heron&height=
 
 // This runs in the page. It sorts the pixels of the cloaks by whether stone should hide them,
 // leaving out any that are near an edge or a railing, and counts the blue ones of each sort.
-async function countPixels(screenshot) {
-  const bytes = Uint8Array.from(atob(screenshot), (letter) => letter.charCodeAt(0));
-  const image = await createImageBitmap(new Blob([bytes]));
-  const canvas = new OffscreenCanvas(image.width, image.height).getContext("2d");
-  canvas.drawImage(image, 0, 0);
-  const { data } = canvas.getImageData(0, 0, image.width, image.height);
-  const isBlue = (x, y) => data[4 * (y * image.width + x) + 2] > data[4 * (y * image.width + x)] + 40;
+function countPixels(picture) {
+  const { data, width } = picture.getImageData(0, 0, picture.canvas.width, picture.canvas.height);
+  const isBlue = (x, y) => data[4 * (y * width + x) + 2] > data[4 * (y * width + x)] + 40;
 
   const toPlate = document.querySelector("#overlay").getScreenCTM().inverse();
   const counts = { hidden: 0, hiddenButBlue: 0, open: 0, openButNotBlue: 0 };
@@ -50,9 +46,9 @@ async function countPixels(screenshot) {
 await withSite(async (visit) => {
   let hidden = 0, open = 0;
   for (const address of addresses) {
-    const { ask, evaluate } = await visit(address);
+    const { ask, examine } = await visit(address);
     const { data } = await ask("Page.captureScreenshot");
-    const counts = await evaluate(`(${countPixels})("${data}")`);
+    const counts = await examine(countPixels, [data]);
     console.log(address, counts);
     assert.equal(counts.hiddenButBlue, 0, `a climber shows through stone at ${address}`);
     assert.equal(counts.openButNotBlue, 0, `a climber in the open can't be seen at ${address}`);

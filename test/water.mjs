@@ -7,14 +7,8 @@ import { withSite } from "./support/chromium.mjs";
 
 // This runs in the page. It counts the pixels that differ between two pictures, by the ink that the
 // engraving has uppermost there. A pixel on an edge counts for the water or the wheel beside it.
-async function countChanges(...screenshots) {
-  const [before, after] = await Promise.all(screenshots.map(async (screenshot) => {
-    const image = await createImageBitmap(new Blob([Uint8Array.from(atob(screenshot), (letter) => letter.charCodeAt(0))]));
-    const canvas = new OffscreenCanvas(image.width, image.height).getContext("2d");
-    canvas.drawImage(image, 0, 0);
-    return canvas.getImageData(0, 0, image.width, image.height);
-  }));
-
+function countChanges(...pictures) {
+  const [before, after] = pictures.map((picture) => picture.getImageData(0, 0, picture.canvas.width, picture.canvas.height));
   const { left, top, right, bottom } = document.querySelector(".tower").getBoundingClientRect();
   const inkAt = (x, y) => document.elementsFromPoint(x, y).find((path) => path.matches(".tower > *") && getComputedStyle(path).fill !== "none")?.getAttribute("class");
   const counts = { water: 0, cascade: 0, timber: 0, recess: 0, elsewhere: 0 };
@@ -85,7 +79,7 @@ async function runBriefly() {
 }
 
 await withSite(async (visit) => {
-  const { ask, evaluate } = await visit("/?seed=ada&height=6&paradoxes=6&waterfalls=6&ornament=10");
+  const { ask, evaluate, examine } = await visit("/?seed=ada&height=6&paradoxes=6&waterfalls=6&ornament=10");
   const photograph = async () => (await ask("Page.captureScreenshot")).data;
 
   const saved = await evaluate(`(${lookAtSavedFile})()`);
@@ -105,7 +99,7 @@ await withSite(async (visit) => {
     await evaluate(`(${runBriefly})()`);
     await sleep(300);
     const after = await photograph();
-    const { elsewhere, ...moved } = await evaluate(`(${countChanges})("${before}", "${after}")`);
+    const { elsewhere, ...moved } = await examine(countChanges, [before, after]);
     console.log(turn, moved, elsewhere);
     assert.equal(elsewhere, 0, `something moves where there's no water or wheel, at ${turn}°`);
     assert.ok(moved.water > 50 && moved.timber + moved.recess > 20, `too little moves at ${turn}°`);

@@ -37,6 +37,15 @@ function connect(browser) {
   });
 }
 
+// This runs in the page. It draws a screenshot, which is a PNG in base64, on a canvas.
+async function decode(screenshot) {
+  const bytes = Uint8Array.from(atob(screenshot), (letter) => letter.charCodeAt(0));
+  const image = await createImageBitmap(new Blob([bytes]));
+  const context = new OffscreenCanvas(image.width, image.height).getContext("2d");
+  context.drawImage(image, 0, 0);
+  return context;
+}
+
 async function openTab(send, url) {
   const { targetId } = await send("Target.createTarget", { url: "about:blank" });
   const { sessionId } = await send("Target.attachToTarget", { targetId, flatten: true });
@@ -47,12 +56,17 @@ async function openTab(send, url) {
     return result.value;
   };
 
+  // Runs `look` in the page, and gives it a 2D context for each screenshot and then the other values.
+  const examine = (look, screenshots, ...values) => evaluate(`
+    Promise.all(${JSON.stringify(screenshots)}.map(${decode}))
+      .then((pictures) => (${look})(...pictures, ...${JSON.stringify(values)}))`);
+
   // With less motion, the climbers and the water keep still for their picture.
   await ask("Emulation.setEmulatedMedia", { features: [{ name: "prefers-reduced-motion", value: "reduce" }] });
   await ask("Emulation.setDeviceMetricsOverride", { width: 2600, height: 2400, deviceScaleFactor: 1, mobile: false });
   await ask("Page.navigate", { url });
   while (!(await evaluate(`document.querySelector(".climber, .current") !== null`))) await sleep(100);
-  return { ask, evaluate };
+  return { ask, evaluate, examine };
 }
 
 // `check` is given a function that opens an address of the site, and waits for its tower.
