@@ -68,6 +68,17 @@ test "the ornaments that were left out are counted, and can be outlined" {
   expect tab.count(css(".left-out, .phantom")) == 0
 }
 
+test "a new seed ends a tracing, but keeps the outlines, which are then its own" {
+  tab = open_tab("/")
+  tab.click(css(".left-out input"))
+  trace_storey(tab, 1)
+  expect tab.count(css(".tracing")) == 1 and tab.count(css(".route[aria-pressed='true']")) == 1
+  tab.type("Seed", "heron")
+  expect tab.count(css(".tracing, .route[aria-pressed='true']")) == 0
+  expect tab.is_checked("Outline the 4 ornaments left out to keep the false joints in view")
+  expect tab.count(css(".phantom")) == 4
+}
+
 test "a drape that was left out from behind its landing is outlined too" {
   tab = open_tab("/?seed=p112&height=1")
   tab.click("Outline the 1 ornament left out to keep the false joints in view")

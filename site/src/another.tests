@@ -1,7 +1,7 @@
 // Grow another always gives other walls than those on show. The tests of the choice come first, and
 // then those of the button.
 import test_tabs { css, open_tab, wait }
-import ./browsing { caption, dials, sample, send_to_friend }
+import ./browsing { caption, dials, reading, sample, send_to_friend }
 import ./camera { Camera }
 import ./plate { tower_frame }
 import ./scene { Scene }
@@ -66,6 +66,15 @@ test "whatever is drawn, distant foxes is followed by other walls, and by that n
   for roll in 0..names.seed_count {
     (drawn, fresh) = (named(foxes, roll), another_design(foxes, roll))
     expect look(fresh) != walls and (fresh == drawn) == (look(drawn) != walls)
+  }
+}
+
+test "whatever is drawn, Gilded Swallows isn't followed by gilded swallows, whose walls differ" {
+  set_time_limit(2m)
+  linked = Design { seed: "Gilded Swallows", height: 3, paradoxes: 3 }
+  expect look(Design { ..linked, seed: "gilded swallows" }) != look(linked)
+  for roll in 0..names.seed_count {
+    expect another_design(linked, roll).seed != "gilded swallows"
   }
 }
 
@@ -144,6 +153,15 @@ test "a new tower is seen from the front, even if the last was still turning" wi
   }
 }
 
+test "Back returns to the last tower, but not to the front" with test_tabs {
+  tab = open_tab("/?seed=ada")
+  tab.click("Grow another")
+  tab.type("Walk round", "40")
+  tab.back()
+  expect tab.value("Seed") == "ada" and reading(tab, "Walk round") == "40°"
+  expect tab.count(css(".print .gap")) == 3
+}
+
 // A test's first draw is always the same, and the first case shows what it is.
 test "Grow another passes over the tower on show, even when that's the one it draws"
     with test_tabs {
@@ -157,6 +175,14 @@ test "Grow another passes over the tower on show, even when that's the one it dr
   if not typed.is_empty() { tab.type("Seed", typed) }
   tab.click("Grow another")
   expect tab.value("Seed") == fresh
+}
+
+test "Grow another passes over the name on show, even if a link gave it other walls"
+    with test_tabs {
+  (linked, plain) = (open_tab("/?seed=Gilded+Swallows"), open_tab("/?seed=gilded+swallows"))
+  expect caption(linked) == caption(plain) and sample(linked) != sample(plain)
+  linked.click("Grow another")
+  expect linked.value("Seed") == "doubtful swallows"
 }
 
 fn bare_sample(seed: Str) -> List<Text?> {

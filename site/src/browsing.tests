@@ -61,6 +61,12 @@ pub fn dials(tab: BrowserTab) -> Text {
   ["Height", "Paradoxes", "Waterfalls"].map(dial => tab.value(dial)).join(" ")
 }
 
+// The words beside a dial.
+pub fn reading(tab: BrowserTab, dial: Str) -> Text {
+  [words] = tab.texts(css(".dial:has([aria-label='{dial}']) .reading")) else panic("no such dial")
+  words
+}
+
 pub fn trace_storey(tab: BrowserTab, storey: Int) {
   tab.click(css(".ledger li:nth-last-child({storey}) button"))
 }

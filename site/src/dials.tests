@@ -1,6 +1,6 @@
 // The dials, and the towers that they give. design.stet proves how they push each other along.
 import test_tabs { BrowserTab, css, open_tab }
-import ./browsing { caption, dials, rows }
+import ./browsing { caption, dials, reading, rows }
 
 with test_tabs
 
@@ -67,4 +67,16 @@ test "trees can be turned off and on, and a bare tower has no ornaments at all" 
   tab.type("Ornament", "0")
   expect tab.count(css(".tower > .leaf, .tower > .red, .tower > .gold, .tower > .green")) == 0
   expect tab.is_disabled("Trees")
+}
+
+test "the Ornament dial has a word for each setting" {
+  tab = open_tab("/?height=1")
+  for (least, most, word) in [
+    (0, 0, "bare"), (1, 3, "modest"), (4, 7, "handsome"), (8, 10, "lavish"),
+  ] {
+    for setting in least..=most {
+      tab.type("Ornament", "{setting}")
+      expect reading(tab, "Ornament") == word
+    }
+  }
 }

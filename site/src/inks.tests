@@ -10,7 +10,7 @@ fn without_comments(text: Str) -> Text {
 }
 
 // The values that a property is given by each rule whose selector ends with this class, in order.
-fn values_of(property: Str, class: Str) -> List<Text> {
+pub fn values_of(property: Str, class: Str) -> List<Text> {
   var values = List<Text>()
   sheet = without_comments(styles)
   for rule in sheet.split('}') {

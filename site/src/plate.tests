@@ -1,5 +1,7 @@
 import test_tabs { css, open_tab }
+import ./browsing { caption }
 import ./helpers { outlines, printed }
+import ./inks { values_of }
 
 // The marks of a design's backdrop, in the form that `printed` gives.
 pub fn sky_of(design: Design) -> List<Text> {
@@ -41,4 +43,15 @@ test "there's sea behind every tower's island, from any side" (design: Design, s
 
 test "nothing on the plate is printed over the tower" with test_tabs {
   expect open_tab("/?height=1").count(css("#engraving > .tower:last-child")) == 1
+}
+
+test "a title of more than 32 characters is printed smaller" with test_tabs {
+  tab = open_tab("/?height=1")
+  tab.type("Seed", "abcdefghijklmnopqrs")
+  expect caption(tab)[0].char_count() == 32 and tab.count(css(".title.long")) == 0
+  usual = tab.bounding_box(css(".title"))
+  tab.type("Seed", "abcdefghijklmnopqrst")
+  expect caption(tab)[0].char_count() == 33 and tab.count(css(".title.long")) == 1
+  expect tab.bounding_box(css(".title")).height < usual.height
+  expect values_of("font-size", "title") == ["19px"] and values_of("font-size", "long") == ["15px"]
 }

@@ -1,7 +1,7 @@
 // A saved file holds the tower that was on show when Save was pressed, under that tower's name.
 // test/water.mjs draws such a file by itself, and keepsake.stet has examples of names.
 import test_tabs { BrowserTab, TestFile, css, open_tab, wait }
-import ./browsing { caption, engraving_of, only_download, save }
+import ./browsing { caption, engraving_of, only_download, save, trace_storey }
 import ./design { Design }
 import ./tower { Tower }
 
@@ -18,7 +18,13 @@ fn marks_in(file: TestFile) -> List<Text> {
   })
 }
 
-fn count_in(file: TestFile, class: Str) -> Int {
+// What's written on each of a traced storey's discs.
+fn counts_in(file: TestFile) -> List<Text> {
+  discs = file.text().split_text(`class="count"`).list()[1..]
+  discs.map(disc => disc.cut_text("</text>").0.cut_last('>').1 else panic("a count has a number"))
+}
+
+fn elements_in(file: TestFile, class: Str) -> Int {
   file.text().split_text("class=\"{class}\"").list().size - 1
 }
 
@@ -38,6 +44,22 @@ test "the saved file has the whole engraving, its climbers and its inks" {
 
   // The climbers' sheet goes on top.
   expect svg.cut_text(`id="engraving"`).1?.contains(`id="overlay"`) == true
+}
+
+test "the saved file has what's pointed out on the print, and is the same however that's zoomed" {
+  tab = open_tab("/")
+  tab.click("Rest the climbers")
+  tab.click(css(".left-out input"))
+  trace_storey(tab, 1)
+  file = save(tab)
+  expect elements_in(file, "phantom") == 3 and elements_in(file, "ring") == 1
+  expect counts_in(file).sorted().join(" ") == "+3 +3 +3 +3 +3 +6 −3"
+
+  unzoomed = tab.bounding_box(css("#engraving"))
+  tab.click("Zoom in")
+  wait(1s)
+  expect tab.bounding_box(css("#engraving")).width > unzoomed.width
+  expect save(tab) == file
 }
 
 test "a control character in the seed stays out of the saved file, which XML would refuse" {
@@ -89,7 +111,7 @@ test "a saved file is the full engraving of the tower on show, whatever is done 
 
   design = Design { seed: "ada", height: 1, paradoxes: 1, abundance: 7 }
   expect marks_in(file) == engraving_of(design, turn: motion.ends_at)
-  expect count_in(file, "gap") == if motion == :resting { 0 } else { 1 }
+  expect elements_in(file, "gap") == if motion == :resting { 0 } else { 1 }
 }
 
 const first_caption: List<Text> = [
@@ -150,5 +172,5 @@ test "a save during a turn that's left alone shows where it ends, and doesn't cu
   wait(100ms)
   [during, after] = tab.downloads() else panic("there should be two downloads")
   expect marks_in(during) == marks_in(after) and not during.text().contains(`engraving sketch`)
-  expect count_in(during, "gap") == 3
+  expect elements_in(during, "gap") == 3
 }

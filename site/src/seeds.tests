@@ -155,6 +155,16 @@ test "the caption and the saved file's name go by the seed as it was typed" {
   }
 }
 
+test "the tab's title goes by the seed as it was typed, and an empty one is nameless" {
+  tab = open_tab("/")
+  expect tab.title() == "The Tower of Restless Pilgrims · The Impossible Tower"
+  tab.type("Seed", "ADA")
+  expect tab.title() == "The Tower of ADA · The Impossible Tower"
+  tab.type("Seed", "")
+  expect tab.title() == "The Nameless Tower · The Impossible Tower"
+  expect save(tab).name == "tower.svg"
+}
+
 test "a link with capitals or extra spaces keeps its tower, until a seed is typed" {
   (seed, plain) = each(("Ada", "ada"), ("a  b", "a b"))
   tab = open_tab(four_storeys(seed.replace(" ", "+")))

@@ -1,6 +1,6 @@
 // Turning the tower, by the button, the slider or a drag.
 import test_tabs { css, open_tab, wait }
-import ./browsing { engraving_of, gap, open_with_less_motion, sample }
+import ./browsing { engraving_of, gap, open_with_less_motion, reading, sample }
 import ./design { Design }
 import ./helpers { expect_paths }
 
@@ -27,6 +27,18 @@ test "giving away a waterfall's trick swings its gap clear of its channel, which
   tab.click("Give away the trick")
   wait(3s)
   expect tab.value("Walk round") == degrees and tab.count(css(".print .gap")) == 1
+}
+
+test "an honest tower has no trick to give away, and is only seen from another side" {
+  tab = open_tab("/?height=2&paradoxes=0")
+  tab.set_frame_rate(2)
+  expect reading(tab, "Walk round") == "from the front"
+  tab.click("Look from another side")
+  wait(3s)
+  expect reading(tab, "Walk round") == "60°" and tab.count(css(".print .gap")) == 0
+  tab.click("Look from the front")
+  wait(3s)
+  expect reading(tab, "Walk round") == "from the front" and tab.is_visible("Look from another side")
 }
 
 test "with less motion, the trick is given away at once" {
