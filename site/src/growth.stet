@@ -7,6 +7,7 @@ import ./circuit { Circuit, FalseJoint, Slope, Tile, falls_forever }
 import ./design { Design }
 import ./grid { Point }
 import ./routes { Bay, Breadth, bay_length, landings }
+import ./side_sight { red_lines_run_together }
 import ./sight { Block }
 import ./structure { Foot, Storey, Support, arch_depth, falls_of, false_joints, hides_any_fall }
 import ./unhidden { can_be_added, joints_are_in_view }
@@ -225,15 +226,11 @@ fn fit(tiles: [Tile], site: Site) -> Storey? {
   if storey.keeps_joints_in_view(site.storeys) { storey } else { none }
 }
 
-// A waterfall's joint may be at its front or its back, and so level with another storey's. Their
-// lines in the side view would then run together.
+// A waterfall's joint may be at its front or its back, and so level with another storey's.
 fn shares_a_red_line(circuit: Circuit, site: Site) -> Bool {
-  own = red_line_height(circuit.tiles[0].entry().at)
-  site.joints.any(joint => (red_line_height(joint.entry.at) - own).abs() < 50)
+  own = circuit.tiles[0].entry().at
+  site.joints.any(joint => red_lines_run_together(joint.entry.at, own))
 }
-
-// How high the line of sight through a point is in the side view, in twentieths of a unit.
-fn red_line_height(at: Point) -> Int { 20 * at.z - 7 * at.x - 13 * at.y }
 
 // A waterfall's channel is in two pieces, above and below the fall, and each needs a pier.
 fn is_held_up(storey: Storey) -> Bool {

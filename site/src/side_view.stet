@@ -1,8 +1,9 @@
 // The small second figure, which gives the trick away.
 import ./annotations { Gaps }
-import ./camera { Camera, Rect }
+import ./camera { Rect }
 import ./plate { Marks }
 import ./scene { Scene }
+import ./side_sight { from_the_side }
 import ./structure { false_joints }
 import ./tower { Tower }
 import ./waters { StillWheels }
@@ -10,9 +11,6 @@ import ./waters { StillWheels }
 const width = 360
 const height = 400
 const tower_frame = Rect { left: 16.0, top: 18.0, right: 344.0, bottom: 384.0 }
-
-// From a quarter of the way round, the engraving's line of sight lies flat on the paper.
-const from_the_side = Camera(90.0, tilt: 12.0)
 
 pub view SideView(tower: Tower) {
   live picture = Scene.masonry_of(tower).picture(from_the_side, tower_frame, finish: :sketch)

@@ -2,6 +2,7 @@
 import ./circuit { Circuit, FalseJoint, Tile, is_joint_of }
 import ./grid { Point }
 import ./routes { tiles_per_bay }
+import ./side_sight { hides_falling_water }
 import ./sight { Block }
 import ./unhidden {
   can_be_added, is_room_of_fall, is_room_of_support, is_room_of_tile, is_room_of_wheel, mill_spares,
@@ -119,15 +120,9 @@ pub fn hides_mill(block: Block, foot: Tile) -> Bool {
   block.covers(fall_block(foot)) or block.covers(wheel_block(foot))
 }
 
-// The side view looks along a diagonal of the grid, from the southwest, and its lines of sight rise
-// by 0.3 for each unit south. This asks about all of the fall that's above the basin's headroom.
+// The side view has to show all of a fall that's above the basin's headroom.
 fn hides_fall_from_the_side(block: Block, foot: Tile) -> Bool {
-  (east, south) = (block.x - foot.at.x, block.y - foot.at.y)
-  (bottom, top) = (block.bottom - foot.at.z, block.top - foot.at.z)
-  (east + south is 0 | 2)
-    and south > 0
-    and 10 * top > 10 * headroom + 3 * (south - 2)
-    and 10 * bottom < 10 * foot.fall + 3 * (south + 1)
+  hides_falling_water(block, Block.around(foot.at, headroom, foot.fall))
 }
 
 pub fn hides_any_fall(block: Block, falls: [Tile]) -> Bool {
