@@ -6,7 +6,7 @@ import random { Rng }
 import ./circuit { Circuit, FalseJoint, Slope, Tile, falls_forever }
 import ./design { Design }
 import ./grid { Point }
-import ./routes { Bay, Breadth, bay_length, landings }
+import ./routes { Bay, Breadth, Kind, bay_length, landings }
 import ./side_sight { red_lines_run_together }
 import ./sight { Block }
 import ./structure { Foot, Storey, Support, arch_depth, falls_of, false_joints, hides_any_fall }
@@ -23,8 +23,6 @@ const most_slack_while_joined = 8
 
 // A gateway and an arch have to fit between a landing and the one that stands on it.
 const least_clearance = 8
-
-type Kind = honest | staircase | waterfall
 
 pub fn grow_storeys(design: Design) -> List<Storey> {
   claim result.size == design.height
@@ -166,10 +164,8 @@ fn grow_storey(edit rng: Rng, site: Site, kind: Kind, breadth: Breadth) -> Store
       }
 
       // A waterfall keeps to the first plan that fits, or the plainest would nearly always win.
-      if kind != :waterfall {
-        bays = routes.propose(edit rng, kind == :staircase, breadth)
-      } else if candidates.is_empty() {
-        bays = routes.propose_waterfall(edit rng, breadth)
+      if kind != :waterfall or candidates.is_empty() {
+        bays = routes.propose(edit rng, kind, breadth)
       }
 
       storey = fit(place(edit rng, bays, site.height + slack, 1 + slack), site) else continue

@@ -83,6 +83,6 @@ pub fn distance_to(face: Face, start: Vec, camera: Camera) -> F64 {
 // A waterfall with no piers. Each seed gives one of the plans.
 pub fn lone_waterfall(seed: u32, breadth: Breadth) -> Circuit {
   var rng = random.new(seed)
-  tiles = routes.lay(routes.propose_waterfall(edit rng, breadth), Point { x: 0, y: 0, z: 20 })
+  tiles = routes.lay(routes.propose(edit rng, :waterfall, breadth), Point { x: 0, y: 0, z: 20 })
   Circuit.close(tiles) else panic("it should close")
 }

@@ -10,6 +10,9 @@ import ./grid { Heading, Point }
 pub const tiles_per_bay = 3
 pub const bay_length = 2 * tiles_per_bay
 
+// A staircase and a waterfall are both false: each closes on paper, but not in space.
+pub type Kind = honest | staircase | waterfall
+
 pub type Breadth = small | middling | grand
 
 // A span climbs by one flight for each of its tiles at most.
@@ -18,26 +21,23 @@ type Rise = Int where -2 <= it <= 2
 // `fall` is how far water drops onto the bay's landing.
 pub data Bay { heading: Heading, slopes: (Slope, Slope), fall: Size = 0 }
 
-// Each letter is a bay, named for its heading. A false plan ends one bay east and one bay south
-// of its start, so it closes on paper if it has also climbed the length of a bay.
-table plans(is_false: Bool, breadth: Breadth) -> Str {
-  true  | :small    => "eesswn"
-  true  | :middling => "eesswn eeesswwn eessswnn eeseswwn esesswnn"
-  true  | :grand    => "eeesswwn eessswnn eeessswwnn eeesswswnn eesesswwnn"
-  false | :small    => "eeswwn esswnn"
-  false | :middling => "eeswwn esswnn eesswwnn eeswswnn eseswwnn"
-  false | :grand    => "eesswwnn eeesswwwnn eessswwnnn eeeswswwnn"
-}
-
-// A waterfall's plan starts at its joint, and falls at the slash. It ends as far west as north of
-// its start, so it closes on paper if it also falls that far.
+// Each letter is a bay, named for its heading. A staircase's plan ends one bay east and one bay
+// south of its start, so it closes on paper if it has also climbed the length of a bay.
 //
-// The bay before the fall leads toward the viewer, so that the lip can be seen. So does the last,
-// and the landing that it meets then covers its cut end just as a real neighbor would.
-table waterfall_plans(breadth: Breadth) -> Str {
-  :small    => "wwnne/s e/nnwws wwnwne/es e/nnwnwws wwnwnne/s e/nwnnwws e/nnwnwss e/enwnwws"
-  :middling => "wwnne/s e/nnwws wwnwne/es e/nnwnwss e/enwnwws"
-  :grand    => "wwwnne/es wwnnne/ss wwwnene/s e/nenwwws e/nnnwsws se/nnnwws ee/nnwwws"
+// A waterfall's plan starts at its joint, and falls at the slash. It ends as far west as north of
+// its start, so it closes on paper if it also falls that far. The bay before the fall leads toward
+// the viewer, so that the lip can be seen. So does the last, and the landing that it meets then
+// covers its cut end just as a real neighbor would.
+table plans(kind: Kind, breadth: Breadth) -> Str {
+  :honest    | :small    => "eeswwn esswnn"
+  :honest    | :middling => "eeswwn esswnn eesswwnn eeswswnn eseswwnn"
+  :honest    | :grand    => "eesswwnn eeesswwwnn eessswwnnn eeeswswwnn"
+  :staircase | :small    => "eesswn"
+  :staircase | :middling => "eesswn eeesswwn eessswnn eeseswwn esesswnn"
+  :staircase | :grand    => "eeesswwn eessswnn eeessswwnn eeesswswnn eesesswwnn"
+  :waterfall | :small    => "wwnne/s e/nnwws wwnwne/es e/nnwnwws wwnwnne/s e/nwnnwws e/nnwnwss e/enwnwws"
+  :waterfall | :middling => "wwnne/s e/nnwws wwnwne/es e/nnwnwss e/enwnwws"
+  :waterfall | :grand    => "wwwnne/es wwnnne/ss wwwnene/s e/nenwwws e/nnnwsws se/nnnwws ee/nnwwws"
 }
 
 // A mirrored plan runs the other way round.
@@ -52,14 +52,28 @@ table heading_for(letter: Char, is_mirrored: Bool) -> Heading {
   _   | true  => :west
 }
 
-pub fn propose(edit rng: Rng, is_false: Bool, breadth: Breadth) -> List<Bay> {
-  headings = pick_headings(edit rng, plans(is_false, breadth))
-  rises = if is_false {
-    climbing_rises(edit rng, headings)
-  } else {
-    even_rises(edit rng, headings.size)
+pub fn propose(edit rng: Rng, kind: Kind, breadth: Breadth) -> List<Bay> {
+  plan = rng.choice(plans(kind, breadth).split(' ').list()) else panic("every row has a plan")
+  is_mirrored = rng.chance(0.5)
+  var ring = List<Heading>()
+  for letter in plan.chars {
+    if letter != '/' { ring.push(heading_for(letter, is_mirrored)) }
   }
 
+  match kind {
+    :honest => {
+      headings = cut_open(edit rng, ring)
+      walkway(edit rng, headings, even_rises(edit rng, headings.size))
+    }
+    :staircase => {
+      headings = cut_open(edit rng, ring)
+      walkway(edit rng, headings, climbing_rises(edit rng, headings))
+    }
+    :waterfall => channel(ring, plan.find('/') else panic("a waterfall's plan has a fall"))
+  }
+}
+
+fn walkway(edit rng: Rng, headings: [Heading], rises: [Int]) -> List<Bay> {
   var bays = List<Bay>()
   for i, heading in headings {
     bays.push(Bay { heading, slopes: slopes_for(edit rng, rises[i]) })
@@ -68,30 +82,16 @@ pub fn propose(edit rng: Rng, is_false: Bool, breadth: Breadth) -> List<Bay> {
   bays
 }
 
-pub fn propose_waterfall(edit rng: Rng, breadth: Breadth) -> List<Bay> {
-  plan = pick_plan(edit rng, waterfall_plans(breadth))
-  is_mirrored = rng.chance(0.5)
-  var bays = List<Bay>()
-  for letter in plan.replace("/", "").chars {
-    bays.push(Bay { heading: heading_for(letter, is_mirrored), slopes: (:level, :level) })
-  }
-
-  foot = plan.find('/') else panic("every plan has a fall")
-  bays[foot].fall = -bays.sum(bay => bay.heading.dx) * bay_length
+// `foot` is the position of the bay that the water falls onto.
+fn channel(headings: [Heading], foot: Int) -> List<Bay> {
+  var bays = headings.map(heading => Bay { heading, slopes: (:level, :level) })
+  bays[foot].fall = -headings.sum(heading => heading.dx) * bay_length
   bays
 }
 
-fn pick_plan(edit rng: Rng, choices: Str) -> Text {
-  rng.choice(choices.split(' ').list()) else panic("every row has a plan")
-}
-
-// The last bay always leads away from the viewer. Its cut end then faces away, and it covers the
-// landing that it meets just as a real neighbor would.
-fn pick_headings(edit rng: Rng, choices: Str) -> List<Heading> {
-  plan = pick_plan(edit rng, choices)
-  is_mirrored = rng.chance(0.5)
-  var ring = List<Heading>()
-  for letter in plan.chars { ring.push(heading_for(letter, is_mirrored)) }
+// Chooses where a walkway starts. Its last bay always leads away from the viewer. Its cut end then
+// faces away, and it covers the landing that it meets just as a real neighbor would.
+fn cut_open(edit rng: Rng, ring: [Heading]) -> List<Heading> {
   loop {
     last = rng.below(ring.size)
     if ring[last].leads_away_from_viewer() {
