@@ -3,9 +3,13 @@
 //
 // Shared links rely on every number here, and on the order of the draws. links.tests pins them.
 import random { Rng }
-import ./circuit { Circuit, FalseJoint, Slope, Tile, falls_forever }
+import ./circuit { Circuit, FalseJoint, Tile }
 import ./design { Design }
 import ./grid { Point }
+import ./kinds { choose_kinds }
+import ./paradoxes {
+  climbs_forever, could_be_built, flows_forever, is_as_asked, waterfalls_are_highest,
+}
 import ./routes { Bay, Breadth, Kind, bay_length, landings }
 import ./side_sight { red_lines_run_together }
 import ./sight { Block }
@@ -36,7 +40,7 @@ pub fn grow_storeys(design: Design) -> List<Storey> {
   claim joints_are_in_view(result)
 
   var rng = design.rng(:walls), storeys = List<Storey>()
-  kinds = kinds_of(which_are_false(edit rng, design), design)
+  kinds = choose_kinds(edit rng, design)
   for floor, kind in kinds {
     invariant storeys.size == floor and every i in 0..floor { is_as_asked(storeys[i], kinds[i]) }
 
@@ -45,78 +49,6 @@ pub fn grow_storeys(design: Design) -> List<Storey> {
   }
 
   storeys
-}
-
-pub spec fn climbs_forever(storey: Storey) -> Bool { flights(storey, :up) > descent(storey) }
-
-pub spec fn flows_forever(storey: Storey) -> Bool { falls_forever(storey.circuit) }
-
-// Circuit.false_joint claims that such a route has none.
-pub spec fn could_be_built(storey: Storey) -> Bool { flights(storey, :up) == descent(storey) }
-
-pub spec fn waterfalls_are_highest(storeys: [Storey]) -> Bool {
-  every upper in 0..storeys.size {
-    every lower in 0..upper {
-      not (flows_forever(storeys[lower]) and climbs_forever(storeys[upper]))
-    }
-  }
-}
-
-spec fn descent(storey: Storey) -> Int {
-  flights(storey, :down) + storey.circuit.tiles.sum(tile => tile.fall)
-}
-
-spec fn flights(storey: Storey, slope: Slope) -> Int {
-  storey.circuit.tiles.count(tile => tile.slope == slope)
-}
-
-spec fn is_as_asked(storey: Storey, kind: Kind) -> Bool {
-  could_be_built(storey) == (kind == :honest)
-    and climbs_forever(storey) == (kind == :staircase)
-    and flows_forever(storey) == (kind == :waterfall)
-}
-
-// The top storey is the easiest to see, so it gets the first paradox.
-fn which_are_false(edit rng: Rng, design: Design) -> List<Bool> {
-  claim result.size == design.height and result.count(is_false => is_false) == design.paradoxes
-
-  var floors = List.filled_by(design.height - 1, i => i + 1 < design.paradoxes)
-  rng.shuffle(edit floors)
-  floors.push(design.paradoxes > 0)
-  floors
-}
-
-// The waterfalls take the highest of the false storeys, and draw nothing to do so. So the storeys
-// below them grow as they would have without them.
-fn kinds_of(are_false: [Bool], design: Design) -> List<Kind> {
-  proved require are_false.count(is_false => is_false) == design.paradoxes
-  claim result.size == are_false.size
-  claim result.count(kind => kind == :staircase) == design.paradoxes - design.waterfalls
-  claim result.count(kind => kind == :waterfall) == design.waterfalls
-  claim every upper in 0..result.size {
-    every lower in 0..upper {
-      not (result[lower] == :waterfall and result[upper] == :staircase)
-    }
-  }
-
-  var kinds = List<Kind>(), staircases_left = design.paradoxes - design.waterfalls
-  for floor, is_false in are_false {
-    invariant kinds.size == floor and staircases_left >= 0
-    invariant kinds.count(kind => kind == :staircase) + staircases_left
-      == design.paradoxes - design.waterfalls
-    invariant kinds.count(kind => kind == :staircase) + kinds.count(kind => kind == :waterfall)
-      == are_false[..floor].count(is_so => is_so)
-    invariant staircases_left == 0 or every kind in kinds { kind != :waterfall }
-
-    if is_false and staircases_left > 0 {
-      kinds.push(:staircase)
-      staircases_left -= 1
-    } else {
-      kinds.push(if is_false { :waterfall } else { :honest })
-    }
-  }
-
-  kinds
 }
 
 // The tower narrows as it rises.

@@ -1,10 +1,9 @@
 // A finished tower, and what may be said about it.
 import ./circuit { Circuit, falls_forever }
 import ./design { Design }
-import ./growth {
-  climbs_forever, could_be_built, flows_forever, grow_storeys, waterfalls_are_highest,
-}
+import ./growth { grow_storeys }
 import ./ornaments { Ornament, wishes }
+import ./paradoxes { climbs_forever, could_be_built, flows_forever, waterfalls_are_highest }
 import ./sight { is_in_the_way }
 import ./structure { Storey }
 import ./unhidden { joints_are_in_view }
