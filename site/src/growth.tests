@@ -1,5 +1,5 @@
 import ./grid { Heading }
-import ./structure { block_of, mill_blocks }
+import ./structure { Support, block_of, false_joints, mill_blocks }
 
 fn plain(seed: Str, height: Int, paradoxes: Int) -> Design { Design { seed, height, paradoxes } }
 

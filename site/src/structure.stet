@@ -40,6 +40,11 @@ pub fn block_of(tile: Tile) -> Block {
   Block.around(tile.at, min(tile.slope.rise, 0) - arch_depth, max(tile.slope.rise, 0) + headroom)
 }
 
+// How many of the tiles have some part of their deck behind one of the blocks.
+pub fn decks_covered(blocks: [Block], tiles: [Tile]) -> Int {
+  tiles.count(tile => blocks.any(block => block.covers(Block.around(tile.at, 0, 1))))
+}
+
 // The room over the foot of a fall. It has the falling water, the lip, and the front of the wheel.
 pub fn fall_block(foot: Tile) -> Block {
   claim is_room_of_fall(result, foot)
