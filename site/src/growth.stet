@@ -59,28 +59,48 @@ fn grow_storey(edit rng: Rng, site: Site, kind: Kind, breadth: Breadth) -> Store
 
   var slack = 0
   loop {
-    var candidates = List<Storey>(), bays = List<Bay>()
-    for _ in 0..tries_per_round {
-      invariant every candidate in candidates {
-        can_be_added(candidate, site.storeys) and is_as_asked(candidate, kind)
-      }
-
-      // A waterfall keeps to the first plan that fits, or the plainest would nearly always win.
-      if kind != :waterfall or candidates.is_empty() {
-        bays = routes.propose(edit rng, kind, breadth)
-      }
-
-      storey = fit(place(edit rng, bays, site.height + slack, 1 + slack), site) else continue
-      if not is_of_kind(storey, kind) { continue }
-      is_apart = site.storeys.last() is some(below) and piers_on(storey, below) == 0
-      if is_apart and slack <= most_slack_while_joined { continue }
-      candidates.push(storey)
-      if candidates.size == candidates_wanted { break }
+    found = find_candidates(edit rng, site, kind, breadth, slack)
+    if found.min_by(candidate => ugliness(candidate.storey, site)) is some(best) {
+      return best.storey
     }
 
-    if candidates.min_by(storey => ugliness(storey, site)) is some(best) { return best }
     slack += 1
   }
+}
+
+// A storey that fits, and the bays that it was laid from.
+data Candidate { storey: Storey, bays: List<Bay> }
+
+// One round of tries.
+fn find_candidates(
+  edit rng: Rng,
+  site: Site,
+  kind: Kind,
+  breadth: Breadth,
+  slack: Int,
+) -> List<Candidate> {
+  claim every candidate in result {
+    can_be_added(candidate.storey, site.storeys) and is_as_asked(candidate.storey, kind)
+  }
+
+  var found = List<Candidate>()
+  for _ in 0..tries_per_round {
+    bays = bays_to_try(edit rng, kind, breadth, found)
+    storey = fit(place(edit rng, bays, site.height + slack, 1 + slack), site) else continue
+    if not is_of_kind(storey, kind) { continue }
+    is_apart = site.storeys.last() is some(below) and piers_on(storey, below) == 0
+    if is_apart and slack <= most_slack_while_joined { continue }
+    found.push(Candidate { storey, bays })
+    if found.size == candidates_wanted { break }
+  }
+
+  found
+}
+
+// A waterfall keeps to the first plan that fits, or the plainest would nearly always win.
+fn bays_to_try(edit rng: Rng, kind: Kind, breadth: Breadth, found: [Candidate]) -> List<Bay> {
+  if kind == :waterfall and found.first() is some(first) { return first.bays }
+  routes.propose(edit rng, kind, breadth)
 }
 
 // Routes are meant to be proposed of the right kind, but nothing in routes.stet is proved.
