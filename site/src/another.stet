@@ -3,23 +3,27 @@ import ./design { Design }
 import ./grid { PaperPoint, Point }
 import ./growth { grow_storeys }
 import ./names
-import ./structure { Storey }
 
-// The same dials, with the first name from `roll` on whose walls aren't those of this design.
-pub fn another_design(design: Design, roll: Size) -> Design {
-  shown = outline(grow_storeys(design))
+// The first seed from `roll` on that has neither this design's name nor, at its dials, its walls.
+//
+// Other walls don't always mean another name. An address is read as it's spelled, so a link to
+// "Gilded Swallows" has other walls than "gilded swallows", under the very same title.
+pub fn another_seed(design: Design, roll: Size) -> Text {
+  (name, walls) = (names.plain_form(design.seed), seams_of(design))
+  var fresh = copy design
   for number in roll..roll + names.seed_count {
-    fresh = Design { ..design, seed: names.another_seed(design.seed, number) }
-    if outline(grow_storeys(fresh)) != shown { return fresh }
+    fresh.seed = names.nth_seed(number)
+    if fresh.seed != name and seams_of(fresh) != walls { return fresh.seed }
   }
 
   panic("the names grow more than one tower, at any setting of the dials")
 }
 
-// Where tiles meet in the drawing. Comparing the storeys themselves wouldn't do, since a tower
-// looks the same wherever it stands on the grid, and a route does wherever it starts and either way
-// round.
-fn outline(storeys: [Storey]) -> Set<PaperPoint> {
+// Where a tower's tiles meet in the drawing. Comparing the storeys themselves wouldn't do, since a
+// tower looks the same wherever it stands on the grid, and a route does wherever it starts and
+// either way round.
+fn seams_of(design: Design) -> Set<PaperPoint> {
+  storeys = grow_storeys(design)
   ground_floor = storeys[0].circuit.tiles
   (some(west), some(north)) = (
     ground_floor.map(tile => tile.at.x).min(),

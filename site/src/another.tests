@@ -21,7 +21,12 @@ fn look(design: Design) -> Text {
 }
 
 fn named(design: Design, number: Size) -> Design {
-  Design { ..design, seed: names.another_seed("", number) }
+  Design { ..design, seed: names.nth_seed(number) }
+}
+
+// The design that Grow another leads to.
+fn after(design: Design, roll: Size) -> Design {
+  Design { ..design, seed: another_seed(design, roll) }
 }
 
 // Only low towers have so few shapes that two names share one.
@@ -36,18 +41,15 @@ test "when the name that's drawn looks like the tower on show, another is given 
     first = first_to_look.get_or_insert(seen, number)
     if first == number { continue }
     twins += 1
-    expect look(another_design(named(dials, first), number)) != seen
+    expect look(after(named(dials, first), number)) != seen
   }
 
   expect twins > 0
 }
 
-test "any tower is followed by one of the names, with other walls and the same dials" (
-  design: Design,
-  roll: u16,
-) {
-  fresh = another_design(design, roll)
-  expect look(fresh) != look(design) and Design { ..fresh, seed: design.seed } == design
+test "any tower is followed by one of the names, with other walls" (design: Design, roll: u16) {
+  fresh = after(design, roll)
+  expect look(fresh) != look(design)
   expect List.filled_by(names.seed_count, number => named(design, number)).has(fresh)
 }
 
@@ -64,7 +66,7 @@ test "whatever is drawn, distant foxes is followed by other walls, and by that n
   walls = look(foxes)
   expect look(Design { ..foxes, seed: "gilded owls" }) == walls
   for roll in 0..names.seed_count {
-    (drawn, fresh) = (named(foxes, roll), another_design(foxes, roll))
+    (drawn, fresh) = (named(foxes, roll), after(foxes, roll))
     expect look(fresh) != walls and (fresh == drawn) == (look(drawn) != walls)
   }
 }
@@ -73,9 +75,24 @@ test "whatever is drawn, Gilded Swallows isn't followed by gilded swallows, whos
   set_time_limit(2m)
   linked = Design { seed: "Gilded Swallows", height: 3, paradoxes: 3 }
   expect look(Design { ..linked, seed: "gilded swallows" }) != look(linked)
+  for roll in 0..names.seed_count { expect another_seed(linked, roll) != "gilded swallows" }
+}
+
+// At these dials, none of the seeds that are compared here share their walls.
+test "the name on show is passed over for the next, even if it's spelled another way" {
+  set_time_limit(2m)
+  dials = Design { seed: "x", height: 2, paradoxes: 2 }
   for roll in 0..names.seed_count {
-    expect another_design(linked, roll).seed != "gilded swallows"
+    drawn = names.nth_seed(roll)
+    for seed in [drawn, drawn.upper_ascii(), " {drawn.replace(" ", "  ")} "] {
+      expect another_seed(Design { ..dials, seed }, roll)
+        == names.nth_seed((roll + 1) % names.seed_count)
+    }
+
+    expect another_seed(dials, roll) == drawn
   }
+
+  expect another_seed(Design { ..dials, seed: "patient herons" }, 0) == "wandering herons"
 }
 
 test "there's another tower at every setting of the dials" {
@@ -83,7 +100,7 @@ test "there's another tower at every setting of the dials" {
     for paradoxes in 0..=height {
       for waterfalls in 0..=paradoxes {
         design = Design { seed: "patient herons", height, paradoxes, waterfalls }
-        expect grow_storeys(another_design(design, 0)) != grow_storeys(design)
+        expect grow_storeys(after(design, 0)) != grow_storeys(design)
       }
     }
   }

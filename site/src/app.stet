@@ -1,7 +1,7 @@
 import router
 import widgets/toasts
 import ./annotations { Pointers }
-import ./another { another_design }
+import ./another { another_seed }
 import ./design { Design }
 import ./dials { Dials }
 import ./names
@@ -50,7 +50,7 @@ view Home(
 
   // This adds to the browser's history, so Back returns to a tower that was passed too quickly.
   fn shuffle() {
-    fresh = another_design(@design, Random.below(names.seed_count)).seed
+    fresh = another_seed(@design, Random.below(names.seed_count))
     turntable.face_front()
     router.step(router.with_current_query("/?seed={fresh}"))
   }

@@ -27,13 +27,8 @@ pub proof fn equivalent_spellings_have_one_plain_form(one: Str, other: Str) {
   claim plain_form(one) == plain_form(other)
 }
 
-// One of the seeds, going by `roll`, but never the one that's already there, however that's
-// spelled.
-pub fn another_seed(current: Str, roll: Size) -> Text {
-  if seed_number(roll) == plain_form(current) { seed_number(roll + 1) } else { seed_number(roll) }
-}
-
-fn seed_number(number: Size) -> Text {
+// The seeds that Grow another offers. After the last, they start again.
+pub fn nth_seed(number: Size) -> Text {
   "{tempers[number % tempers.size]} {subjects[number / tempers.size % subjects.size]}"
 }
 
@@ -68,5 +63,4 @@ fn capitalized(word: Str) -> Text {
 expect title(" patient  herons") == "The Tower of Patient Herons"
 expect title("élan McCoy") == "The Tower of Élan McCoy"
 expect title("  ") == "The Nameless Tower"
-expect another_seed("patient herons", 0) == "wandering herons"
-expect Set.of(List.filled_by(seed_count, i => seed_number(i))).size == 576
+expect Set.of(List.filled_by(seed_count, i => nth_seed(i))).size == 576

@@ -31,18 +31,7 @@ test "a plain form is its own, and capitals, extra spaces and separate accents d
 
 test "every name that's offered comes back from its caption, as that's printed" {
   for number in 0..seed_count {
-    seed = seed_number(number)
+    seed = nth_seed(number)
     expect unicode.upper(title(seed)).strip_prefix("THE TOWER OF ").map(plain_form) == seed
-  }
-}
-
-test "another seed is never the one on show, even if that's drawn and is spelled another way" {
-  for roll in 0..seed_count {
-    drawn = seed_number(roll)
-    for current in [drawn, drawn.upper_ascii(), " {drawn.replace(" ", "  ")} "] {
-      expect another_seed(current, roll) == seed_number((roll + 1) % seed_count)
-    }
-
-    expect another_seed("x", roll) == drawn
   }
 }
