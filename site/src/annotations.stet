@@ -6,7 +6,7 @@ import ./counts { Disc }
 import ./engraver { engrave }
 import ./mills
 import ./ornaments { Ornament }
-import ./plate
+import ./paper
 import ./shapes { Shape, wire }
 import ./structure { false_joints }
 import ./tower { Tower }
@@ -58,7 +58,7 @@ view Tracing(circuit: Circuit, camera: Camera) {
 
 // The steps of each span or fall. The stems go first, so that none is printed over a number.
 view Counts(circuit: Circuit, camera: Camera) {
-  live discs = counts.lay_out(circuit, camera, plate.border)
+  live discs = counts.lay_out(circuit, camera, paper.border)
   live stems = @discs.map(disc => "M{disc.tip.text()}L{disc.middle.text()}").join("")
   live tips = @discs.map(disc => "M{disc.tip.text()}h0").join("")
 

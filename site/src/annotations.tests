@@ -4,7 +4,7 @@ import test_tabs { css, open_tab }
 import ./browsing { number_of, spot_of, thread, thread_is_closed, trace_storey }
 import ./design { Design }
 import ./helpers { expect_paths, outlines }
-import ./plate { tower_frame }
+import ./paper { tower_frame }
 import ./scene { Scene }
 
 with test_tabs

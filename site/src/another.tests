@@ -3,7 +3,7 @@
 import test_tabs { css, open_tab, wait }
 import ./browsing { caption, dials, reading, sample, send_to_friend }
 import ./camera { Camera }
-import ./plate { tower_frame }
+import ./paper { tower_frame }
 import ./scene { Scene }
 import ./tower { Tower }
 

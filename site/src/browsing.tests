@@ -3,7 +3,7 @@ import test_tabs { BrowserTab, TestFile, css, open_blank_tab, open_tab, wait }
 import ./camera { Camera, Spot }
 import ./design { Design }
 import ./helpers { outlines, printed }
-import ./plate { tower_frame }
+import ./paper { tower_frame }
 import ./scene { Scene }
 import ./tower { Tower }
 

@@ -5,7 +5,7 @@ import ./browsing { save, trace_storey, traced_steps }
 import ./circuit { Tile }
 import ./design { Design }
 import ./helpers { outlines }
-import ./plate { border, tower_frame }
+import ./paper { border, tower_frame }
 import ./scene { Scene }
 import ./tower { Tower }
 

@@ -7,7 +7,7 @@ import ./browsing {
 import ./design { Design }
 import ./grid { Heading }
 import ./helpers { expect_paths, outlines }
-import ./plate { tower_frame, width }
+import ./paper { tower_frame, width }
 import ./scene { Scene }
 
 // Someone who faced the other way would seem to be going down the stairs backward.

@@ -2,18 +2,15 @@
 import ./annotations { Annotations, Pointers }
 import ./camera { Camera, Rect }
 import ./design { Design }
-import ./engraver { Finish, Mark }
+import ./engraver { Finish }
 import ./figures { Figures }
 import ./hatching { Hatching }
+import ./marks { Marks }
+import ./paper { border, height, tower_frame, width }
 import ./scene { Scene }
 import ./scenery { backdrop }
 import ./tower { Tower }
 import ./waters { Waters }
-
-pub const width = 720
-pub const height = 960
-pub const border = Rect { left: 24.0, top: 24.0, right: 696.0, bottom: 900.0 }
-pub const tower_frame = Rect { left: 44.0, top: 36.0, right: 676.0, bottom: 886.0 }
 
 pub view Plate(
   design: Design,
@@ -65,10 +62,6 @@ fn horizon_behind(scene: Scene) -> F64 {
   }
 
   horizon
-}
-
-pub view Marks(marks: [Mark]) {
-  for i, mark in marks key i { <path class={mark.pen.name} d={mark.path}/> }
 }
 
 fn summary(tower: Tower) -> Text {

@@ -7,6 +7,7 @@ import ./annotations { Pointers }
 import ./design { Design }
 import ./keepsake
 import ./names
+import ./paper
 import ./plate { Plate }
 import ./scene { Scene }
 import ./tower { Tower }
@@ -29,7 +30,7 @@ pub view Sharing(design: Design, spelling: Str, tower: Tower, pointers: Pointers
     sheets = ["#offprint > #engraving", "#offprint > #overlay"]
       .map(selector => document.query_selector(selector) else panic("a plate has two sheets"))
       .map(sheet => XMLSerializer().serialize_to_string(sheet))
-    svg = keepsake.svg_file(sheets, plate.width, plate.height)
+    svg = keepsake.svg_file(sheets, paper.width, paper.height)
     name = keepsake.file_name(snapshot.spelling)
     Files.download(Files.from_bytes(name, "image/svg+xml", svg.bytes))
   }

@@ -1,7 +1,7 @@
 // The small second figure, which gives the trick away.
 import ./annotations { Gaps }
 import ./camera { Rect }
-import ./plate { Marks }
+import ./marks { Marks }
 import ./scene { Scene }
 import ./side_sight { from_the_side }
 import ./structure { false_joints }

@@ -3,7 +3,7 @@
 import ./camera { Camera }
 import ./currents { Current, area_of, currents_of }
 import ./engraver { engrave }
-import ./plate { Marks }
+import ./marks { Marks }
 import ./scene { Picture }
 import ./stroll
 import ./tower { Tower }

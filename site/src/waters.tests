@@ -7,7 +7,7 @@ import ./browsing {
 }
 import ./design { Design }
 import ./helpers { expect_paths, printed }
-import ./plate { tower_frame }
+import ./paper { tower_frame }
 import ./scene { Scene }
 
 with test_tabs
