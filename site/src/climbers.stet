@@ -9,6 +9,10 @@ import ./structure { Storey }
 
 const tiles_per_climber = 6
 
+// Each storey has this many numbers for its climbers, of whom it has five at most. It's even, so
+// that the first on each storey has a staff, and it's in the ids of the masks in a saved file.
+const numbers_per_storey = 10
+
 // Nothing that stands on a tile reaches this far below it, and the tile's own masonry always does.
 const underfoot = 1.5
 
@@ -45,7 +49,7 @@ pub fn crowd(storeys: [Storey], tiles_gone: F64, camera: Camera) -> List<Walker>
     for i, start in starts(storey.circuit) {
       distance = start + tiles_gone
       walkers.push(Walker {
-        number: floor * 10 + i,
+        number: floor * numbers_per_storey + i,
         floor,
         distance,
         stance: stance(storey.circuit, distance),
@@ -85,7 +89,7 @@ pub fn cover(picture: Picture, circuit: Circuit, index: Int) -> List<Mark> {
   for layer in picture.layers {
     if not layer.bounds.meets(area) or not is_in_front(layer, tile, picture.camera) { continue }
     if floor.any(under => is_under(layer, under)) { continue }
-    marks.extend(picture.marks[layer.first_mark..layer.end_mark])
+    marks.extend(picture.marks_of(layer))
   }
 
   marks

@@ -47,6 +47,11 @@ test "in the drawing a climber never jumps, even at a false joint" (design: Desi
   }
 }
 
+test "no two of a tower's climbers have the same number" (design: Design) {
+  walkers = crowd(Tower.grow(design).storeys, 0.0, Camera(0.0))
+  expect Set.of(walkers.map(walker => walker.number)).size == walkers.size
+}
+
 test "the steps that have been climbed add up" {
   expect starts(penrose()) == [1.5, 8.5, 13.5]
   expect steps_climbed(penrose(), 0.0) == 0

@@ -134,7 +134,7 @@ pub fn Current.patches(self, picture: Picture) -> List<Patch> {
   (homes, pens) = (@homes(), @pens())
   var patches = List<Patch>(), surfaces = List<Rect>()
   for layer in picture.layers {
-    marks = picture.marks[layer.first_mark..layer.end_mark]
+    marks = picture.marks_of(layer)
     is_home = homes.any(home => ends_in(layer, home))
     if not is_home and not surfaces.any(surface => surface.meets(layer.bounds)) { continue }
 

@@ -19,15 +19,17 @@ pub data Scene { terrace: Terrace, solids: List<Solid>, extent: List<Vec> }
 pub data Picture { camera: Camera, marks: List<Mark>, layers: List<Layer> }
 
 // Where a solid is, and which of the picture's marks are its own.
-pub data Layer {
-  column: Column,
-  bottom: F64,
-  top: F64,
-  middle: Vec,
-  bounds: Rect,
+pub type Layer {
+  pub readonly column: Column,
+  pub readonly bottom: F64,
+  pub readonly top: F64,
+  pub readonly middle: Vec,
+  pub readonly bounds: Rect,
   first_mark: Int,
   end_mark: Int,
 }
+
+pub fn Picture.marks_of(self, layer: Layer) -> [Mark] { @marks[layer.first_mark..layer.end_mark] }
 
 pub fn Scene.of(tower: Tower) -> Scene {
   var solids = masonry(tower)

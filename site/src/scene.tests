@@ -153,7 +153,7 @@ test "a picture keeps inside the frame that it's given, whatever its shape and f
 fn column_seen_at(picture: Picture, spot: Spot) -> Column? {
   picture.layers.last_where(layer => {
     layer.bounds.meets(Rect { left: spot.x, top: spot.y, right: spot.x, bottom: spot.y })
-      and picture.marks[layer.first_mark..layer.end_mark].any(mark => {
+      and picture.marks_of(layer).any(mark => {
         mark.pen.is_filled and outlines(mark.path).any(outline => encloses(outline, spot))
       })
   })?.column
@@ -182,7 +182,7 @@ fn ink_seen_at(picture: Picture, point: Vec) -> Pen? {
   if max((F64(column.x) - point.x).abs(), (F64(column.y) - point.y).abs()) > 1.0 { return none }
   marks = picture.layers
     .filter(layer => layer.column == column)
-    .flat_map(layer => picture.marks[layer.first_mark..layer.end_mark].list())
+    .flat_map(layer => picture.marks_of(layer).list())
   marks.last_where(mark => paints(mark, spot))?.pen
 }
 

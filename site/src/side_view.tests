@@ -42,7 +42,7 @@ test "each red line runs from the cut end of a route to its start" with test_tab
       expect spot_of(tab, "{gap} circle:nth-of-type({end})", "cx", "cy") == spot
       marks = picture.layers
         .filter(layer => (layer.column.x, layer.column.y) == (tile.at.x, tile.at.y))
-        .flat_map(layer => picture.marks[layer.first_mark..layer.end_mark].list())
+        .flat_map(layer => picture.marks_of(layer).list())
       expect halves_an_edge(spot, marks)
     }
   }
