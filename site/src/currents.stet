@@ -5,7 +5,7 @@
 import ./camera { Rect, Vec, nowhere }
 import ./channels { water_level }
 import ./circuit { Tile }
-import ./engraver { Mark }
+import ./engraver { Patch }
 import ./mills
 import ./routes { tiles_per_bay }
 import ./scene { Layer, Picture }
@@ -124,9 +124,6 @@ fn streaks(foot: Tile, time: F64, shift: F64, pen: Pen) -> Shape {
 
   :drawn(lines, pen)
 }
-
-// A mark of the picture, and whether it's a surface that the current is drawn on or is in the way.
-pub data Patch { mark: Mark, is_surface: Bool }
 
 // The current's surfaces and all that's printed over them, in the order of the picture. So the
 // current can be seen just where one of its surfaces comes last.

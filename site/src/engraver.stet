@@ -6,6 +6,10 @@ import ./shapes { Face, Flat, Pen, Shape, Solid, Turning, wire }
 // `path` is the data of an SVG path. A solid's marks have `bounds`, which allow for their strokes.
 pub data Mark { path: Text, pen: Pen, bounds: Rect = nowhere }
 
+// A mark in the mask of something that moves. It's either a surface that the thing is drawn on, or
+// is in its way.
+pub data Patch { mark: Mark, is_surface: Bool = false }
+
 pub fn quarter_of(camera: Camera) -> Quarter {
   Quarter { is_east: camera.eye_x >= 0.0, is_south: camera.eye_y >= 0.0 }
 }

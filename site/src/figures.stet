@@ -3,6 +3,8 @@
 import ./camera { Camera, Vec }
 import ./circuit { Circuit }
 import ./climbers { Stance, Walker }
+import ./engraver { Patch }
+import ./marks { Mask }
 import ./scene { Picture }
 import ./stroll
 import ./tower { Tower }
@@ -19,7 +21,12 @@ pub view Figures(tower: Tower, picture: Picture) {
 view Climber(walker: Walker, circuit: Circuit, picture: Picture) {
   live swing = 0.24 * (walker.distance * pace).sin()
 
-  <Cover number={walker.number} circuit={circuit} tile={walker.stance.tile} picture={picture}/>
+  <ClimberMask
+    number={walker.number}
+    circuit={circuit}
+    tile={walker.stance.tile}
+    picture={picture}
+  />
   <g mask="url(#cover-{walker.number})">
     <g class="climber" transform={placement(walker.stance, picture.camera)}>
       <path class="legs" d="M{@swing.to_fixed(2)} 0L0-.7L{(-@swing).to_fixed(2)} 0"/>
@@ -39,25 +46,12 @@ view Climber(walker: Walker, circuit: Circuit, picture: Picture) {
   </g>
 }
 
-view Cover(number: Int, circuit: Circuit, tile: Int, picture: Picture) {
+// This takes a tile and not a stance, so that it's only worked out again as the climber leaves one.
+view ClimberMask(number: Int, circuit: Circuit, tile: Int, picture: Picture) {
   live area = climbers.reach(circuit.tiles[tile], picture.camera)
-  live marks = climbers.cover(picture, circuit, tile)
+  live patches = climbers.cover(picture, circuit, tile).map(mark => Patch { mark })
 
-  (width, height) = (@area.right - @area.left, @area.bottom - @area.top)
-
-  <mask
-    id="cover-{number}"
-    maskUnits="userSpaceOnUse"
-    x={@area.left}
-    y={@area.top}
-    width={width}
-    height={height}
-  >
-    <rect fill="white" x={@area.left} y={@area.top} width={width} height={height}/>
-    for i, mark in @marks key i {
-      <path class={if mark.pen.is_filled { "solid-cover" } else { "thin-cover" }} d={mark.path}/>
-    }
-  </mask>
+  <Mask figure="cover" number={number} area={@area} patches={@patches} is_open={true}/>
 }
 
 // A figure is drawn facing right, with its feet at the origin, in the units of the grid.

@@ -3,14 +3,14 @@
 import ./camera { Camera }
 import ./currents { Current, area_of, currents_of }
 import ./engraver { engrave }
-import ./marks { Marks }
+import ./marks { Marks, Mask }
 import ./scene { Picture }
 import ./stroll
 import ./tower { Tower }
 
 pub view Waters(tower: Tower, picture: Picture) {
   for i, current in currents_of(tower.storeys) key i {
-    <Stencil figure="current" number={i} current={current} picture={picture}/>
+    <CurrentMask figure="current" number={i} current={current} picture={picture}/>
     <g class="current" class.wheel={current.course is :wheel} mask="url(#current-{i})">
       <Flow current={current} camera={picture.camera}/>
     </g>
@@ -24,38 +24,15 @@ view Flow(current: Current, camera: Camera) {
 // The side view keeps still, but its wheels need their spokes.
 pub view StillWheels(tower: Tower, picture: Picture) {
   for i, current in currents_of(tower.storeys) if current.course is :wheel key i {
-    <Stencil figure="still" number={i} current={current} picture={picture}/>
+    <CurrentMask figure="still" number={i} current={current} picture={picture}/>
     <g mask="url(#still-{i})">
       <Marks marks={engrave(current.shapes(0.0), picture.camera, finish: :sketch)}/>
     </g>
   }
 }
 
-view Stencil(figure: HtmlName, number: Int, current: Current, picture: Picture) {
-  patches = current.patches(picture)
-  area = area_of(patches)
+view CurrentMask(figure: HtmlName, number: Int, current: Current, picture: Picture) {
+  live patches = current.patches(picture)
 
-  <mask
-    id="{figure}-{number}"
-    maskUnits="userSpaceOnUse"
-    x={area.left}
-    y={area.top}
-    width={area.right - area.left}
-    height={area.bottom - area.top}
-  >
-    for i, patch in patches key i {
-      <path
-        class={
-          if patch.is_surface {
-            "uncovered"
-          } else if patch.mark.pen.is_filled {
-            "solid-cover"
-          } else {
-            "thin-cover"
-          }
-        }
-        d={patch.mark.path}
-      />
-    }
-  </mask>
+  <Mask figure={figure} number={number} area={area_of(@patches)} patches={@patches}/>
 }
