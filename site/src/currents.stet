@@ -1,7 +1,7 @@
 // What moves in a waterfall, and where that can be seen.
 //
 // The water and the wheel are engraved like the stone, and keep still. What moves is drawn on their
-// surfaces: ripples, streaks, spokes and paddles. Time is measured by the climbers' clock.
+// surfaces: ripples, streaks, spokes and paddles. Time is in the units of motion.stet.
 import ./camera { Rect, Vec, nowhere }
 import ./channels { water_level }
 import ./circuit { Tile }

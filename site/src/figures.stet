@@ -5,15 +5,15 @@ import ./circuit { Circuit }
 import ./climbers { Stance, Walker }
 import ./engraver { Patch }
 import ./marks { Mask }
+import ./motion
 import ./scene { Picture }
-import ./stroll
 import ./tower { Tower }
 
 // This is in radians for each tile, and gives about one pace to a step.
 const pace = 10.0
 
 pub view Figures(tower: Tower, picture: Picture) {
-  for walker in climbers.crowd(tower.storeys, stroll.distance, picture.camera) {
+  for walker in climbers.crowd(tower.storeys, motion.time, picture.camera) {
     <Climber walker={walker} circuit={tower.storeys[walker.floor].circuit} picture={picture}/>
   }
 }

@@ -3,7 +3,7 @@ import icons { Icon }
 import ./annotations { Pointers }
 import ./circuit { Circuit }
 import ./climbers { steps_climbed }
-import ./stroll
+import ./motion
 import ./tower { Tower }
 
 pub view Ledger(tower: Tower, edit pointers: Pointers) {
@@ -45,17 +45,17 @@ view Route(floor: Int, circuit: Circuit, is_traced: Bool, on.pick: Bool) {
 }
 
 pub view Tally(tower: Tower) {
-  live steps = tower.storeys.sum(storey => steps_climbed(storey.circuit, stroll.distance))
+  live steps = tower.storeys.sum(storey => steps_climbed(storey.circuit, motion.time))
   live has_climbers = not tower.storeys.all(storey => storey.circuit.is_waterfall())
   live movers = if @has_climbers { "the climbers" } else { "the water" }
 
   <div class="tally">
     <button
       class="icon"
-      aria-label={if stroll.is_walking { "Rest {@movers}" } else { "Send {@movers} on" }}
-      on.click={stroll.toggle()}
+      aria-label={if motion.is_running { "Rest {@movers}" } else { "Send {@movers} on" }}
+      on.click={motion.toggle()}
     >
-      <Icon name={if stroll.is_walking { icons.pause } else { icons.play }}/>
+      <Icon name={if motion.is_running { icons.pause } else { icons.play }}/>
     </button>
     <p>
       if @has_climbers {

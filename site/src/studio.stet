@@ -5,10 +5,10 @@ import ./annotations { Pointers }
 import ./design { Design }
 import ./dials { Dial }
 import ./ledger { Ledger, Tally }
+import ./motion
 import ./plate { Plate }
 import ./scene { Scene }
 import ./side_view { SideView }
-import ./stroll
 import ./structure { false_joints }
 import ./tower { Tower }
 import ./turntable
@@ -21,7 +21,7 @@ pub view Studio(design: Design, title: Str, tower: Tower, edit pointers: Pointer
     restart on @walls
 
     @pointers.traced_floor = none
-    stroll.start_over()
+    motion.start_over()
   }
 
   <Print design={design} title={title} tower={tower} pointers={@pointers}/>

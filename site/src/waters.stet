@@ -4,8 +4,8 @@ import ./camera { Camera }
 import ./currents { Current, area_of, currents_of }
 import ./engraver { engrave }
 import ./marks { Marks, Mask }
+import ./motion
 import ./scene { Picture }
-import ./stroll
 import ./tower { Tower }
 
 pub view Waters(tower: Tower, picture: Picture) {
@@ -18,7 +18,7 @@ pub view Waters(tower: Tower, picture: Picture) {
 }
 
 view Flow(current: Current, camera: Camera) {
-  <Marks marks={engrave(current.shapes(stroll.distance), camera)}/>
+  <Marks marks={engrave(current.shapes(motion.time), camera)}/>
 }
 
 // The side view keeps still, but its wheels need their spokes.
