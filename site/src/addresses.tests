@@ -11,20 +11,20 @@ with test_tabs
 // A link leaves out what's at its default, so the defaults can't change either. The page runs as
 // JavaScript, and the towers that it's compared with are grown natively, as in links.tests.
 test "an address with no design is engraved as the first tower, stroke for stroke" {
-  design = Design { seed: "restless pilgrims", height: 3, paradoxes: 3, abundance: 7 }
+  design = Design { seed: "restless pilgrims", height: 3, paradoxes: 3, ornament: 7 }
   expect_paths(open_tab("/"), ".tower", engraving_of(design))
 }
 
 test "every part of an address reaches the engraving" {
   tab = open_tab("/?seed=%E5%A1%94+%C3%A9lan&height=2&paradoxes=1&ornament=9&without=domes-trees")
-  ornaments: List<OrnamentKind> = [:banners, :lanterns, :statues]
-  design = Design { seed: "塔 élan", height: 2, paradoxes: 1, ornaments, abundance: 9 }
+  ornament_kinds: List<OrnamentKind> = [:banners, :lanterns, :statues]
+  design = Design { seed: "塔 élan", height: 2, paradoxes: 1, ornament_kinds, ornament: 9 }
   expect_paths(tab, ".tower", engraving_of(design))
 }
 
 test "an address's waterfalls reach the engraving, and none leaves the tower as it was" {
   (asked, waterfalls) = each(("9", 2), ("0", 0), ("-1", 0), ("many", 0))
-  design = Design { seed: "restless pilgrims", height: 4, paradoxes: 2, waterfalls, abundance: 7 }
+  design = Design { seed: "restless pilgrims", height: 4, paradoxes: 2, waterfalls, ornament: 7 }
   expect_paths(
     open_tab("/?height=4&paradoxes=2&waterfalls={asked}"),
     ".tower",

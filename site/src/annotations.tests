@@ -59,7 +59,7 @@ test "a tracing outlasts a space that leaves the tower as it was" {
 }
 
 test "the ornaments that were left out are counted, and can be outlined" {
-  count = Tower.grow(Design { seed: "heron", height: 3, paradoxes: 3, abundance: 10 }).left_out.size
+  count = Tower.grow(Design { seed: "heron", height: 3, paradoxes: 3, ornament: 10 }).left_out.size
   tab = open_tab("/?seed=heron&ornament=10")
   expect count > 1 and tab.count(css(".phantom")) == 0
   tab.click("Outline the {count} ornaments left out to keep the false joints in view")
@@ -89,7 +89,7 @@ test "every ornament that's counted as left out has an outline in its own place,
   seed = each("heron", "ada", "bo")
   tab = open_tab("/?seed={seed}&height=2&ornament=10")
   tab.click(css(".left-out input"))
-  tower = Tower.grow(Design { seed, height: 2, paradoxes: 2, abundance: 10 })
+  tower = Tower.grow(Design { seed, height: 2, paradoxes: 2, ornament: 10 })
   scene = Scene.of(tower)
   for turn in [0, 45, 120, 180, -90] {
     tab.type("Walk round", "{turn}")
@@ -109,7 +109,7 @@ test "the red lines and outlines fall on the joints and the ornaments that they 
   tab = open_tab("/?seed=heron&ornament=10")
   tab.click(css(".left-out input"))
   tab.type("Walk round", "35")
-  tower = Tower.grow(Design { seed: "heron", height: 3, paradoxes: 3, abundance: 10 })
+  tower = Tower.grow(Design { seed: "heron", height: 3, paradoxes: 3, ornament: 10 })
   camera = Scene.of(tower).picture(Camera(35.0), tower_frame).camera
   for i, circuit in tower.endless_staircases() {
     line = "#overlay > :nth-last-child({3 - i}).gap > .dotted"

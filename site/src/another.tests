@@ -60,7 +60,7 @@ test "whatever is drawn, distant foxes is followed by other walls, and by that n
     height: 1,
     paradoxes: 1,
     waterfalls: 1,
-    abundance: each(0, 7),
+    ornament: each(0, 7),
   }
 
   walls = look(foxes)

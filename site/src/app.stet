@@ -2,7 +2,7 @@ import router
 import widgets/toasts
 import ./annotations { Pointers }
 import ./another { another_seed }
-import ./design { Design }
+import ./design { Design, default_ornament }
 import ./dials { Dials }
 import ./names
 import ./sharing { Sharing }
@@ -10,13 +10,15 @@ import ./studio { Studio }
 import ./tower { Tower }
 import ./turntable
 
-// The design lives in the address, so a link or a reload brings the same tower back.
+// The design lives in the address, so a link or a reload brings the same tower back. A setting
+// that can't be read as its type gets its default. `waterfalls` is an F64 since any number there
+// has to go to the nearest that fits, even 1.7 or one that's too large for an Int.
 view Home(
   edit seed: Text = "restless pilgrims",
   edit height: Int = 3,
   edit paradoxes: Int = 3,
   edit waterfalls: F64 = 0.0,
-  edit ornament: Int = 7,
+  edit ornament: Int = default_ornament,
   edit without: Text = "",
 ) at "/" {
   // The address only gets the plain form of this.
@@ -26,9 +28,9 @@ view Home(
     @seed,
     @height,
     @paradoxes,
+    @waterfalls.round().to_int_clamped(),
     @ornament,
     @without,
-    waterfalls: @waterfalls.round().to_int_clamped(),
   )
 
   live spelling = @design.spelling(@typed_seed)
@@ -39,7 +41,7 @@ view Home(
     @height = chosen.height
     @paradoxes = chosen.paradoxes
     @waterfalls = F64(chosen.waterfalls)
-    @ornament = chosen.abundance
+    @ornament = chosen.ornament
     @without = chosen.omitted_kinds()
   }
 

@@ -101,7 +101,7 @@ const arms_length = 1.5
 test "a climber is masked just where a ray to the eye meets stone" {
   turn = each(0.0, 20.0, 45.0, 60.0, -60.0, -135.0, 170.0)
   (seed, waterfalls) = each(("ada", 0), ("bo", 0), ("bo", 1))
-  tower = Tower.grow(Design { seed, height: 3, paradoxes: 2, waterfalls, abundance: 0 })
+  tower = Tower.grow(Design { seed, height: 3, paradoxes: 2, waterfalls, ornament: 0 })
   scene = Scene.of(tower)
   picture = scene.picture(Camera(turn), vast_frame, finish: :sketch)
   camera = picture.camera

@@ -106,7 +106,7 @@ test "each count is printed where it was laid out, at its full size, over its st
   tab.click("Rest the climbers")
   tab.click(css(".ledger li:nth-last-child({floor + 1}) button"))
   tab.type("Walk round", "{turn}")
-  tower = Tower.grow(Design { seed: "s0", height: 6, paradoxes: 6, waterfalls: 1, abundance: 0 })
+  tower = Tower.grow(Design { seed: "s0", height: 6, paradoxes: 6, waterfalls: 1, ornament: 0 })
   camera = Camera(F64(turn)).fitted(Scene.of(tower).extent, tower_frame)
   discs = lay_out(tower.storeys[floor].circuit, camera, border)
   stems = outlines(tab.attribute(css(".counts > .stems:first-child"), "d") else panic("no stems"))

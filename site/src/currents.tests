@@ -120,7 +120,7 @@ fn points_on(current: Current, camera: Camera) -> List<Vec> {
 
 test "a current is masked just where a ray to the eye meets something" {
   turn = each(0.0, 3.0, 20.0, 60.0, -60.0, -130.0, 170.0)
-  design = Design { seed: each("ada", "bo"), height: 4, paradoxes: 4, waterfalls: 3, abundance: 0 }
+  design = Design { seed: each("ada", "bo"), height: 4, paradoxes: 4, waterfalls: 3, ornament: 0 }
   tower = Tower.grow(design)
   scene = Scene.of(tower)
   picture = scene.picture(Camera(turn), vast_frame, finish: :sketch)
@@ -152,7 +152,7 @@ test "a current is masked just where a ray to the eye meets something" {
 }
 
 test "ornaments are in a current's mask, if they're in front of it" {
-  tower = Tower.grow(Design { seed: "ada", height: 3, paradoxes: 3, waterfalls: 3, abundance: 10 })
+  tower = Tower.grow(Design { seed: "ada", height: 3, paradoxes: 3, waterfalls: 3, ornament: 10 })
   var covered = 0
   for turn in [0.0, 100.0, -140.0] {
     picture = Scene.of(tower).picture(Camera(turn), vast_frame)

@@ -3,13 +3,14 @@ import random { Rng }
 import ./names { plain_form }
 
 pub const most_storeys = 6
-pub const most_abundance = 10
+pub const most_ornament = 10
+pub const default_ornament = 7
 pub const longest_seed = 32
 
 pub type Height = Int where 1 <= it <= most_storeys
 pub type Paradoxes = Int where 0 <= it <= most_storeys
 pub type Waterfalls = Int where 0 <= it <= most_storeys
-pub type Abundance = Int where 0 <= it <= most_abundance
+pub type OrnamentLevel = Int where 0 <= it <= most_ornament
 
 pub table OrnamentKind | label: Str {
   domes                | "Domes"
@@ -20,13 +21,14 @@ pub table OrnamentKind | label: Str {
 }
 
 // Each paradox takes up a whole storey. Some are waterfalls, and the rest are endless staircases.
+// `ornament` is the dial of that name, which says how much there is of the kinds that are ticked.
 pub data Design {
   seed: Text,
   height: Height,
   paradoxes: Paradoxes,
   waterfalls: Waterfalls = 0,
-  ornaments: List<OrnamentKind> = OrnamentKind.all,
-  abundance: Abundance = 6,
+  ornament_kinds: List<OrnamentKind> = OrnamentKind.all,
+  ornament: OrnamentLevel = default_ornament,
 } where waterfalls <= paradoxes <= height
 
 // The design that's closest to what an address asks for, since anyone can edit one.
@@ -34,15 +36,15 @@ pub fn Design.nearest(
   seed: Str,
   height: Int,
   paradoxes: Int,
-  abundance: Int,
+  waterfalls: Int,
+  ornament: Int,
   omitted_kinds: Str,
-  waterfalls: Int = 0,
 ) -> Design {
   // A setting that's in range is kept, and any other goes to the nearer end of its range.
   claim result.height == max(1, min(height, most_storeys))
   claim result.paradoxes == max(0, min(paradoxes, result.height))
   claim result.waterfalls == max(0, min(waterfalls, result.paradoxes))
-  claim result.abundance == max(0, min(abundance, most_abundance))
+  claim result.ornament == max(0, min(ornament, most_ornament))
 
   storeys = height.clamp(1, most_storeys)
   false_storeys = paradoxes.clamp(0, storeys)
@@ -52,8 +54,8 @@ pub fn Design.nearest(
     height: storeys,
     paradoxes: false_storeys,
     waterfalls: waterfalls.clamp(0, false_storeys),
-    ornaments: OrnamentKind.all.filter(kind => not omitted.has(kind.name)),
-    abundance: abundance.clamp(0, most_abundance),
+    ornament_kinds: OrnamentKind.all.filter(kind => not omitted.has(kind.name)),
+    ornament: ornament.clamp(0, most_ornament),
   }
 }
 
@@ -93,7 +95,7 @@ pub proof fn shows_what_was_typed(design: Design, typed: Str) {
 }
 
 pub fn Design.omitted_kinds(self) -> Text {
-  OrnamentKind.all.filter(kind => not @ornaments.has(kind)).map(kind => kind.name).join("-")
+  OrnamentKind.all.filter(kind => not @ornament_kinds.has(kind)).map(kind => kind.name).join("-")
 }
 
 // The dial that's being moved always gets its way, and the others follow if they have to.
@@ -101,7 +103,9 @@ pub fn Design.with_height(self, height: Height) -> Design {
   claim result.height == height
     and result.paradoxes == if @paradoxes <= height { @paradoxes } else { height }
   claim result.waterfalls == if @waterfalls <= height { @waterfalls } else { height }
-  claim result.seed == @seed and result.ornaments == @ornaments and result.abundance == @abundance
+  claim result.seed == @seed
+    and result.ornament_kinds == @ornament_kinds
+    and result.ornament == @ornament
 
   Design {
     ..self,
@@ -115,7 +119,9 @@ pub fn Design.with_paradoxes(self, paradoxes: Paradoxes) -> Design {
   claim result.paradoxes == paradoxes
     and result.height == if paradoxes <= @height { @height } else { paradoxes }
   claim result.waterfalls == if @waterfalls <= paradoxes { @waterfalls } else { paradoxes }
-  claim result.seed == @seed and result.ornaments == @ornaments and result.abundance == @abundance
+  claim result.seed == @seed
+    and result.ornament_kinds == @ornament_kinds
+    and result.ornament == @ornament
 
   Design {
     ..self,
@@ -129,15 +135,21 @@ pub fn Design.with_waterfalls(self, waterfalls: Waterfalls) -> Design {
   claim result.waterfalls == waterfalls
     and result.paradoxes == (if waterfalls <= @paradoxes { @paradoxes } else { waterfalls })
     and result.height == if waterfalls <= @height { @height } else { waterfalls }
-  claim result.seed == @seed and result.ornaments == @ornaments and result.abundance == @abundance
+  claim result.seed == @seed
+    and result.ornament_kinds == @ornament_kinds
+    and result.ornament == @ornament
 
   Design { ..@with_paradoxes(max(@paradoxes, waterfalls)), waterfalls }
 }
 
-pub fn Design.with_ornament(self, kind: OrnamentKind, is_wanted: Bool) -> Design {
-  ornaments =
-    OrnamentKind.all.filter(each => if each == kind { is_wanted } else { @ornaments.has(each) })
-  Design { ..self, ornaments }
+pub fn Design.with_ornament_kind(self, kind: OrnamentKind, is_wanted: Bool) -> Design {
+  ornament_kinds = OrnamentKind.all.filter(each => if each == kind {
+    is_wanted
+  } else {
+    @ornament_kinds.has(each)
+  })
+
+  Design { ..self, ornament_kinds }
 }
 
 // Each job draws from a stream of its own, so that changing the ornaments leaves the walls alone.

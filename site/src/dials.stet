@@ -1,6 +1,6 @@
 // The controls that choose a design.
 import icons { Icon }
-import ./design { Design, OrnamentKind, longest_seed, most_abundance, most_storeys }
+import ./design { Design, OrnamentKind, longest_seed, most_ornament, most_storeys }
 
 pub view Dials(design: Design, spelling: Str, on.type: Text, on.choose: Design, on.shuffle) {
   <section class="dials" aria-label="Design">
@@ -44,18 +44,18 @@ pub view Dials(design: Design, spelling: Str, on.type: Text, on.choose: Design, 
     <small class="muted">"The other paradoxes are staircases."</small>
     <Dial
       name="Ornament"
-      reading={describe_abundance(design.abundance)}
-      most={most_abundance}
-      setting={design.abundance}
-      on.set={on.choose(Design { ..design, abundance: value })}
+      reading={describe_ornament(design.ornament)}
+      most={most_ornament}
+      setting={design.ornament}
+      on.set={on.choose(Design { ..design, ornament: value })}
     />
-    <fieldset class="kinds" aria-label="Kinds of ornament" disabled={design.abundance == 0}>
+    <fieldset class="kinds" aria-label="Kinds of ornament" disabled={design.ornament == 0}>
       for kind in OrnamentKind.all {
         <label>
           <input
             type="checkbox"
-            checked={design.ornaments.has(kind)}
-            on.change={on.choose(design.with_ornament(kind, checked))}
+            checked={design.ornament_kinds.has(kind)}
+            on.change={on.choose(design.with_ornament_kind(kind, checked))}
           />
           {kind.label}
         </label>
@@ -64,7 +64,7 @@ pub view Dials(design: Design, spelling: Str, on.type: Text, on.choose: Design, 
   </section>
 }
 
-table describe_abundance(abundance: Int) -> Str {
+table describe_ornament(ornament: Int) -> Str {
   0     => "bare"
   1..=3 => "modest"
   4..=7 => "handsome"

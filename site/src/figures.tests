@@ -48,7 +48,7 @@ test "a climber goes forward along the route, under a mask of what's in front" w
 test "a climber stands on the route, and fits the space that's kept in view for one"
     with test_tabs {
   tab = open_with_less_motion("/?seed=ada&height=1&ornament=0")
-  tower = Tower.grow(Design { seed: "ada", height: 1, paradoxes: 1, abundance: 0 })
+  tower = Tower.grow(Design { seed: "ada", height: 1, paradoxes: 1, ornament: 0 })
   camera = Scene.of(tower).picture(Camera(0.0), tower_frame).camera
   circuit = tower.storeys[0].circuit
   sheet = tab.bounding_box(css("#engraving"))
@@ -77,7 +77,7 @@ test "every storey has its climbers, each under its own mask of what's in front 
     with test_tabs {
   tab = open_tab("/?seed=ada&height=3&paradoxes=2&ornament=10")
   tab.set_frame_rate(4)
-  tower = Tower.grow(Design { seed: "ada", height: 3, paradoxes: 2, abundance: 10 })
+  tower = Tower.grow(Design { seed: "ada", height: 3, paradoxes: 2, ornament: 10 })
   picture = Scene.of(tower).picture(Camera(0.0), tower_frame)
 
   // They all start in the middle of a tile, and this takes them to about the middle of another.

@@ -52,7 +52,7 @@ test "a pier in front of a joint is noticed" {
 
 test "a seed always grows the same walls, whatever the ornaments" {
   walls = grow_storeys(plain("heron", 3, 2))
-  expect walls == grow_storeys(Design { ..plain(" heron ", 3, 2), ornaments: [], abundance: 1 })
+  expect walls == grow_storeys(Design { ..plain(" heron ", 3, 2), ornament_kinds: [], ornament: 1 })
   expect walls != grow_storeys(plain("egret", 3, 2))
 }
 

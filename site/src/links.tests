@@ -62,7 +62,7 @@ fn forty_towers(height: Int) -> Text {
   digests(
     List.filled_by(
       40,
-      n => Design.nearest("n{n}", height, height - n % (height + 1), 10 - n % 11, ""),
+      n => Design.nearest("n{n}", height, height - n % (height + 1), 0, 10 - n % 11, ""),
     )
   )
 }
@@ -71,24 +71,17 @@ fn twenty_wet_towers(height: Int) -> Text {
   digests(
     List.filled_by(
       20,
-      n => Design.nearest(
-        "w{n}",
-        height,
-        height - n % height,
-        10 - n % 5,
-        "",
-        waterfalls: 6 - n % 6,
-      ),
+      n => Design.nearest("w{n}", height, height - n % height, 6 - n % 6, 10 - n % 5, ""),
     )
   )
 }
 
 fn tower_of(seed: Str, omitted_kinds: Str) -> Text {
-  digests([Design.nearest(seed, 3, 2, 10, omitted_kinds)])
+  digests([Design.nearest(seed, 3, 2, 0, 10, omitted_kinds)])
 }
 
 test "the first tower's walls are as they always were" {
-  expect walls_text(Tower.grow(Design.nearest("restless pilgrims", 3, 3, 7, ""))) == [
+  expect walls_text(Tower.grow(Design.nearest("restless pilgrims", 3, 3, 0, 7, ""))) == [
     "0,-6,6 ww+w+ss+ssss+ee-eeee+eee+nnn+www pier pier pier pier pier pier pier pier",
     "-6,0,18 nn+n+ee+eeee+sssss+sww+w pier@9 pier@8 corbel pier corbel pier@10",
     "-12,-6,31 eeeeee+sss+sss+www+nn+n+ pier corbel pier@21 corbel corbel pier@10",

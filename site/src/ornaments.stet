@@ -1,7 +1,7 @@
 // Proposes ornaments. It knows nothing of false joints: Tower.adorned decides which may stay.
 import random { Rng }
 import ./circuit { Tile }
-import ./design { Design, OrnamentKind, most_abundance }
+import ./design { Design, OrnamentKind, most_ornament }
 import ./grid { Heading, Point }
 import ./routes { is_landing }
 import ./sight { Block }
@@ -30,25 +30,25 @@ pub fn Ornament.block(self) -> Block {
   Block.around(@at, @form.bottom, @form.top)
 }
 
-// A place for an ornament. `appeal` is the chance that it's used, when ornaments are at their most
-// abundant. `host` is the walkway that it's fixed to, if the two share a column.
+// A place for an ornament. `appeal` is the chance that it's used, when the Ornament dial is at its
+// highest. `host` is the walkway that it's fixed to, if the two share a column.
 data Niche { ornament: Ornament, appeal: F64, host: Block? = none }
 
 // Every niche is decided on whatever the dials say. So turning one kind off leaves the others
-// where they were, and more abundance only ever adds. No niche is used that's in front of a fall or
-// its wheel.
+// where they were, and turning up the Ornament dial only ever adds. No niche is used that's in
+// front of a fall or its wheel.
 pub fn wishes(design: Design, storeys: [Storey]) -> List<Ornament> {
   var rng = design.rng(:ornaments), wished = List<Ornament>()
   var taken = storeys.flat_map(storey => storey.blocks())
   falls = falls_of(storeys)
-  generosity = F64(design.abundance) / F64(most_abundance)
+  generosity = F64(design.ornament) / F64(most_ornament)
   for niche in niches(edit rng, storeys) {
     block = niche.ornament.block()
     luck = rng.float() * F64(1 + obstruction(block, storeys)) / niche.appeal
     if luck >= 1.0 or taken.any(other => other != niche.host and other.overlaps(block)) { continue }
     if falls.any(foot => hides_mill(block, foot)) { continue }
     taken.push(block)
-    if luck < generosity and design.ornaments.has(niche.ornament.form.kind) {
+    if luck < generosity and design.ornament_kinds.has(niche.ornament.form.kind) {
       wished.push(niche.ornament)
     }
   }

@@ -109,7 +109,7 @@ test "a saved file is the full engraving of the tower on show, whatever is done 
   expect file.name == "tower-of-ada.svg"
   expect has_caption(file, ["The Tower of Ada", "1 storey, with 1 endless staircase"])
 
-  design = Design { seed: "ada", height: 1, paradoxes: 1, abundance: 7 }
+  design = Design { seed: "ada", height: 1, paradoxes: 1, ornament: 7 }
   expect marks_in(file) == engraving_of(design, turn: motion.ends_at)
   expect elements_in(file, "gap") == if motion == :resting { 0 } else { 1 }
 }

@@ -63,7 +63,7 @@ test "at each place, the face that's painted last is the one nearest the eye" {
       height: 3,
       paradoxes: 2,
       waterfalls,
-      abundance: 10,
+      ornament: 10,
     }))
 
     camera = Camera(turn)
@@ -101,7 +101,7 @@ fn points_on(shape: Shape, camera: Camera) -> List<Vec> {
 
 test "a dome, a tree or a statue is painted over the faces behind it, and under those in front" {
   turn = each(0.0, 20.0, 60.0, -60.0, 130.0)
-  scene = Scene.of(Tower.grow(Design { seed: "{turn}", height: 2, paradoxes: 1, abundance: 10 }))
+  scene = Scene.of(Tower.grow(Design { seed: "{turn}", height: 2, paradoxes: 1, ornament: 10 }))
   camera = Camera(turn)
   solids = painting_order(scene.solids, camera).map(i => scene.solids[i])
   layers = solids.map(solid => sheets_of(solid, camera))
@@ -160,7 +160,7 @@ fn column_seen_at(picture: Picture, spot: Spot) -> Column? {
 }
 
 test "in the finished picture, the two tiles at a false joint are seen to meet" (design: Design) {
-  tower = Tower.grow(Design { ..design, ornaments: OrnamentKind.all, abundance: 10 })
+  tower = Tower.grow(Design { ..design, ornament_kinds: OrnamentKind.all, ornament: 10 })
   picture = Scene.of(tower).picture(Camera(0.0), vast_frame)
   for circuit in tower.endless_staircases() + tower.endless_waterfalls() {
     (first, last) = (circuit.tiles[0], circuit.tiles[circuit.tiles.size - 1])
@@ -189,7 +189,7 @@ fn ink_seen_at(picture: Picture, point: Vec) -> Pen? {
 test "from the front, the water at a joint, the lip, the fall and the wheel can all be seen" (
   design: Design,
 ) {
-  tower = Tower.grow(Design { ..design, ornaments: OrnamentKind.all, abundance: 10 })
+  tower = Tower.grow(Design { ..design, ornament_kinds: OrnamentKind.all, ornament: 10 })
   picture = Scene.of(tower).picture(Camera(0.0), vast_frame, finish: :sketch)
   for circuit in tower.endless_waterfalls() {
     joint = circuit.false_joint() else panic("a waterfall is false")
@@ -217,7 +217,7 @@ test "from the front, the water at a joint, the lip, the fall and the wheel can 
 }
 
 test "no ornament stands in a channel's water, a fall or a wheel" (design: Design) {
-  tower = Tower.grow(Design { ..design, ornaments: OrnamentKind.all, abundance: 10 })
+  tower = Tower.grow(Design { ..design, ornament_kinds: OrnamentKind.all, ornament: 10 })
   points = tower.ornaments
     .flat_map(carvings.model)
     .flat_map(solid => solid.shapes)
@@ -272,7 +272,7 @@ fn on_paper(at: Vec) -> (Int, Int) {
 test "on every storey but a waterfall, a handrail runs unbroken along each side, and over the false joint" (
   design: Design,
 ) {
-  tower = Tower.grow(Design { ..design, abundance: 0 })
+  tower = Tower.grow(Design { ..design, ornament: 0 })
   var ends = List<Vec>()
   wheels = tower.storeys.flat_map(storey => storey.circuit.falls()).flat_map(mills.model)
   for shape in Scene.of(tower).solids
@@ -298,7 +298,7 @@ test "on every storey but a waterfall, a handrail runs unbroken along each side,
 }
 
 test "a scene has all of the masonry and of the ornaments that were kept, and no others" {
-  tower = Tower.grow(Design { seed: "heron", height: 3, paradoxes: 3, abundance: 10 })
+  tower = Tower.grow(Design { seed: "heron", height: 3, paradoxes: 3, ornament: 10 })
   solids = Scene.of(tower).solids
   expect Scene.masonry_of(tower).solids.all(solid => solids.has(solid))
   expect tower.ornaments.flat_map(carvings.model).all(solid => solids.has(solid))

@@ -13,8 +13,8 @@ with test_tabs
 fn four_storeys(seed: Str) -> Text { "/?seed={seed}&height=4&paradoxes=2&waterfalls=1" }
 
 // Expects the tower and the sky that this seed has at `four_storeys`, stroke for stroke.
-fn expect_engraving(tab: BrowserTab, seed: Str, abundance: Int = 7) {
-  design = Design { seed, height: 4, paradoxes: 2, waterfalls: 1, abundance }
+fn expect_engraving(tab: BrowserTab, seed: Str, ornament: Int = 7) {
+  design = Design { seed, height: 4, paradoxes: 2, waterfalls: 1, ornament }
   expect_paths(tab, ".tower", engraving_of(design))
   expect tab.count(css("#engraving > {sky_of(design).join(" + ")}")) == 1
 }
@@ -58,11 +58,11 @@ test "a typed seed's engraving outlasts a dial, a reload and a copied link" {
   tab.type("Ornament", "10")
   friend = send_to_friend(tab)
   expect tab.value("Seed") == "ADA"
-  expect_engraving(tab, "ada", abundance: 10)
+  expect_engraving(tab, "ada", ornament: 10)
   expect copied_address(tab) == "{four_storeys("ada")}&ornament=10"
   tab.reload()
-  expect_engraving(tab, "ada", abundance: 10)
-  expect_engraving(friend, "ada", abundance: 10)
+  expect_engraving(tab, "ada", ornament: 10)
+  expect_engraving(friend, "ada", ornament: 10)
 }
 
 test "capitals make no difference in any alphabet, but accents do" {
@@ -172,9 +172,9 @@ test "a link with capitals or extra spaces keeps its tower, until a seed is type
   tab.type("Ornament", "10")
   tab.reload()
   expect tab.value("Seed") == seed
-  expect_engraving(tab, seed, abundance: 10)
+  expect_engraving(tab, seed, ornament: 10)
   tab.type("Seed", seed)
-  expect_engraving(tab, plain, abundance: 10)
+  expect_engraving(tab, plain, ornament: 10)
 }
 
 test "a link whose accent is a separate character keeps its tower" {

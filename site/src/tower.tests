@@ -1,7 +1,7 @@
-import ./design { Abundance, OrnamentKind }
+import ./design { OrnamentKind, OrnamentLevel }
 import ./grid { Point }
 
-const heron = Design { seed: "heron", height: 3, paradoxes: 3, abundance: 10 }
+const heron = Design { seed: "heron", height: 3, paradoxes: 3, ornament: 10 }
 
 test "a cypress is left out if it's in front of a joint, and kept if it's behind or beside" {
   storeys = grow_storeys(heron)[..1].list()
@@ -32,15 +32,16 @@ test "a lavish tower has every kind of ornament, and loses some to its joints" {
 }
 
 test "turning off a kind of ornament removes those and no others" (kind: OrnamentKind) {
-  without = Design { ..heron, ornaments: OrnamentKind.all.filter(other => other != kind) }
+  without = Design { ..heron, ornament_kinds: OrnamentKind.all.filter(other => other != kind) }
   expected = Tower.grow(heron).ornaments.filter(ornament => ornament.form.kind != kind)
   expect Tower.grow(without).ornaments == expected
 }
 
-test "less abundance only takes ornaments away" (abundance: Abundance) {
-  (fewer, all) = (Tower.grow(Design { ..heron, abundance }).ornaments, Tower.grow(heron).ornaments)
+test "turning down the Ornament dial only takes ornaments away" (level: OrnamentLevel) {
+  (fewer, all) =
+    (Tower.grow(Design { ..heron, ornament: level }).ornaments, Tower.grow(heron).ornaments)
   expect fewer.all(ornament => all.has(ornament))
-  expect fewer.is_empty() == (abundance == 0)
+  expect fewer.is_empty() == (level == 0)
 }
 
 test "no ornament runs into a pier or another ornament" (design: Design) {

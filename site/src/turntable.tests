@@ -83,7 +83,7 @@ test "a turned tower is engraved in full, once it has come to rest" {
   expect_paths(
     tab,
     ".tower",
-    engraving_of(Design { seed: "ada", height: 1, paradoxes: 1 }, turn: -110.0),
+    engraving_of(Design { seed: "ada", height: 1, paradoxes: 1, ornament: 6 }, turn: -110.0),
   )
 }
 

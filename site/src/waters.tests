@@ -74,7 +74,7 @@ test "each current is printed under the climbers, through its own mask, from any
   tab = open_with_less_motion("/?seed=ada&paradoxes=2&waterfalls=2&ornament=10")
   tab.type("Walk round", "{turn}")
   wait(1s)
-  tower = Tower.grow(Design { seed: "ada", height: 3, paradoxes: 2, waterfalls: 2, abundance: 10 })
+  tower = Tower.grow(Design { seed: "ada", height: 3, paradoxes: 2, waterfalls: 2, ornament: 10 })
   picture = Scene.of(tower).picture(Camera(F64(turn)), tower_frame)
   expect tab.count(css(".current")) == 8 and tab.count(css(".climber")) > 0
   expect tab.count(css("[id^='cover-'] ~ .current")) == 0
