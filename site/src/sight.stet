@@ -97,20 +97,3 @@ spec fn line_into(block: Block, other: Block) -> Sightline {
 proof fn one_line_is_enough(line: Sightline, joint: FalseJoint, block: Block) {
   claim if is_stopped(line, joint, block) { is_in_the_way(block, joint) }
 }
-
-// If a block isn't said to hide a joint, no line from the eye to the seam passes through it.
-// That holds for both of the joint's ends, right across the walkway.
-pub proof fn seam_is_in_view(block: Block, joint: FalseJoint, seam: Speck, distance: Int) {
-  require not block.hides(joint) and distance >= 0
-  require is_on_seam(seam, joint.entry.at) or is_on_seam(seam, joint.exit.at)
-  claim not is_inside(
-    Speck { x: seam.x + distance, y: seam.y + distance, z: seam.z + distance },
-    block,
-  )
-}
-
-spec fn is_on_seam(speck: Speck, end: Point) -> Bool {
-  (speck.x - end.x * 1000).abs() <= 1000
-    and (speck.y - end.y * 1000).abs() <= 1000
-    and speck.z == end.z * 1000
-}
