@@ -1,6 +1,6 @@
 // The page as a whole. README.md says which files test each of its rules.
 import test_tabs { css, open_tab }
-import ./browsing { caption }
+import ./browsing { caption, save }
 
 with test_tabs
 
@@ -8,6 +8,14 @@ test "the page opens on a finished engraving" {
   tab = open_tab("/")
   expect caption(tab) == ["The Tower of Restless Pilgrims", "3 storeys, with 3 endless staircases"]
   expect tab.count(css(".print .tower > path")) > 500
+}
+
+test "the example in README.md runs as shown" {
+  tab = open_tab("/?height=4&paradoxes=2&waterfalls=1")
+  tab.type("Seed", "ada")
+  expect caption(tab)
+    == ["The Tower of Ada", "4 storeys, with 1 endless staircase and 1 endless waterfall"]
+  expect save(tab).name == "tower-of-ada.svg"
 }
 
 test "the page fits a phone, a tablet and a laptop, with the whole print in view" {

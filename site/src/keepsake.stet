@@ -38,4 +38,5 @@ pub fn file_name(seed: Str) -> Text {
 
 expect without_variables("  --red: #c00;\na \{ fill: var(--red) }").ends_with("fill: #c00 }")
 expect file_name(" ../Salt & Pepper") == "tower-of-salt-pepper.svg"
+expect file_name("élan") == "tower-of-lan.svg"
 expect file_name("塔") == "tower.svg"
