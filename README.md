@@ -97,8 +97,8 @@ than paradoxes.
   staircases and waterfalls as its design asks for, and its other storeys have no false joint. No
   endless staircase is above a waterfall (`tower.stet`, `paradoxes.stet`).
 - *Only tested:* The address is read rightly. The same storeys are false as with no waterfalls, and
-  the walls below the lowest waterfall are the same. A tower gets the ornaments that the dials ask
-  for, or any at all (`addresses.tests`, `dials.tests`, `growth.tests`, `tower.tests`).
+  the walls below the lowest waterfall are the same. A tower gets ornaments at all, and they are
+  those that the dials ask for (`addresses.tests`, `dials.tests`, `growth.tests`, `tower.tests`).
 
 **No ornament, masonry, wheel or falling water hides a false joint.** An ornament that would is left
 out. This is about the view from the front, and judges each thing by a box round it. The space
@@ -106,8 +106,9 @@ that's kept clear is half a tile each way from either end, one unit below it and
 aren't ornaments, and run over the joints.
 
 - *Proved:* No ornament that a tower keeps has its box in front of that space, and the check turns
-  one down only if its box is (`sight.stet`, `tower.stet`). Nor does any pier, corbel, fall, wheel
-  or tile on any storey, apart from the five tiles that make up the joint itself (`unhidden.stet`).
+  one down only if its box is (`sight.stet`, `tower.stet`). No pier, corbel, fall, wheel or tile on
+  any storey has its box there either, apart from the five tiles that make up the joint itself
+  (`unhidden.stet`).
 - *Only tested:* Those five tiles leave the seam in view. Everything is drawn inside its box, just
   the kept ornaments are drawn, and a climber fits the clear space (`scene.tests`, `figures.tests`).
 
@@ -160,10 +161,11 @@ The file is made at once and is fully inked, and during a turn it shows the view
 end. `saving.tests` compares it with the engraving, stroke for stroke, after each of eight things
 that might be done next. test/water.mjs checks that it has its falls and wheels.
 
-**Grow another always gives other walls and another name than those on show.** A new title, sky or
-set of ornaments isn't enough. It passes over each of its 576 names whose routes would be drawn in
-the same places from the front. `another.tests` checks that against the drawings, on every name at
-four low settings, where many share their walls, and on generated designs.
+**Grow another always gives other walls than those on show.** A new title, sky or set of ornaments
+isn't enough. It passes over each of its 576 names whose routes would be drawn in the same places
+from the front. `another.tests` checks that against the drawings, on every name at four low
+settings, where many share their walls, and on generated designs. The name on show is passed over
+too, even if a link spelled it with capitals and so gave it other walls.
 
 **A fall touches nothing but its wheel, and both are in view.** The lip, the fall and the wheel's
 rim can be seen from the front, and the fall above its wheel in the side view. A place where an
@@ -188,8 +190,10 @@ its start, and a waterfall's line keeps apart from the others (`side_view.tests`
 test/contrast.mjs photographs the built page in Chromium's dark and light themes, and asks for a
 contrast of 4.5 to 1 in every word beside the print.
 
-Indexes and sums that the compiler can't prove safe are checked as the page runs, and a slip there
-is a panic. So is that each part stands in a column whose middle is on even numbers.
+## Checks that are made as the page runs
+
+The page checks each index and sum that the compiler can't prove safe, and that each part stands in
+a column whose middle is on even numbers. A slip there is a panic.
 
 ## Limits
 
